@@ -1,0 +1,88 @@
+// Each year's term, exam and application dates, and the days when tracking was broken.
+import time { Date }
+import unicode
+import ./sheet { InputError, Row }
+
+// Landmarks of different years are aligned with each other if they have the same name.
+pub data Landmark { year: Text, name: Text, start: Date, end: Date }
+
+pub data Outage { start: Date, end: Date }
+
+// The landmarks are in order of date. No two terms overlap, and no two exam periods do.
+pub type Calendar {
+  pub readonly terms: List<Landmark>,
+  pub readonly exams: List<Landmark>,
+  pub readonly applications: List<Landmark>,
+  pub readonly outages: List<Outage>,
+} where terms.size > 0
+
+type Kind = term | exam | application | broken
+
+pub fn parse(text: Str) -> Calendar {
+  rows = sheet.read_rows(text, ["year", "kind", "name", "start", "end"])
+  terms = parse_landmarks(rows, :term)
+  if terms.is_empty() { fail InputError { message: "it lists no terms" } }
+
+  Calendar {
+    terms,
+    exams: parse_landmarks(rows, :exam),
+    applications: parse_landmarks(rows, :application),
+    outages: rows.filter(row => parse_kind(row) == :broken).map(row => parse_outage(row)),
+  }
+}
+
+fn parse_kind(row: Row) -> Kind {
+  cell = row.cell("kind")
+  Kind.from_name(cell.lower_ascii())
+    else fail row.error("kind should be term, exam, application or broken, but is \"{cell}\"")
+}
+
+// A row with no end is about a single day.
+fn parse_dates(row: Row) -> (Date, Date) {
+  start = row.date("start")
+  end = if row.cell("end") == "" { start } else { row.date("end") }
+  if end < start { fail row.error("it ends before it starts") }
+  (start, end)
+}
+
+fn parse_outage(row: Row) -> Outage {
+  (start, end) = parse_dates(row)
+  Outage { start, end }
+}
+
+fn parse_landmarks(rows: [Row], kind: Kind) -> List<Landmark> {
+  var landmarks = List<Landmark>(), listed = Set<(Text, Text)>(), spellings = Map<Text, Text>()
+  for row in rows {
+    if parse_kind(row) != kind { continue }
+    year = row.cell("year")
+    typed_name = row.cell("name")
+    if year == "" or typed_name == "" { fail row.error("it needs a year and a name") }
+
+    // The first spelling stands for the others, so that "autumn" is aligned with "Autumn".
+    name: Text = spellings.get_or_insert(unicode.name_key(typed_name), typed_name)
+    if not listed.add((year, name)) { fail row.error("{name} is listed twice for {year}") }
+
+    (start, end) = parse_dates(row)
+    if kind == :application and end != start {
+      fail row.error("an application date is one day, so give the opening and closing a row each")
+    }
+
+    landmarks.push(Landmark { year, name, start, end })
+  }
+
+  landmarks.sort_by(landmark => landmark.start)
+  if kind != :application { refuse_overlaps(landmarks) }
+  landmarks
+}
+
+fn refuse_overlaps(in_order: [Landmark]) {
+  for at in 1..in_order.size {
+    earlier = in_order[at - 1]
+    later = in_order[at]
+    if later.start <= earlier.end {
+      fail InputError {
+        message: "{later.name} {later.year} overlaps {earlier.name} {earlier.year}",
+      }
+    }
+  }
+}

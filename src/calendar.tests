@@ -1,0 +1,40 @@
+import ./helpers { on }
+
+const autumn = "year,kind,name,start,end\n2025/26,term,Autumn,2025-09-29,2025-12-12\n"
+
+fn refusal(text: Str) -> Text {
+  _ = parse(text) catch e { return e.message }
+  "accepted"
+}
+
+test "landmarks are sorted, and a name keeps its first spelling" {
+  dates = parse(autumn + "2024/25,Term,AUTUMN,2024-09-30,2024-12-13")
+  expect dates.terms.map(term => "{term.name} {term.year}") == ["Autumn 2024/25", "Autumn 2025/26"]
+}
+
+test "exams, applications and outages may fall in a term" {
+  dates = parse(
+    autumn + """
+      2025/26,exam,Midterms,2025-11-03,2025-11-07
+      2025/26,application,Early deadline,2025-11-04,
+      ,broken,,2025-11-05,
+      """
+  )
+  expect dates.exams.map(exam => exam.end) == [on("2025-11-07")]
+  expect dates.applications.map(deadline => deadline.start) == [on("2025-11-04")]
+  expect dates.outages == [Outage { start: on("2025-11-05"), end: on("2025-11-05") }]
+}
+
+test "a calendar that can't be right is refused" {
+  expect refusal("year,kind,name,start,end\n") == "it lists no terms"
+  expect refusal(autumn + "2025/26,party,Ball,2025-12-01,")
+    == `line 3: kind should be term, exam, application or broken, but is "party"`
+  expect refusal(autumn + ",exam,Finals,2026-05-01,") == "line 3: it needs a year and a name"
+  expect refusal(autumn + ",broken,,2026-05-02,2026-05-01") == "line 3: it ends before it starts"
+  expect refusal(autumn + "2025/26,term,autumn,2026-09-28,2026-12-11")
+    == "line 3: Autumn is listed twice for 2025/26"
+  expect refusal(autumn + "2025/26,term,Spring,2025-12-12,2026-03-20")
+    == "Spring 2025/26 overlaps Autumn 2025/26"
+  expect refusal(autumn + "2025/26,application,Masters,2026-01-01,2026-02-01")
+    == "line 3: an application date is one day, so give the opening and closing a row each"
+}
