@@ -1,0 +1,121 @@
+// Aligns the years, by naming each day after the landmarks around it and not after its date.
+import time { Date }
+import ./calendar { Calendar, Landmark }
+
+pub table Season | title: Str {
+  term           | "Term"
+  exams          | "Exams"
+  vacation       | "Vacation"
+}
+
+// How a week stands to the landmark that it's counted from.
+pub table Phase | season: Season {
+  before_term   | :vacation
+  in_term       | :term
+  in_exams      | :exams
+  after_term    | :vacation
+}
+
+// An academic week is the same in every year. Weeks before a term are counted backward from it.
+pub data Week { landmark: Text, phase: Phase, number: Int }
+
+// `offset` is the number of days since the application date, so it's negative in the run-up.
+pub data ApplicationDay { name: Text, offset: Int }
+
+pub data Place { year: Text, week: Week, weekday: Int, application: ApplicationDay? }
+
+const run_up_days = 7
+const aftermath_days = 2
+
+// No vacation lasts more than a year, and each is counted from its nearer end.
+const max_vacation_week = 27
+
+pub fn place(dates: Calendar, date: Date) -> Place {
+  (year, week) = find_week(dates, date)
+  Place { year, week, weekday: date.weekday(), application: find_application(dates, date) }
+}
+
+pub fn Week.title(self) -> Text {
+  match @phase {
+    :in_term | :in_exams => "{@landmark} week {@number}"
+    :before_term => "{@number.with_noun("week")} before {@landmark}"
+    :after_term => "{@number.with_noun("week")} after {@landmark}"
+  }
+}
+
+// Whether this week is so far from any term that the calendar must be missing a year.
+pub fn Week.is_off_calendar(self) -> Bool {
+  @phase.season == :vacation and @number > max_vacation_week
+}
+
+pub fn ApplicationDay.title(self) -> Text {
+  if @offset == 0 { return @name }
+  "{@offset.abs().with_noun("day")} {if @offset < 0 { "before" } else { "after" }} {@name}"
+}
+
+// Returns the academic year and the week. Exams come first, since they may fall in a term.
+fn find_week(dates: Calendar, date: Date) -> (Text, Week) {
+  if dates.exams.get(count_started(dates.exams, date) - 1) is some(exam)
+      and date <= last_day(exam) {
+    return week_of(exam, :in_exams, time.days_between(exam.start, date))
+  }
+
+  started = count_started(dates.terms, date)
+  previous = dates.terms.get(started - 1) else return week_before(dates.terms[0], date)
+  term_end = last_day(previous)
+  if date <= term_end {
+    return week_of(previous, :in_term, time.days_between(previous.start, date))
+  }
+
+  // A vacation's length varies, so the whole weeks of its second half are counted back from the
+  // next term. Any extra days then fall in its quiet middle.
+  if dates.terms.get(started) is some(next) {
+    vacation_days = time.days_between(term_end, next.start) - 1
+    if time.days_between(date, next.start) <= vacation_days / 14 * 7 {
+      return week_before(next, date)
+    }
+  }
+
+  week_of(previous, :after_term, time.days_between(term_end, date) - 1)
+}
+
+fn count_started(landmarks: [Landmark], date: Date) -> Int {
+  landmarks.partition_point(landmark => landmark.start <= date)
+}
+
+fn week_before(term: Landmark, date: Date) -> (Text, Week) {
+  week_of(term, :before_term, time.days_between(date, term.start) - 1)
+}
+
+fn week_of(landmark: Landmark, phase: Phase, days_counted: Int) -> (Text, Week) {
+  (landmark.year, Week { landmark: landmark.name, phase, number: days_counted / 7 + 1 })
+}
+
+// A term or an exam period keeps the weekend that follows it, as far as its last week has room.
+pub fn last_day(period: Landmark) -> Date {
+  var last = period.end
+  while last.plus_days(1) is some(next)
+      and is_weekend(next)
+      and time.days_between(period.start, next) % 7 != 0 {
+    last = next
+  }
+
+  last
+}
+
+pub fn is_weekend(date: Date) -> Bool { date.weekday() >= 6 }
+
+// A day that's near two application dates belongs to the nearer, or in a tie to the one ahead.
+fn find_application(dates: Calendar, date: Date) -> ApplicationDay? {
+  passed = count_started(dates.applications, date)
+  var nearest: ApplicationDay? = none
+  for at in [passed, passed - 1] {
+    landmark = dates.applications.get(at) else continue
+    offset = time.days_between(landmark.start, date)
+    if offset < -run_up_days or offset > aftermath_days { continue }
+    if nearest is some(other) and other.offset.abs() <= offset.abs() { continue }
+    nearest = ApplicationDay { name: landmark.name, offset }
+  }
+
+  nearest
+}

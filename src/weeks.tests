@@ -1,0 +1,80 @@
+import ./helpers { on }
+
+const one_year = """
+  year,kind,name,start,end
+  2025/26,term,Autumn,2025-09-29,2025-12-12
+  2025/26,exam,Midterms,2025-11-03,2025-11-05
+  2025/26,term,Spring,2026-01-19,2026-03-27
+  2025/26,application,Deadline,2026-01-14,
+  2025/26,application,Funding,2026-01-18,
+  2025/26,exam,Finals,2026-05-04,2026-05-15
+  2026/27,term,Autumn,2026-10-04,2026-11-28
+  """
+
+fn place_on(date: Str) -> Place { place(calendar.parse(one_year), on(date)) }
+fn week_on(date: Str) -> Text { place_on(date).week.title() }
+fn application_on(date: Str) -> Text { place_on(date).application?.title() else "" }
+
+test "term weeks are counted from the first day, and the last keeps its weekend" {
+  expect week_on(each("2025-09-29", "2025-10-05")) == "Autumn week 1"
+  expect week_on("2025-10-06") == "Autumn week 2"
+  expect week_on("2025-12-14") == "Autumn week 11"
+}
+
+test "a term that runs from Sunday to Saturday gains no extra week" {
+  expect week_on(each("2026-10-04", "2026-10-10")) == "Autumn week 1"
+  expect week_on("2026-11-28") == "Autumn week 8"
+  expect week_on("2026-11-29") == "1 week after Autumn"
+}
+
+test "a vacation is counted from both ends" {
+  expect week_on("2025-12-15") == "1 week after Autumn"
+  expect week_on("2026-01-04") == "3 weeks after Autumn"
+  expect week_on("2026-01-05") == "2 weeks before Spring"
+  expect week_on(each("2026-01-12", "2026-01-18")) == "1 week before Spring"
+}
+
+test "exams replace the term or vacation days that they fall on" {
+  expect week_on("2025-11-05") == "Midterms week 1"
+  expect week_on("2025-11-06") == "Autumn week 6"
+  expect week_on("2026-05-17") == "Finals week 2"
+  expect week_on("2026-05-18") == "8 weeks after Spring"
+}
+
+test "the weeks before a year's first term belong to that year" {
+  expect week_on("2025-09-21") == "2 weeks before Autumn"
+  expect place_on(each("2025-09-21", "2026-06-01")).year == "2025/26"
+  expect place_on("2026-09-01").year == "2026/27"
+}
+
+test "a day that's more than half a year from any term is off the calendar" {
+  expect place_on(each("2024-10-01", "2027-10-01")).week.is_off_calendar()
+  expect not place_on(each("2025-05-01", "2026-07-01", "2027-05-01")).week.is_off_calendar()
+}
+
+test "days near an application date are counted from it" {
+  expect application_on("2026-01-06") == ""
+  expect application_on("2026-01-07") == "7 days before Deadline"
+  expect application_on("2026-01-14") == "Deadline"
+  expect application_on("2026-01-15") == "1 day after Deadline"
+  expect application_on("2026-01-16") == "2 days before Funding"
+  expect application_on("2026-01-20") == "2 days after Funding"
+  expect application_on("2026-01-21") == ""
+}
+
+test "no two days of a year share a week and a weekday" (start: u8, length: u8, gap: u8, exam: u8) {
+  first = Int(start)
+  second = first + Int(length) + Int(gap) + 1
+  dates = calendar.parse("""
+    year,kind,name,start,end
+    Y,term,A,{helpers.day(first)},{helpers.day(first + Int(length))}
+    Y,term,B,{helpers.day(second)},{helpers.day(second + 30)}
+    Y,exam,E,{helpers.day(exam)},{helpers.day(Int(exam) + 9)}
+    """)
+  var seen = Set<(Week, Int)>()
+  for offset in -20..second + 60 {
+    found = place(dates, helpers.day(offset))
+    expect found.week.number >= 1
+    expect seen.add((found.week, found.weekday))
+  }
+}
