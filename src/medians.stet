@@ -16,14 +16,26 @@ pub fn median(values: [Int]) -> Int {
 // Slopes are whole numbers, so they're measured over this many days to keep their precision.
 const slope_days = 1000
 
-// Returns the height on `day` of Siegel's repeated-median line through points of different days.
-// Its slope is the median, over the points, of each point's median slope to the others.
-pub fn line_at(points: [Point], day: Int) -> Int {
+pub type Line { through: Point, slope: Int }
+
+pub fn Line.at(self, day: Int) -> Int {
+  @through.value + @slope * (day - @through.day) / slope_days
+}
+
+// Siegel's repeated median, for points of different days: the median, over the points, of each
+// point's median slope to the others.
+pub fn slope(points: [Point]) -> Int {
+  if points.size < 2 { return 0 }
+  median(points.map(point => median_slope(point, points)))
+}
+
+// Returns the line that has this slope and runs through the middle of the points.
+pub fn line(points: [Point], rise: Int) -> Line {
   require points.size > 0
 
-  if points is [only] { return only.value }
-  slope = median(points.map(point => median_slope(point, points)))
-  median(points.map(point => point.value + slope * (day - point.day) / slope_days))
+  day = points[points.size / 2].day
+  value = median(points.map(point => point.value + rise * (day - point.day) / slope_days))
+  Line { through: Point { day, value }, slope: rise }
 }
 
 fn median_slope(origin: Point, points: [Point]) -> Int {

@@ -12,8 +12,8 @@ test "no more than half of the values are on either side" (first: Int, rest: Lis
   expect values.count(value => value > middle) * 2 <= values.size
 }
 
-test "a line is found though a third of its points are wild" (slope: i16, wild: [(u8, i32); 7]) {
-  var points = List.filled_by(21, day => Point { day, value: 500 + Int(slope) * day })
+test "a line is found though a third of its points are wild" (rise: i16, wild: [(u8, i32); 7]) {
+  var points = List.filled_by(21, day => Point { day, value: 500 + Int(rise) * day })
   for (at, value) in wild { points[Int(at) % 21].value = value }
-  expect line_at(points, 30) == 500 + Int(slope) * 30
+  expect line(points, slope(points)).at(30) == 500 + Int(rise) * 30
 }

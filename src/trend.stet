@@ -27,7 +27,8 @@ fn knot(weekly: [Point], at: Int) -> Point {
   size = min(window_weeks, weekly.size)
   first = (at - size / 2).clamp(0, weekly.size - size)
   day = weekly[at].day
-  Point { day, value: medians.line_at(weekly[first..first + size], day) }
+  window = weekly[first..first + size]
+  Point { day, value: medians.line(window, medians.slope(window)).at(day) }
 }
 
 fn interpolate(knots: [Point], day: Int) -> Int {

@@ -1,0 +1,141 @@
+// Separates the trend from the rhythms by median polish: each part in turn takes the median of
+// what the others leave unexplained, until they settle.
+//
+// A weekend costs a site a share of its visits, and not a fixed number of them. So the values here
+// are levels, or logarithms of counts, for which shares add up.
+import ./medians { Point, median }
+import ./trend
+import ./visits { Count, max_count }
+import ./weeks { Place }
+
+// A tracked day. Broken days have no Observation, so nothing here can see them.
+pub data Observation { day: Int, place: Place, visits: Count }
+
+// The parts of a day's level. `term` includes exams, vacations and application dates.
+pub data Levels { trend: Int = 0, term: Int = 0, weekday: Int = 0, residual: Int }
+
+type Rhythm = term | weekday
+
+// The positions of observations that share an effect.
+type Group = List<Int>
+
+const rounds = 10
+
+// With fewer days than this, a median can't outvote a surprise.
+pub const min_days = 3
+
+// A season gets its own weekday rhythm once it has had each weekday this often.
+const min_season_weeks = 6
+
+// Growth is measured once the years have three weeks in common, so that one odd week can't set it.
+const min_like_days = 21
+
+// One level is a hundredth of a percent.
+const levels_per_log = 10_000.0
+
+pub fn level_of(count: Count) -> Int {
+  (F64(count + 1).ln() * levels_per_log).round().to_int() else panic("a count's logarithm is small")
+}
+
+// A fit to wild data can overshoot what a count can be. Its nearest count is then the best guess.
+pub fn count_at(level: Int) -> Count {
+  ((F64(level) / levels_per_log).exp() - 1.0).round().to_int_clamped(0, max_count)
+}
+
+// Returns the parts of each observation. They're in order, with at most one for each day.
+pub fn fit(observed: [Observation]) -> List<Levels> {
+  require observed.size > 0
+
+  academic_weeks = groups(observed, 1, place => place.week)
+  weekdays = groups(observed, min_days, place => place.weekday)
+  season_weekdays =
+    groups(observed, min_season_weeks, place => (place.week.phase.season, place.weekday))
+  application_days = groups(observed, 1, place => place.application)
+    .filter(group => observed[group[0]].place.application is not none)
+
+  var levels = first_guess(observed)
+  for _ in 0..rounds {
+    for group in academic_weeks { sweep_week(edit levels, observed, group) }
+    for group in weekdays { sweep(edit levels, group, :weekday) }
+    for group in season_weekdays { sweep(edit levels, group, :weekday) }
+    for group in application_days { sweep(edit levels, group, :term) }
+    center_rhythms(edit levels)
+    refit_trend(edit levels, observed)
+  }
+
+  levels
+}
+
+// The trend starts as a straight line, whose slope compares like days of different years. If it
+// started flat, the weeks would take the growth for a rhythm and never give it all back.
+fn first_guess(observed: [Observation]) -> List<Levels> {
+  points = observed.map(seen => Point { day: seen.day, value: level_of(seen.visits) })
+  like_days = groups(observed, 2, place => (place.week, place.weekday))
+  slopes = like_days.map(group => medians.slope(group.map(at => points[at])))
+  line = medians.line(points, if slopes.size >= min_like_days { median(slopes) } else { 0 })
+  points.map(point => Levels {
+    trend: line.at(point.day),
+    residual: point.value - line.at(point.day),
+  })
+}
+
+fn groups<K: Key + Copy + Owned>(
+  observed: [Observation],
+  min_size: Int,
+  key: fn(Place) -> K,
+) -> List<Group> {
+  var by_key = Map<K, Group>()
+  for at, seen in observed { by_key.get_or_insert(key(seen.place), []).push(at) }
+  by_key.values().filter(group => group.size >= min_size)
+}
+
+fn sweep(edit levels: [Levels], group: Group, rhythm: Rhythm) {
+  explain(edit levels, group, rhythm, median_residual(levels, group))
+}
+
+// A week is measured on its days away from application dates, where it has enough. Otherwise it
+// would expect a deadline's rush even in a year when the deadline has moved.
+fn sweep_week(edit levels: [Levels], observed: [Observation], week: Group) {
+  calm = week.filter(at => observed[at].place.application is none)
+  effect = median_residual(levels, if calm.size >= min_days { calm } else { week })
+  explain(edit levels, week, :term, effect)
+}
+
+fn median_residual(levels: [Levels], group: Group) -> Int {
+  median(group.map(at => levels[at].residual))
+}
+
+// Moves `effect` from the residual of each day in the group to one of its rhythms.
+fn explain(edit levels: [Levels], group: Group, rhythm: Rhythm, effect: Int) {
+  for at in group {
+    edit day = levels[at]
+    day.residual -= effect
+    match rhythm {
+      :term => day.term += effect
+      :weekday => day.weekday += effect
+    }
+  }
+}
+
+// Gives each rhythm a median of zero, so that the trend is the level of a middling day.
+fn center_rhythms(edit levels: [Levels]) {
+  term = median(levels.map(day => day.term))
+  weekday = median(levels.map(day => day.weekday))
+  for edit day in levels {
+    day.term -= term
+    day.weekday -= weekday
+    day.trend += term + weekday
+  }
+}
+
+fn refit_trend(edit levels: [Levels], observed: [Observation]) {
+  without_rhythms = List.filled_by(observed.size, at => Point {
+    day: observed[at].day,
+    value: levels[at].trend + levels[at].residual,
+  })
+
+  for at, level in trend.smooth(without_rhythms) {
+    levels[at].trend = level
+    levels[at].residual = without_rhythms[at].value - level
+  }
+}
