@@ -1,7 +1,11 @@
 // A made-up department whose true trend and rhythms are known. Its traffic is worked out from the
 // dates below, and not by the program's own alignment.
 import random
+import ./analysis { Day }
+import ./calendar
 import ./helpers { day }
+import ./tracking
+import ./visits
 
 // Days since the first of August 2022, a Monday. From year to year, terms move by up to four weeks.
 const autumn_starts = [56, 434, 784, 1141]
@@ -55,4 +59,17 @@ pub fn traffic(days: Int = four_years, noise: F64 = 0.0, seed: u64 = 1) -> List<
     (1000.0 * 1.1.pow(F64(today) / 365.0) * rhythm(today) * chance).round().to_int()
       else panic("the traffic is finite")
   })
+}
+
+pub fn visits_csv(counts: [Int]) -> Text {
+  var text = "date,visits\n"
+  for today, count in counts { text += "{day(today)},{count}\n" }
+  text
+}
+
+// `more_dates` are extra rows for the calendar.
+pub fn analyzed(counts: [Int], more_dates: Str = "", keep_zeros: Bool = false) -> List<Day> {
+  dates = calendar.parse(calendar_csv() + more_dates)
+  log = visits.parse(visits_csv(counts))
+  analysis.analyze(tracking.readings(log, dates.outages, keep_zeros), dates)
 }

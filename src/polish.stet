@@ -46,12 +46,14 @@ pub fn count_at(level: Int) -> Count {
 pub fn fit(observed: [Observation]) -> List<Levels> {
   require observed.size > 0
 
-  academic_weeks = groups(observed, 1, place => place.week)
-  weekdays = groups(observed, min_days, place => place.weekday)
+  academic_weeks = groups(observed, 1, place => some(place.week))
+  weekdays = groups(observed, min_days, place => some(place.weekday))
   season_weekdays =
-    groups(observed, min_season_weeks, place => (place.week.phase.season, place.weekday))
+    groups(observed, min_season_weeks, place => some((place.week.phase.season, place.weekday)))
   application_days = groups(observed, 1, place => place.application)
-    .filter(group => observed[group[0]].place.application is not none)
+  term_weeks = groups(observed, 1, place => if is_in_term(place) { some(place.week) } else { none })
+  term_weekdays =
+    groups(observed, 1, place => if is_in_term(place) { some(place.weekday) } else { none })
 
   var levels = first_guess(observed)
   for _ in 0..rounds {
@@ -59,7 +61,7 @@ pub fn fit(observed: [Observation]) -> List<Levels> {
     for group in weekdays { sweep(edit levels, group, :weekday) }
     for group in season_weekdays { sweep(edit levels, group, :weekday) }
     for group in application_days { sweep(edit levels, group, :term) }
-    center_rhythms(edit levels)
+    center_rhythms(edit levels, term_weeks, term_weekdays)
     refit_trend(edit levels, observed)
   }
 
@@ -70,7 +72,7 @@ pub fn fit(observed: [Observation]) -> List<Levels> {
 // started flat, the weeks would take the growth for a rhythm and never give it all back.
 fn first_guess(observed: [Observation]) -> List<Levels> {
   points = observed.map(seen => Point { day: seen.day, value: level_of(seen.visits) })
-  like_days = groups(observed, 2, place => (place.week, place.weekday))
+  like_days = groups(observed, 2, place => some((place.week, place.weekday)))
   slopes = like_days.map(group => medians.slope(group.map(at => points[at])))
   line = medians.line(points, if slopes.size >= min_like_days { median(slopes) } else { 0 })
   points.map(point => Levels {
@@ -79,13 +81,19 @@ fn first_guess(observed: [Observation]) -> List<Levels> {
   })
 }
 
+fn is_in_term(place: Place) -> Bool { place.week.phase == :in_term }
+
+// Gathers the observations that have the same key, and leaves out those that have none.
 fn groups<K: Key + Copy + Owned>(
   observed: [Observation],
   min_size: Int,
-  key: fn(Place) -> K,
+  key: fn(Place) -> K?,
 ) -> List<Group> {
   var by_key = Map<K, Group>()
-  for at, seen in observed { by_key.get_or_insert(key(seen.place), []).push(at) }
+  for at, seen in observed {
+    if key(seen.place) is some(shared_key) { by_key.get_or_insert(shared_key, []).push(at) }
+  }
+
   by_key.values().filter(group => group.size >= min_size)
 }
 
@@ -117,10 +125,13 @@ fn explain(edit levels: [Levels], group: Group, rhythm: Rhythm, effect: Int) {
   }
 }
 
-// Gives each rhythm a median of zero, so that the trend is the level of a middling day.
-fn center_rhythms(edit levels: [Levels]) {
-  term = median(levels.map(day => day.term))
-  weekday = median(levels.map(day => day.weekday))
+// Makes the trend the level of a middling day in term. Each term week and each weekday counts once,
+// however often it was tracked, since otherwise an outage in busy weeks would lower the whole
+// trend.
+fn center_rhythms(edit levels: [Levels], term_weeks: [Group], term_weekdays: [Group]) {
+  if term_weeks.is_empty() { return }
+  term = median(term_weeks.map(group => median(group.map(at => levels[at].term))))
+  weekday = median(term_weekdays.map(group => median(group.map(at => levels[at].weekday))))
   for edit day in levels {
     day.term -= term
     day.weekday -= weekday

@@ -1,0 +1,40 @@
+import ./campus { analyzed, traffic }
+import ./helpers
+import ./visits { Count }
+
+fn outage(first: Int, last: Int) -> Text { ",broken,,{helpers.day(first)},{helpers.day(last)}\n" }
+
+test "any counts at all are split into parts that add up" (first: Count, rest: List<Count>) {
+  pattern = rest + [first]
+  counts = List.filled_by(each(1, 9, 400), at => Int(pattern[at % pattern.size]))
+  for at, day in analyzed(counts, keep_zeros: true) {
+    expect day.parts is some(p) and p.trend + p.term + p.weekday + p.surprise == counts[at]
+  }
+}
+
+test "what the counter said during an outage changes nothing" {
+  healthy = traffic(days: 800, noise: 0.2)
+  var broken = copy healthy
+  said = each(0, 3, 1_000_000)
+  for at in 450..=520 { broken[at] = said }
+  expect analyzed(broken, outage(450, 520)) == analyzed(healthy, outage(450, 520))
+}
+
+test "months of zeros stay blank and leave the trend where it was" {
+  healthy = analyzed(traffic())
+  first = each(10, 430, 700, 1336)
+  var counts = traffic()
+  for at in first..first + 120 { counts[at] = 0 }
+  for at, day in analyzed(counts) {
+    expect (day.parts is none) == (first <= at < first + 120)
+    (some(found), some(truth)) = (day.parts, healthy[at].parts) else continue
+    expect (found.trend - truth.trend).abs() * 100 <= truth.trend
+  }
+}
+
+test "there has to be something to align" {
+  expect analyzed([0, 0]) fails InputError { message: "tracking was broken on every day" }
+  expect analyzed(List.filled(1800, 5)) fails InputError {
+    message: "the calendar has no term within half a year of 2027-06-14",
+  }
+}

@@ -1,0 +1,39 @@
+// One day's visits, split into the whole numbers that every output shows.
+import ./polish { Levels, count_at }
+import ./visits { Count }
+
+pub type Parts {
+  pub readonly visits: Count,
+  pub readonly trend: Count,
+  pub readonly term: Int,
+  pub readonly weekday: Int,
+  pub readonly surprise: Int,
+}
+  claim @trend + @term + @weekday + @surprise == @visits
+
+  // Nobody is told to expect fewer than no visits.
+  claim @trend + @term >= 0 and @trend + @term + @weekday >= 0
+
+// The running totals are rounded, and not the parts, so that rounding can't lose a visit.
+pub fn split(count: Count, levels: Levels) -> Parts {
+  claim result.visits == count
+
+  trend = count_at(levels.trend)
+  with_term = count_at(levels.trend + levels.term)
+  expected = count_at(levels.trend + levels.term + levels.weekday)
+  Parts {
+    visits: count,
+    trend,
+    term: with_term - trend,
+    weekday: expected - with_term,
+    surprise: count - expected,
+  }
+}
+
+pub fn Parts.expected(self) -> Int { @trend + @term + @weekday }
+
+test "a doubling and a halving become visits" {
+  found =
+    split(1010, Levels { trend: polish.level_of(999), term: 6931, weekday: -6931, residual: 0 })
+  expect found == Parts { visits: 1010, trend: 999, term: 1000, weekday: -1000, surprise: 11 }
+}
