@@ -1,14 +1,27 @@
-// Puts the steps together: aligns the days, fits the tracked ones, and splits each into parts.
+// Puts the steps together: aligns the days, fits the tracked ones, then splits and judges each.
 import time { Date }
 import ./calendar { Calendar }
 import ./parts { Parts }
 import ./polish { Observation }
 import ./sheet { InputError }
+import ./surprises { Evidence, Verdict }
 import ./tracking { Reading }
-import ./weeks { Place }
+import ./weeks { Place, Week }
 
 // `parts` is none if tracking was broken that day.
-pub data Day { date: Date, place: Place, parts: Parts? }
+pub type Day {
+  pub readonly date: Date,
+  pub readonly place: Place,
+  pub readonly parts: Parts?,
+  pub readonly verdict: Verdict,
+}
+  claim (@verdict == :broken) == (@parts is none)
+
+  // Nobody is alarmed by a day that its trend, term week and weekday explain to within 8 visits.
+  claim if @parts is some(day) {
+    (@verdict != :high or day.visits > day.trend + day.term + day.weekday + 8)
+      and (@verdict != :low or day.visits < day.trend + day.term + day.weekday - 8)
+  }
 
 // The readings are for consecutive days.
 pub fn analyze(readings: [Reading], dates: Calendar) -> List<Day> {
@@ -22,16 +35,20 @@ pub fn analyze(readings: [Reading], dates: Calendar) -> List<Day> {
   places = readings.map(reading => weeks.place(dates, reading.date))
   observed = observe(readings, places)
   levels = polish.fit(observed)
+  spread = polish.spread(levels)
+  evidence = gather_evidence(observed)
 
   var days = List<Day>(), tracked = 0
   for at, reading in readings {
-    var day = Day { date: reading.date, place: places[at], parts: none }
+    (date, place) = (reading.date, places[at])
     if reading.visits is some(count) {
-      day.parts = parts.split(count, levels[tracked])
+      split = parts.split(count, levels[tracked])
+      verdict = surprises.judge(split, evidence[tracked], spread)
+      days.push(Day { date, place, parts: split, verdict })
       tracked += 1
+    } else {
+      days.push(Day { date, place, parts: none, verdict: :broken })
     }
-
-    days.push(day)
   }
 
   days
@@ -53,4 +70,16 @@ fn observe(readings: [Reading], places: [Place]) -> List<Observation> {
   }
 
   observed
+}
+
+fn gather_evidence(observed: [Observation]) -> List<Evidence> {
+  var by_week = Map<Week, Int>(), by_weekday = Map<Int, Int>()
+  for seen in observed {
+    by_week.increment(seen.place.week)
+    by_weekday.increment(seen.place.weekday)
+  }
+
+  observed.map(seen => {
+    Evidence { same_week: by_week[seen.place.week], same_weekday: by_weekday[seen.place.weekday] }
+  })
 }

@@ -24,8 +24,8 @@ const rounds = 10
 // With fewer days than this, a median can't outvote a surprise.
 pub const min_days = 3
 
-// A season gets its own weekday rhythm once it has had each weekday this often.
-const min_season_weeks = 6
+// A weekday rhythm is trusted once it has been seen this often. A season then gets its own.
+pub const min_weeks = 6
 
 // Growth is measured once the years have three weeks in common, so that one odd week can't set it.
 const min_like_days = 21
@@ -49,7 +49,7 @@ pub fn fit(observed: [Observation]) -> List<Levels> {
   academic_weeks = groups(observed, 1, place => some(place.week))
   weekdays = groups(observed, min_days, place => some(place.weekday))
   season_weekdays =
-    groups(observed, min_season_weeks, place => some((place.week.phase.season, place.weekday)))
+    groups(observed, min_weeks, place => some((place.week.phase.season, place.weekday)))
   application_days = groups(observed, 1, place => place.application)
   term_weeks = groups(observed, 1, place => if is_in_term(place) { some(place.week) } else { none })
   term_weekdays =
@@ -66,6 +66,15 @@ pub fn fit(observed: [Observation]) -> List<Levels> {
   }
 
   levels
+}
+
+// Estimates the residuals' standard deviation from the upper quartile of their sizes, which is 1.15
+// deviations in normal noise. Their median would be too low, since a polish leaves many at zero.
+pub fn spread(levels: [Levels]) -> Int {
+  require levels.size > 0
+
+  sizes = levels.map(day => day.residual.abs()).sorted()
+  sizes[sizes.size * 3 / 4] * 100 / 115
 }
 
 // The trend starts as a straight line, whose slope compares like days of different years. If it

@@ -1,0 +1,53 @@
+import time
+import ./campus { analyzed, four_years, traffic }
+import ./helpers
+
+// Returns the position and the verdict of each unusual day.
+fn unusual(counts: [Int]) -> List<(Int, Verdict)> {
+  analyzed(counts)
+    .filter(day => day.verdict.is_unusual())
+    .map(day => (time.days_between(helpers.day(0), day.date), day.verdict))
+}
+
+test "vacations, exams and deadlines that moved are no surprise" {
+  counts = traffic(days: each(728, 1092, four_years), noise: each(0.0, 0.15), seed: each(1, 2, 3))
+  expect unusual(counts) == []
+}
+
+test "a real spike or drop is found, and blamed on no other day" {
+  at = each(0, 100, 293, 500, 898, 1200, four_years - 1)
+  var counts = traffic(noise: 0.15)
+  counts[at] *= 2
+  expect unusual(counts) == [(at, :high)]
+  counts[at] /= 4
+  expect unusual(counts) == [(at, :low)]
+}
+
+test "the same count is high, usual or low according to its week and weekday" {
+  (vacation_sunday, vacation_monday, term_monday) = (1112, 1113, 1148)
+  var counts = traffic(noise: 0.15)
+  counts[vacation_sunday] = counts[vacation_monday]
+  counts[term_monday] = counts[vacation_monday]
+  expect unusual(counts) == [(vacation_sunday, :high), (term_monday, :low)]
+}
+
+test "a slump that lasts two whole weeks isn't taken for their rhythm" {
+  var counts = traffic(days: each(1092, four_years), noise: 0.15)
+  for at in 798..812 { counts[at] /= 3 }
+  expect unusual(counts) == List.filled_by(14, offset => (798 + offset, Verdict.low))
+}
+
+test "a tiny site's luck is no surprise" {
+  var counts = List.filled(400, 6)
+  counts[100] = 2
+  counts[200] = 60
+  expect unusual(counts) == [(200, :high)]
+}
+
+test "a day isn't judged until its weekday and its week are known" {
+  expect analyzed(traffic(days: 35)).all(day => day.verdict == :unjudged)
+
+  var counts = traffic(days: 72)
+  counts[71] *= 10
+  expect analyzed(counts).last_items(3).map(day => day.verdict) == [:usual, :unjudged, :unjudged]
+}
