@@ -50,12 +50,13 @@ pub fn fit(observed: [Observation]) -> List<Levels> {
   weekdays = groups(observed, min_days, place => some(place.weekday))
   season_weekdays =
     groups(observed, min_weeks, place => some((place.week.phase.season, place.weekday)))
+  like_days = groups(observed, 2, place => some((place.week, place.weekday)))
   application_days = groups(observed, 1, place => place.application)
   term_weeks = groups(observed, 1, place => if is_in_term(place) { some(place.week) } else { none })
   term_weekdays =
     groups(observed, 1, place => if is_in_term(place) { some(place.weekday) } else { none })
 
-  var levels = first_guess(observed)
+  var levels = first_guess(observed, like_days)
   for _ in 0..rounds {
     for group in academic_weeks { sweep_week(edit levels, observed, group) }
     for group in weekdays { sweep(edit levels, group, :weekday) }
@@ -65,6 +66,8 @@ pub fn fit(observed: [Observation]) -> List<Levels> {
     refit_trend(edit levels, observed)
   }
 
+  noise = spread(levels)
+  for group in like_days { sweep_habit(edit levels, group, noise) }
   levels
 }
 
@@ -79,9 +82,8 @@ pub fn spread(levels: [Levels]) -> Int {
 
 // The trend starts as a straight line, whose slope compares like days of different years. If it
 // started flat, the weeks would take the growth for a rhythm and never give it all back.
-fn first_guess(observed: [Observation]) -> List<Levels> {
+fn first_guess(observed: [Observation], like_days: [Group]) -> List<Levels> {
   points = observed.map(seen => Point { day: seen.day, value: level_of(seen.visits) })
-  like_days = groups(observed, 2, place => some((place.week, place.weekday)))
   slopes = like_days.map(group => medians.slope(group.map(at => points[at])))
   line = medians.line(points, if slopes.size >= min_like_days { median(slopes) } else { 0 })
   points.map(point => Levels {
@@ -116,6 +118,15 @@ fn sweep_week(edit levels: [Levels], observed: [Observation], week: Group) {
   calm = week.filter(at => observed[at].place.application is none)
   effect = median_residual(levels, if calm.size >= min_days { calm } else { week })
   explain(edit levels, week, :term, effect)
+}
+
+// A day that stands out in the same way every year, like the Sunday before term, is part of the
+// rhythm. With so few years to go by, a smaller effect would only be noise.
+fn sweep_habit(edit levels: [Levels], like_days: Group, noise: Int) {
+  effect = median_residual(levels, like_days)
+  if effect.abs() > 2 * noise and like_days.all(at => levels[at].residual.sign() == effect.sign()) {
+    explain(edit levels, like_days, :weekday, effect)
+  }
 }
 
 fn median_residual(levels: [Levels], group: Group) -> Int {

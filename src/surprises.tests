@@ -51,3 +51,11 @@ test "a day isn't judged until its weekday and its week are known" {
   counts[71] *= 10
   expect analyzed(counts).last_items(3).map(day => day.verdict) == [:usual, :unjudged, :unjudged]
 }
+
+test "a rush on the eve of term is a surprise only if it isn't a habit" {
+  var counts = traffic(noise: 0.15)
+  counts[1140] *= 3
+  expect unusual(counts) == [(1140, :high)]
+  for eve in [55, 433, 783] { counts[eve] *= 3 }
+  expect unusual(counts) == []
+}
