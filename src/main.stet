@@ -8,8 +8,11 @@ import ./analysis
 import ./calendar
 import ./sheet { InputError }
 import ./spreadsheet
+import ./summary
 import ./tracking
 import ./visits
+
+type Format = csv | text
 
 // Aligns a website's daily visits to the academic calendar, and splits them into trend, term
 // rhythm, weekday rhythm and surprises.
@@ -17,11 +20,12 @@ data Options {
   visits_file: cli.File,    // a CSV file with the columns date and visits
   calendar_file: cli.File,  // a CSV file with the columns year, kind, name, start and end
   out: cli.File?,           // save to this file in place of printing
+  format: Format = :csv,    // what to make
   keep_zeros: Bool,         // take 0 as a real count, and not as broken tracking
 }
 
 Options is cli.Cli {
-  visits_file as "VISITS", calendar_file as "CALENDAR", out as "-o --out"
+  visits_file as "VISITS", calendar_file as "CALENDAR", out as "-o --out", format as "-f --format"
 }
 
 fn in_file(file: cli.File, problem: InputError) -> InputError {
@@ -35,7 +39,10 @@ fn make_output(options: Options) -> Text {
   dates = calendar.parse(calendar_text) catch e { fail in_file(options.calendar_file, e) }
 
   days = analysis.analyze(tracking.readings(log, dates.outages, options.keep_zeros), dates)
-  spreadsheet.render(days)
+  match options.format {
+    :csv => spreadsheet.render(days)
+    :text => summary.render(days)
+  }
 }
 
 fn refuse_to_overwrite_input(options: Options) {

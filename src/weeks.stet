@@ -35,6 +35,10 @@ pub fn place(dates: Calendar, date: Date) -> Place {
   Place { year, week, weekday: date.weekday(), application: find_application(dates, date) }
 }
 
+pub fn Place.title(self) -> Text {
+  if @application is some(near) { "{@week.title()}, {near.title()}" } else { @week.title() }
+}
+
 pub fn Week.title(self) -> Text {
   match @phase {
     :in_term | :in_exams => "{@landmark} week {@number}"

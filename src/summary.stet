@@ -1,0 +1,90 @@
+// The findings in words, for the terminal and for the picture's captions.
+import time { Date }
+import unicode
+import ./analysis { Day }
+import ./visits { Count }
+import ./weeks { Week }
+
+// With fewer years than this, a median can't tell which year was the odd one.
+const years_to_outvote = 3
+
+// Returns a few sentences, and a table of the unusual days.
+pub fn render(days: [Day]) -> Text {
+  text = (findings(days) + cautions(days)).join("\n") + "\n"
+  var rows: List<List<Text>> = [["date", "visits", "expected", "surprise", "when"]]
+  for day in days {
+    if not day.verdict.is_unusual() { continue }
+    parts = day.parts else panic("an unusual day was tracked")
+    rows.push([
+      day_name(day.date),
+      parts.visits.with_commas(),
+      parts.expected().with_commas(),
+      signed(parts.surprise),
+      day.place.title(),
+    ])
+  }
+
+  if rows.size == 1 { return text }
+  text + "\n" + unicode.format_table(rows, [:left, :right, :right, :right])
+}
+
+pub fn findings(days: [Day]) -> List<Text> {
+  require days.size > 0
+
+  unusual = days.count(day => day.verdict.is_unusual()).with_noun("day is", "days are")
+  broken = days.count(day => day.verdict == :broken).with_noun("day is", "days are")
+  [
+    "Visits from {date_name(days[0].date)} to {date_name(days[days.size - 1].date)}.",
+    describe_trend(days.filter_map(day => day.parts?.trend)),
+    "{unusual} unusual, and {broken} blank for broken tracking.",
+  ]
+}
+
+fn describe_trend(trend: [Count]) -> Text {
+  (first, last) = (trend[0], trend[trend.size - 1])
+  change = if first == last {
+    "is level at"
+  } else {
+    "{if last > first { "rose" } else { "fell" }} from {first.with_commas()} to"
+  }
+
+  "The trend {change} {last.with_noun("visit")} on a typical day in term."
+}
+
+// Says where there's too little data to trust the findings.
+pub fn cautions(days: [Day]) -> List<Text> {
+  var years_by_week = Map<Week, Set<Text>>()
+  for day in days {
+    if day.parts is not none {
+      years_by_week.get_or_insert(day.place.week, Set()).add(day.place.year)
+    }
+  }
+
+  var sentences = List<Text>()
+  thin = years_by_week.count((_, years) => years.size < years_to_outvote)
+  if thin > 0 {
+    sentences.push(
+      "{thin.with_noun("academic week was", "academic weeks were")} tracked in under three years, "
+        + "too few to tell an odd week from the rhythm."
+    )
+  }
+
+  unjudged = days.count(day => day.verdict == :unjudged)
+  if unjudged > 0 {
+    sentences.push("{unjudged.with_noun("day has", "days have")} too few like days to be judged.")
+  }
+
+  sentences
+}
+
+pub fn signed(number: Int) -> Text {
+  "{if number < 0 { "−" } else { "+" }}{number.abs().with_commas()}"
+}
+
+pub const weekday_names: [Str; 7] = ["Mon", "Tue", "Wed", "Thu", "Fri", "Sat", "Sun"]
+
+pub fn month_name(date: Date) -> Text { time.month_names[date.month - 1].first_bytes(3) }
+
+pub fn date_name(date: Date) -> Text { "{date.day} {month_name(date)} {date.year}" }
+
+pub fn day_name(date: Date) -> Text { "{weekday_names[date.weekday() - 1]} {date_name(date)}" }

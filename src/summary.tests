@@ -1,0 +1,27 @@
+import ./campus { analyzed, traffic }
+
+test "the unusual days are listed with what was expected of them" {
+  var counts = List.filled(70, 1000)
+  counts[58] = 2500
+  counts[60] = 0
+  counts[65] = 100
+  expect render(analyzed(counts + [1000])) == """
+    Visits from 1 Aug 2022 to 10 Oct 2022.
+    The trend is level at 1,000 visits on a typical day in term.
+    2 days are unusual, and 1 day is blank for broken tracking.
+    11 academic weeks were tracked in under three years, too few to tell an odd week from the rhythm.
+    1 day has too few like days to be judged.
+
+    date             visits  expected  surprise  when
+    Wed 28 Sep 2022   2,500     1,000    +1,500  Autumn week 1
+    Wed 5 Oct 2022      100     1,000      −900  Autumn week 2
+
+    """
+}
+
+test "a growing site that ends in a vacation is still said to grow" {
+  expect findings(analyzed(traffic()))[1].starts_with("The trend rose from")
+}
+
+expect describe_trend([1200, 900])
+  == "The trend fell from 1,200 to 900 visits on a typical day in term."
