@@ -6,22 +6,24 @@ import io
 import system
 import ./analysis
 import ./calendar
+import ./picture/picture
 import ./sheet { InputError }
 import ./spreadsheet
 import ./summary
 import ./tracking
 import ./visits
 
-type Format = csv | text
+type Format = svg | csv | text
 
 // Aligns a website's daily visits to the academic calendar, and splits them into trend, term
 // rhythm, weekday rhythm and surprises.
 data Options {
-  visits_file: cli.File,    // a CSV file with the columns date and visits
+  visits_file: cli.File,  // a CSV file with the columns date and visits
   calendar_file: cli.File,  // a CSV file with the columns year, kind, name, start and end
-  out: cli.File?,           // save to this file in place of printing
-  format: Format = :csv,    // what to make
-  keep_zeros: Bool,         // take 0 as a real count, and not as broken tracking
+  out: cli.File?,  // save to this file in place of printing
+  format: Format = :svg,  // what to make
+  title: Text = "Web traffic by academic week",  // the picture's heading
+  keep_zeros: Bool,  // take 0 as a real count, and not as broken tracking
 }
 
 Options is cli.Cli {
@@ -40,6 +42,7 @@ fn make_output(options: Options) -> Text {
 
   days = analysis.analyze(tracking.readings(log, dates.outages, options.keep_zeros), dates)
   match options.format {
+    :svg => picture.render(days, options.title)
     :csv => spreadsheet.render(days)
     :text => summary.render(days)
   }

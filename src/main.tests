@@ -30,10 +30,18 @@ fn refused(exit_code: u8, message: Str) -> CommandResult {
 
 test "the numbers are printed or saved" with scenarios {
   with_tool(() => {
-    expect run_command("v c") == CommandResult { stdout: expected_csv }
-    expect run_command("v c -o saved") == CommandResult {}
+    expect run_command("v c -f csv") == CommandResult { stdout: expected_csv }
+    expect run_command("v c -f csv -o saved") == CommandResult {}
     expect read_file("saved") == expected_csv
-    expect run_command("v c --keep-zeros").stdout.contains("week 1,,0,100,0,0,-100,unjudged")
+    expect run_command("v c -f csv --keep-zeros").stdout.contains("week 1,,0,100,0,0,-100,unjudged")
+  })
+}
+
+test "it makes a picture unless it's asked for something else" with scenarios {
+  with_tool(() => {
+    expect run_command("v c").stdout.starts_with("<svg ")
+    expect run_command("v c --title 'Arts & <Crafts>'").stdout.contains("Arts &amp; &lt;Crafts&gt;")
+    expect run_command("v c -f text").stdout.starts_with("Visits from 28 Sep 2025 to 1 Oct 2025.")
   })
 }
 

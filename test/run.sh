@@ -21,7 +21,7 @@ expect_text() {
 printf 'date,visits\n2025-09-29,100\n2025-09-30,\n' > visits.csv
 printf 'year,kind,name,start,end\n2025/26,term,Autumn,2025-09-29,2025-12-12\n' > calendar.csv
 
-expect_exit 0 "$PROGRAM" visits.csv calendar.csv -o parts.csv
+expect_exit 0 "$PROGRAM" visits.csv calendar.csv -f csv -o parts.csv
 expect_text parts.csv '2025-09-29,2025/26,Autumn week 1,,100,100,0,0,0,unjudged'
 expect_text parts.csv '2025-09-30,2025/26,Autumn week 1,,,,,,,broken'
 

@@ -1,0 +1,38 @@
+// The whole SVG picture, from top to bottom.
+import ../analysis { Day }
+import ../summary
+import ../weeks { Season }
+import ./canvas { Area, Canvas, Spot, left_edge, text_width }
+import ./stack
+
+pub fn render(days: [Day], title: Str) -> Text {
+  var page = Canvas.new()
+  page.write_line("title", 32.0, title)
+  page.bottom += 6.0
+  for finding in summary.findings(days) { page.write_line("lead", 21.0, finding) }
+  for caution in summary.cautions(days) { page.write_line("note", 19.0, caution) }
+  draw_key(edit page)
+  stack.draw(edit page, days)
+  page.to_svg(title)
+}
+
+fn draw_key(edit page: Canvas) {
+  page.bottom += 28.0
+  y = page.bottom
+  var x = left_edge
+  for season in Season.all {
+    page.rect(season.name, Area { x, y: y - 10.0, width: 12.0, height: 12.0 })
+    x = name_symbol(edit page, x, season.title)
+  }
+
+  page.dot("application", Spot { x: x + 8.0, y: y - 4.0 }, 3.5)
+  x = name_symbol(edit page, x, "Application date")
+  page.rect("broken", Area { x, y: y - 6.0, width: 12.0, height: 4.0 })
+  _ = name_symbol(edit page, x, "Broken tracking")
+}
+
+// Returns where the next symbol goes.
+fn name_symbol(edit page: Canvas, x: F64, name: Str) -> F64 {
+  page.text("note", x + 17.0, page.bottom, name)
+  x + text_width(name) + 36.0
+}

@@ -1,0 +1,94 @@
+// The visits and their four parts, one above the other. They share a scale, so the bars add up.
+import ../analysis { Day }
+import ../parts { Parts }
+import ../summary { signed }
+import ./canvas { Canvas, left_edge, px, right_edge }
+import ./scale { Axis }
+import ./timeline
+
+table Strip | class: Str       | heading: Str       | note: Str {
+  visits    | "visits"         | "Daily visits"     | "Point at a day for its exact parts"
+  trend     | "trend"          | "= Trend"          | "A typical day in term"
+  term      | "term-rhythm"    | "+ Term rhythm"    | "What the academic week and application dates add or take"
+  weekday   | "weekday-rhythm" | "+ Weekday rhythm" | "What the day of the week adds or takes"
+  surprise  | "surprise"       | "+ Surprises"      | "What the calendar doesn't explain"
+}
+
+const ceiling_height = 170.0
+
+fn Strip.value(self, parts: Parts) -> Int {
+  match self {
+    :visits => parts.visits
+    :trend => parts.trend
+    :term => parts.term
+    :weekday => parts.weekday
+    :surprise => parts.surprise
+  }
+}
+
+pub fn draw(edit page: Canvas, days: [Day]) {
+  timeline.draw_calendar(edit page, days)
+  top = page.bottom + 36.0
+  for strip in Strip.all {
+    page.write_heading(strip.heading, strip.note)
+    _ = draw_strip(edit page, days, strip)
+    if strip is :visits | :surprise { timeline.draw_dates(edit page, days) }
+  }
+
+  for at, day in days {
+    page.rect("day", scale.band(days, days[at..at + 1], top, page.bottom - top), describe(day))
+  }
+}
+
+pub fn describe(day: Day) -> Text {
+  when = "{summary.day_name(day.date)}, {day.place.title()}"
+  parts = day.parts else return "{when}: broken tracking"
+  "{when}: {parts.visits.with_commas()} visits = {parts.trend.with_commas()} trend "
+    + "{signed(parts.term)} term {signed(parts.weekday)} weekday {signed(parts.surprise)} surprise"
+}
+
+fn draw_strip(edit page: Canvas, days: [Day], strip: Strip) -> Axis {
+  values = days.map(day => day.parts.map(parts => strip.value(parts)))
+  var axis = Axis { zero: 0.0, height: ceiling_height, ceiling: scale.ceiling(days) }
+  var lowest = 0, highest = 0
+  for value in values {
+    visits = value else continue
+    lowest = min(lowest, visits)
+    highest = max(highest, min(visits, axis.ceiling))
+  }
+
+  top = page.bottom
+  axis.zero = top + 6.0 + axis.length(highest)
+  page.bottom = axis.y(lowest) + if lowest < 0 { 6.0 } else { 0.0 }
+
+  for run in days.chunks_by(day => day.place.week.phase.season) {
+    season = run[0].place.week.phase.season
+    if season == :vacation { continue }
+    page.rect("{season.name} wash", scale.band(days, run, top, page.bottom - top))
+  }
+
+  step = scale.round_step(axis.ceiling, 6)
+  for tick in lowest / step..=highest / step {
+    y = axis.y(tick * step)
+    page.horizontal(if tick == 0 { "axis" } else { "grid" }, y, left_edge, right_edge)
+    is_total = strip is :visits | :trend
+    name = if is_total or tick == 0 { (tick * step).with_commas() } else { signed(tick * step) }
+    page.text("tick end", left_edge - 6.0, y + 3.5, name)
+  }
+
+  page.path(strip.class, bars(days, values, axis))
+  axis
+}
+
+// A broken day has no bar, and nothing is drawn across it.
+fn bars(days: [Day], values: [Int?], axis: Axis) -> Text {
+  zero = px(axis.zero)
+  var steps = ""
+  for at, value in values {
+    visits = value else continue
+    (left, right) = (scale.day_start(days, at), scale.day_start(days, at + 1))
+    steps += "M{px(left)} {zero}V{px(axis.y(visits))}H{px(right)}V{zero}"
+  }
+
+  steps
+}
