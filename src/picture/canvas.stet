@@ -46,6 +46,10 @@ pub fn Canvas.vertical(edit self, class: Str, x: F64, from_y: F64, to_y: F64) {
   @path(class, "M{px(x)} {px(from_y)}V{px(to_y)}")
 }
 
+pub fn Canvas.arrowhead(edit self, class: Str, base: Spot) {
+  @path(class, "M{px(base.x)} {px(base.y)}h4l-4 -7l-4 7z")
+}
+
 pub fn Canvas.rect(edit self, class: Str, area: Area, tip: Str = "") {
   (x, y, w, h) = (px(area.x), px(area.y), px(area.width), px(area.height))
   @marks.push(

@@ -27,6 +27,10 @@ fn draw_key(edit page: Canvas) {
 
   page.dot("application", Spot { x: x + 8.0, y: y - 4.0 }, 3.5)
   x = name_symbol(edit page, x, "Application date")
+  page.dot("high", Spot { x: x + 8.0, y: y - 4.0 }, 3.0)
+  x = name_symbol(edit page, x, "Unusually high")
+  page.dot("low", Spot { x: x + 8.0, y: y - 4.0 }, 3.0)
+  x = name_symbol(edit page, x, "Unusually low")
   page.rect("broken", Area { x, y: y - 6.0, width: 12.0, height: 4.0 })
   _ = name_symbol(edit page, x, "Broken tracking")
 }

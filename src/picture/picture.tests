@@ -55,3 +55,20 @@ test "every strip has a bar for just the tracked days" {
     expect bars(svg, class).map(bar => bar.0) == tracked.map(at => left_edge + F64(at))
   }
 }
+
+test "just the unusual days are labeled, with their dates and exact surprise" {
+  var counts = List.filled(140, 1000)
+  counts[58] = 90_000
+  counts[65] = 100
+  counts[66] = 200
+  svg = render(analyzed(counts), "")
+  expect between(svg, "<text class='label", "<").map(label => "{label.cut('>').1 else ""}") == [
+    "28 Sep 2022: +89,000",
+    "Autumn week 1",
+    "5–6 Oct 2022: −1,700",
+    "2 days from Autumn week 2",
+  ]
+
+  // The spike runs off the top of the visits and of the surprises.
+  expect svg.count("<path class='overflow'") == 2
+}

@@ -2,7 +2,8 @@
 import ../analysis { Day }
 import ../parts { Parts }
 import ../summary { signed }
-import ./canvas { Canvas, left_edge, px, right_edge }
+import ./canvas { Canvas, Spot, left_edge, px, right_edge }
+import ./labels { Labels }
 import ./scale { Axis }
 import ./timeline
 
@@ -31,7 +32,12 @@ pub fn draw(edit page: Canvas, days: [Day]) {
   top = page.bottom + 36.0
   for strip in Strip.all {
     page.write_heading(strip.heading, strip.note)
-    _ = draw_strip(edit page, days, strip)
+    if strip == :surprise {
+      draw_surprises(edit page, days)
+    } else {
+      _ = draw_strip(edit page, days, strip)
+    }
+
     if strip is :visits | :surprise { timeline.draw_dates(edit page, days) }
   }
 
@@ -45,6 +51,16 @@ pub fn describe(day: Day) -> Text {
   parts = day.parts else return "{when}: broken tracking"
   "{when}: {parts.visits.with_commas()} visits = {parts.trend.with_commas()} trend "
     + "{signed(parts.term)} term {signed(parts.weekday)} weekday {signed(parts.surprise)} surprise"
+}
+
+fn draw_surprises(edit page: Canvas, days: [Day]) {
+  (above, below) = (Labels.new(days, :high), Labels.new(days, :low))
+  page.bottom += above.height()
+  top = page.bottom
+  axis = draw_strip(edit page, days, :surprise)
+  above.draw(edit page, days, axis, top)
+  below.draw(edit page, days, axis, page.bottom)
+  page.bottom += below.height()
 }
 
 fn draw_strip(edit page: Canvas, days: [Day], strip: Strip) -> Axis {
@@ -77,6 +93,12 @@ fn draw_strip(edit page: Canvas, days: [Day], strip: Strip) -> Axis {
   }
 
   page.path(strip.class, bars(days, values, axis))
+  for at, value in values {
+    if value is some(visits) and visits > axis.ceiling {
+      page.arrowhead("overflow", Spot { x: scale.day_middle(days, at), y: axis.y(visits) - 3.0 })
+    }
+  }
+
   axis
 }
 

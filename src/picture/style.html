@@ -15,13 +15,19 @@
   .exams { fill: #f7d89c }
   .vacation { fill: #e9ebee }
   .wash { opacity: 0.2 }
-  .application { fill: #b0397f }
+  .application { fill: #fff; stroke: #b0397f; stroke-width: 1.6 }
   .broken { fill: #27303b }
   .visits { fill: #526073 }
   .trend { fill: #5f93c0 }
   .term-rhythm { fill: #3a9c8b }
   .weekday-rhythm { fill: #8468b8 }
   .surprise { fill: #7b8592 }
+  .high { fill: #c8431b }
+  .high-line { stroke: #c8431b; stroke-width: 0.7 }
+  .low { fill: #1a5fd0 }
+  .low-line { stroke: #1a5fd0; stroke-width: 0.7 }
+  .label { stroke: #fff; stroke-width: 3; stroke-linejoin: round; paint-order: stroke }
+  .overflow { fill: #27303b }
   .day { fill: #27303b; fill-opacity: 0 }
   .day:hover { fill-opacity: 0.5 }
 </style>
