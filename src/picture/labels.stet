@@ -39,7 +39,11 @@ fn label_for(days: [Day], run: [Day]) -> Label {
   surprise = run.filter_map(day => day.parts?.surprise).sum()
   heading = "{timeline.date_range(run)}: {signed(surprise)}"
   place = run[0].place
-  detail = if run.size == 1 { place.title() } else { "{run.size} days from {place.week.title()}" }
+  detail = if run.size == 1 {
+    place.title()
+  } else {
+    "{run.size} days, starting {place.week.title()}"
+  }
 
   band = scale.band(days, run, 0.0, 0.0)
   x = band.x + band.width / 2.0

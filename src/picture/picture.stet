@@ -3,6 +3,7 @@ import ../analysis { Day }
 import ../summary
 import ../weeks { Season }
 import ./canvas { Area, Canvas, Spot, left_edge, text_width }
+import ./panels
 import ./stack
 
 pub fn render(days: [Day], title: Str) -> Text {
@@ -13,6 +14,7 @@ pub fn render(days: [Day], title: Str) -> Text {
   for caution in summary.cautions(days) { page.write_line("note", 19.0, caution) }
   draw_key(edit page)
   stack.draw(edit page, days)
+  panels.draw(edit page, days)
   page.to_svg(title)
 }
 

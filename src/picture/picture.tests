@@ -66,9 +66,9 @@ test "just the unusual days are labeled, with their dates and exact surprise" {
     "28 Sep 2022: +89,000",
     "Autumn week 1",
     "5–6 Oct 2022: −1,700",
-    "2 days from Autumn week 2",
+    "2 days, starting Autumn week 2",
   ]
 
-  // The spike runs off the top of the visits and of the surprises.
-  expect svg.count("<path class='overflow'") == 2
+  // The spike runs off the top of the visits, the surprises and its week's panel.
+  expect svg.count("<path class='overflow'") == 3
 }

@@ -28,6 +28,13 @@
   .low-line { stroke: #1a5fd0; stroke-width: 0.7 }
   .label { stroke: #fff; stroke-width: 3; stroke-linejoin: round; paint-order: stroke }
   .overflow { fill: #27303b }
+  .panel-title { font-size: 10.5px }
+  .year { fill: currentColor; stroke: currentColor; stroke-width: 1.1 }
+  .year-0 { color: #1c2530; stroke-width: 1.7 }
+  .year-1 { color: #2f9a88 }
+  .year-2 { color: #9b82cc }
+  .year-3 { color: #dbb25a }
+  .year-older { color: #c3c9d1 }
   .day { fill: #27303b; fill-opacity: 0 }
   .day:hover { fill-opacity: 0.5 }
 </style>
