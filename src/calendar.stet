@@ -23,9 +23,16 @@ pub fn parse(text: Str) -> Calendar {
   terms = parse_landmarks(rows, :term)
   if terms.is_empty() { fail InputError { message: "it lists no terms" } }
 
+  // Weeks are known by these names, so a term and its exams can't share one.
+  var exams = parse_landmarks(rows, :exam)
+  term_names = Set.of(terms.map(term => term.name))
+  for edit exam in exams {
+    if term_names.has(exam.name) { exam.name += " exams" }
+  }
+
   Calendar {
     terms,
-    exams: parse_landmarks(rows, :exam),
+    exams,
     applications: parse_landmarks(rows, :application),
     outages: rows.filter(row => parse_kind(row) == :broken).map(row => parse_outage(row)),
   }

@@ -25,6 +25,10 @@ test "exams, applications and outages may fall in a term" {
   expect dates.outages == [Outage { start: on("2025-11-05"), end: on("2025-11-05") }]
 }
 
+test "exams that are named after a term are told apart from it" {
+  expect parse(autumn + "2025/26,exam,Autumn,2025-12-15,2025-12-19").exams[0].name == "Autumn exams"
+}
+
 test "a calendar that can't be right is refused" {
   expect refusal("year,kind,name,start,end\n") == "it lists no terms"
   expect refusal(autumn + "2025/26,party,Ball,2025-12-01,")

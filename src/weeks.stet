@@ -10,13 +10,13 @@ pub table Season | title: Str {
 
 // How a week stands to the landmark that it's counted from.
 pub table Phase | season: Season {
-  before_term   | :vacation
+  before        | :vacation
   in_term       | :term
   in_exams      | :exams
-  after_term    | :vacation
+  after         | :vacation
 }
 
-// An academic week is the same in every year. Weeks before a term are counted backward from it.
+// An academic week is the same in every year. Weeks before a landmark are counted backward.
 pub data Week { landmark: Text, phase: Phase, number: Int }
 
 // `offset` is the number of days since the application date, so it's negative in the run-up.
@@ -42,8 +42,8 @@ pub fn Place.title(self) -> Text {
 pub fn Week.title(self) -> Text {
   match @phase {
     :in_term | :in_exams => "{@landmark} week {@number}"
-    :before_term => "{@number.with_noun("week")} before {@landmark}"
-    :after_term => "{@number.with_noun("week")} after {@landmark}"
+    :before => "{@number.with_noun("week")} before {@landmark}"
+    :after => "{@number.with_noun("week")} after {@landmark}"
   }
 }
 
@@ -59,36 +59,46 @@ pub fn ApplicationDay.title(self) -> Text {
 
 // Returns the academic year and the week. Exams come first, since they may fall in a term.
 fn find_week(dates: Calendar, date: Date) -> (Text, Week) {
-  if dates.exams.get(count_started(dates.exams, date) - 1) is some(exam)
-      and date <= last_day(exam) {
-    return week_of(exam, :in_exams, time.days_between(exam.start, date))
+  week_during(dates.exams, :in_exams, date)
+    else week_during(dates.terms, :in_term, date)
+    else vacation_week(dates, date)
+}
+
+fn week_during(periods: [Landmark], phase: Phase, date: Date) -> (Text, Week)? {
+  period = try periods.get(count_started(periods, date) - 1)
+  if date > last_day(period) { return none }
+  week_of(period, phase, time.days_between(period.start, date))
+}
+
+// A vacation's length varies, so the whole weeks of its second half are counted back from the term
+// or the exams that end it. Any extra days then fall in its quiet middle.
+fn vacation_week(dates: Calendar, date: Date) -> (Text, Week) {
+  var ended = List<Landmark>(), ahead = List<Landmark>()
+  for periods in [dates.terms[..], dates.exams[..]] {
+    started = count_started(periods, date)
+    ended.extend(periods[..started].last_items(1))
+    ahead.extend(periods[started..].first_items(1))
   }
 
-  started = count_started(dates.terms, date)
-  previous = dates.terms.get(started - 1) else return week_before(dates.terms[0], date)
-  term_end = last_day(previous)
-  if date <= term_end {
-    return week_of(previous, :in_term, time.days_between(previous.start, date))
-  }
-
-  // A vacation's length varies, so the whole weeks of its second half are counted back from the
-  // next term. Any extra days then fall in its quiet middle.
-  if dates.terms.get(started) is some(next) {
-    vacation_days = time.days_between(term_end, next.start) - 1
-    if time.days_between(date, next.start) <= vacation_days / 14 * 7 {
-      return week_before(next, date)
+  next = ahead.min_by(period => period.start)
+  previous = ended.max_by(period => last_day(period))
+    else return week_before(next else panic("a calendar has a term"), date)
+  if next is some(period) {
+    vacation_days = time.days_between(last_day(previous), period.start) - 1
+    if time.days_between(date, period.start) <= vacation_days / 14 * 7 {
+      return week_before(period, date)
     }
   }
 
-  week_of(previous, :after_term, time.days_between(term_end, date) - 1)
+  week_of(previous, :after, time.days_between(last_day(previous), date) - 1)
 }
 
 fn count_started(landmarks: [Landmark], date: Date) -> Int {
   landmarks.partition_point(landmark => landmark.start <= date)
 }
 
-fn week_before(term: Landmark, date: Date) -> (Text, Week) {
-  week_of(term, :before_term, time.days_between(date, term.start) - 1)
+fn week_before(period: Landmark, date: Date) -> (Text, Week) {
+  week_of(period, :before, time.days_between(date, period.start) - 1)
 }
 
 fn week_of(landmark: Landmark, phase: Phase, days_counted: Int) -> (Text, Week) {
@@ -96,7 +106,7 @@ fn week_of(landmark: Landmark, phase: Phase, days_counted: Int) -> (Text, Week) 
 }
 
 // A term or an exam period keeps the weekend that follows it, as far as its last week has room.
-pub fn last_day(period: Landmark) -> Date {
+fn last_day(period: Landmark) -> Date {
   var last = period.end
   while last.plus_days(1) is some(next)
       and is_weekend(next)
@@ -107,7 +117,7 @@ pub fn last_day(period: Landmark) -> Date {
   last
 }
 
-pub fn is_weekend(date: Date) -> Bool { date.weekday() >= 6 }
+fn is_weekend(date: Date) -> Bool { date.weekday() >= 6 }
 
 // A day that's near two application dates belongs to the nearer, or in a tie to the one ahead.
 fn find_application(dates: Calendar, date: Date) -> ApplicationDay? {

@@ -38,7 +38,16 @@ test "exams replace the term or vacation days that they fall on" {
   expect week_on("2025-11-05") == "Midterms week 1"
   expect week_on("2025-11-06") == "Autumn week 6"
   expect week_on("2026-05-17") == "Finals week 2"
-  expect week_on("2026-05-18") == "8 weeks after Spring"
+}
+
+test "the vacation weeks around exams move with them" {
+  expect week_on("2026-05-03") == "1 week before Finals"
+  expect week_on("2026-05-18") == "1 week after Finals"
+}
+
+test "a vacation is named after the term, if exams end with it" {
+  dates = calendar.parse(one_year + "\n2025/26,exam,Mocks,2025-12-08,2025-12-12")
+  expect place(dates, on("2025-12-15")).week.title() == "1 week after Autumn"
 }
 
 test "the weeks before a year's first term belong to that year" {

@@ -25,5 +25,5 @@ test "a broken day has no dot, and no line crosses it" {
   expect page.to_svg("").count("<path class='year") == 4 + key_lines
 }
 
-expect short_title(Week { landmark: "Undergraduate Semester 2", phase: :before_term, number: 3 })
+expect short_title(Week { landmark: "Undergraduate Semester 2", phase: :before, number: 3 })
   == "3 weeks before Under…ster 2"
