@@ -6,7 +6,7 @@ import ./polish { Observation }
 import ./sheet { InputError }
 import ./surprises { Evidence, Verdict }
 import ./tracking { Reading }
-import ./weeks { Place, Week }
+import ./weeks { ApplicationDay, Place, Week }
 
 // `parts` is none if tracking was broken that day.
 pub type Day {
@@ -74,12 +74,18 @@ fn observe(readings: [Reading], places: [Place]) -> List<Observation> {
 
 fn gather_evidence(observed: [Observation]) -> List<Evidence> {
   var by_week = Map<Week, Int>(), by_weekday = Map<Int, Int>()
+  var by_application_day = Map<ApplicationDay, Int>()
   for seen in observed {
     by_week.increment(seen.place.week)
     by_weekday.increment(seen.place.weekday)
+    if seen.place.application is some(near) { by_application_day.increment(near) }
   }
 
   observed.map(seen => {
-    Evidence { same_week: by_week[seen.place.week], same_weekday: by_weekday[seen.place.weekday] }
+    Evidence {
+      same_week: by_week[seen.place.week],
+      same_weekday: by_weekday[seen.place.weekday],
+      same_application_day: seen.place.application.map(near => by_application_day[near]),
+    }
   })
 }

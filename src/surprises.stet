@@ -6,8 +6,9 @@ pub type Verdict = usual | high | low | unjudged | broken
 
 pub fn Verdict.is_unusual(self) -> Bool { self is :high | :low }
 
-// How many tracked days, over all the years, share a day's academic week and its weekday.
-pub data Evidence { same_week: Int, same_weekday: Int }
+// How many tracked days, over all the years, share a day's academic week, its weekday, and its
+// distance from an application date if it's near one.
+pub data Evidence { same_week: Int, same_weekday: Int, same_application_day: Int? }
 
 // A surprise has to be this many standard deviations, which chance reaches once in many years.
 const deviations = 4
@@ -16,13 +17,17 @@ const deviations = 4
 // also from the luck in any small count, where 2 visits in place of 6 mean nothing.
 pub fn judge(day: Parts, evidence: Evidence, spread: Int) -> Verdict {
   claim result != :broken
-  claim (result == :unjudged) == (evidence.same_week < 3 or evidence.same_weekday < 6)
+  claim (result == :unjudged)
+    == (evidence.same_week < 3 or evidence.same_weekday < 6 or evidence.same_application_day == 1)
   claim if result == :high { day.visits > day.trend + day.term + day.weekday + 8 }
   claim if result == :low { day.visits < day.trend + day.term + day.weekday - 8 }
 
   if evidence.same_week < polish.min_days or evidence.same_weekday < polish.min_weeks {
     return :unjudged
   }
+
+  // Such a day is its own median, so it would look usual whatever happened on it.
+  if evidence.same_application_day == 1 { return :unjudged }
 
   is_beyond_noise = (level_of(day.visits) - level_of(day.expected())).abs() > deviations * spread
   luck = (deviations * deviations * (day.visits + day.expected()) / 2).isqrt()

@@ -59,3 +59,10 @@ test "a rush on the eve of term is a surprise only if it isn't a habit" {
   for eve in [55, 433, 783] { counts[eve] *= 3 }
   expect unusual(counts) == []
 }
+
+test "an application date that was seen only once isn't passed as usual" {
+  deadline = 185
+  var counts = traffic(days: 364)
+  counts[deadline] = 1
+  expect analyzed(counts)[deadline].verdict == :unjudged
+}
