@@ -28,7 +28,7 @@ pub const min_days = 3
 pub const min_weeks = 6
 
 // Growth is measured once the years have three weeks in common, so that one odd week can't set it.
-const min_like_days = 21
+pub const min_like_days = 21
 
 // One level is a hundredth of a percent.
 const levels_per_log = 10_000.0

@@ -2,6 +2,7 @@
 import time { Date }
 import unicode
 import ./analysis { Day }
+import ./polish
 import ./visits { Count }
 import ./weeks { Week }
 
@@ -61,6 +62,12 @@ pub fn cautions(days: [Day]) -> List<Text> {
   }
 
   var sentences = List<Text>()
+  if years_by_week.count((_, years) => years.size > 1) * 7 < polish.min_like_days {
+    sentences.push(
+      "Growth or decline can't be told from the term rhythm until a second year is tracked."
+    )
+  }
+
   thin = years_by_week.count((_, years) => years.size < years_to_outvote)
   if thin > 0 {
     sentences.push(

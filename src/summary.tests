@@ -9,6 +9,7 @@ test "the unusual days are listed with what was expected of them" {
     Visits from 1 Aug 2022 to 10 Oct 2022.
     The trend is level at 1,000 visits on a typical day in term.
     2 days are unusual, and 1 day is blank for broken tracking.
+    Growth or decline can't be told from the term rhythm until a second year is tracked.
     11 academic weeks were tracked in under three years, too few to tell an odd week from the rhythm.
     1 day has too few like days to be judged.
 
