@@ -79,7 +79,7 @@ fn draw_key(edit page: Canvas, latest_first: [Text]) {
 }
 
 fn ticks(axis: Axis) -> List<Int> {
-  step = scale.round_step(axis.ceiling, 3)
+  step = scale.round_step(axis.ceiling, 4)
   List.filled_by(axis.ceiling / step + 1, tick => tick * step)
 }
 

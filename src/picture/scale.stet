@@ -20,7 +20,7 @@ pub fn day_middle(days: [Day], at: Int) -> F64 {
 }
 
 // Returns the most visits that an axis shows. The trend and the rhythms always fit, but a spike
-// of more than twice their size is cut off, so that it can't flatten everything else.
+// that goes well above them is cut off, so that it can't flatten everything else.
 pub fn ceiling(days: [Day]) -> Int {
   var regular = 1, busiest = 0
   for day in days {
@@ -32,7 +32,7 @@ pub fn ceiling(days: [Day]) -> Int {
     busiest = max(busiest, parts.visits)
   }
 
-  busiest.clamp(regular, 2 * regular)
+  busiest.clamp(regular, regular + regular / 4)
 }
 
 // A vertical axis, on which `ceiling` visits are `height` above `zero`.

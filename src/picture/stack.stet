@@ -15,7 +15,7 @@ table Strip | class: Str       | heading: Str       | note: Str {
   surprise  | "surprise"       | "+ Surprises"      | "What the calendar doesn't explain"
 }
 
-const ceiling_height = 170.0
+const ceiling_height = 200.0
 
 fn Strip.value(self, parts: Parts) -> Int {
   match self {
@@ -83,7 +83,7 @@ fn draw_strip(edit page: Canvas, days: [Day], strip: Strip) -> Axis {
     page.rect("{season.name} wash", scale.band(days, run, top, page.bottom - top))
   }
 
-  step = scale.round_step(axis.ceiling, 6)
+  step = scale.round_step(axis.ceiling, 10)
   for tick in lowest / step..=highest / step {
     y = axis.y(tick * step)
     page.horizontal(if tick == 0 { "axis" } else { "grid" }, y, left_edge, right_edge)
