@@ -6,6 +6,7 @@ import ./polish { Observation }
 import ./sheet { InputError }
 import ./surprises { Evidence, Verdict }
 import ./tracking { Reading }
+import ./visits { VisitLog }
 import ./weeks { ApplicationDay, Place, Week }
 
 // `parts` is none if tracking was broken that day.
@@ -23,8 +24,19 @@ pub type Day {
       and (@verdict != :low or day.visits < day.trend + day.term + day.weekday - 8)
   }
 
-// The readings are for consecutive days.
-pub fn analyze(readings: [Reading], dates: Calendar) -> List<Day> {
+// Returns every day from the log's first to its last.
+pub fn analyze(log: VisitLog, dates: Calendar, keep_zeros: Bool) -> List<Day> {
+  // The ends are checked even if they're blank, since a mistyped year would stretch the timeline.
+  for date in log.counts.keys() + [log.first, log.last] {
+    if weeks.place(dates, date).week.is_off_calendar() {
+      fail InputError { message: "the calendar has no term within half a year of {date}" }
+    }
+  }
+
+  split_days(tracking.readings(log, dates.outages, keep_zeros), dates)
+}
+
+fn split_days(readings: [Reading], dates: Calendar) -> List<Day> {
   // Every day keeps its date and its count, and is blank just if it has no count.
   claim if succeeds {
     result.size == readings.size and every at in 0..readings.size {
@@ -57,12 +69,8 @@ pub fn analyze(readings: [Reading], dates: Calendar) -> List<Day> {
 fn observe(readings: [Reading], places: [Place]) -> List<Observation> {
   var observed = List<Observation>()
   for at, reading in readings {
-    visits = reading.visits else continue
-    if places[at].week.is_off_calendar() {
-      fail InputError { message: "the calendar has no term within half a year of {reading.date}" }
-    }
-
-    observed.push(Observation { day: reading.date.day_number(), place: places[at], visits })
+    count = reading.visits else continue
+    observed.push(Observation { day: reading.date.day_number(), place: places[at], visits: count })
   }
 
   if observed.is_empty() {

@@ -4,7 +4,6 @@ import random
 import ./analysis { Day }
 import ./calendar
 import ./helpers { day }
-import ./tracking
 import ./visits
 
 // Days since the first of August 2022, a Monday. From year to year, terms move by up to four weeks.
@@ -71,5 +70,5 @@ pub fn visits_csv(counts: [Int]) -> Text {
 pub fn analyzed(counts: [Int], more_dates: Str = "", keep_zeros: Bool = false) -> List<Day> {
   dates = calendar.parse(calendar_csv() + more_dates)
   log = visits.parse(visits_csv(counts))
-  analysis.analyze(tracking.readings(log, dates.outages, keep_zeros), dates)
+  analysis.analyze(log, dates, keep_zeros)
 }

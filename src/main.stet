@@ -10,7 +10,6 @@ import ./picture/picture
 import ./sheet { InputError }
 import ./spreadsheet
 import ./summary
-import ./tracking
 import ./visits
 
 type Format = svg | csv | text
@@ -40,7 +39,7 @@ fn make_output(options: Options) -> Text {
   log = visits.parse(visits_text) catch e { fail in_file(options.visits_file, e) }
   dates = calendar.parse(calendar_text) catch e { fail in_file(options.calendar_file, e) }
 
-  days = analysis.analyze(tracking.readings(log, dates.outages, options.keep_zeros), dates)
+  days = analysis.analyze(log, dates, options.keep_zeros)
   match options.format {
     :svg => picture.render(days, options.title)
     :csv => spreadsheet.render(days)

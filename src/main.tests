@@ -56,6 +56,14 @@ test "each failure has its message and its exit code" with scenarios {
   })
 }
 
+test "a mistyped year is refused, even on a blank day" with scenarios {
+  with_tool(() => {
+    write_file("v", visits_csv + "2205-10-02,\n")
+    expect run_command("v c")
+      == refused(1, "the calendar has no term within half a year of 2205-10-02")
+  })
+}
+
 test "a damaged input is read or refused, and never crashes" (
   is_calendar: Bool,
   position: u16,
