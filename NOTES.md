@@ -3,6 +3,8 @@
 ## Open questions
 - Is a count of 0 broken tracking? Analytics exports write 0 for a day when the tag was missing, so
   it's taken as broken. A small site with real empty days can pass `--keep-zeros`.
+- Should a very low count be guessed to be broken tracking? It isn't, since that could hide a real
+  drop. It's labeled as unusual until the calendar lists it as broken.
 
 ## Rules that must always hold
 1. The parts that I'm shown for a day add back up to its exact visit count.
@@ -11,3 +13,25 @@
 4. A day with broken tracking never pulls the trend down, whatever the counter said.
 5. A vacation, an exam period or a deadline that moved is no surprise.
 6. A real spike or drop is labeled, and doesn't bend the trend.
+
+## Other rules
+- Weeks are blocks of seven days from a term's or an exam period's first day. The last one keeps the
+  weekend after it, if it has room. Exams replace any term days that they fall on.
+- A vacation's first half is counted from the term or exams before it, and its second half back from
+  those after it. So an academic year begins in the middle of a vacation.
+- An application date covers the 7 days before it and the 2 after, and its effect is part of the term
+  rhythm. A day that's near two belongs to the nearer.
+- Names are matched without regard to case. Exams that share a term's name get "exams" added.
+- The trend is a typical day in term, so vacations have a negative term rhythm.
+- Term, exams and vacation each get their own weekday rhythm once they have six weeks of data. A day
+  that stands out in the same way every year, like the eve of term, joins the weekday rhythm.
+- A day is "unjudged", and never unusual, if its academic week has under 3 tracked days, its weekday
+  under 6, or its distance from an application date was seen only once.
+- On a small site, an unusual day also has to stand out from the luck in a small count.
+- Public holidays aren't known, so one can be labeled as a surprise.
+- Consecutive days that are unusual in the same direction share a label, with their total.
+- The strips share one scale. A spike far above the rhythms is cut off and marked with an arrowhead.
+- `NA`, `N/A` and `-` count as blank. Rows may be in any order, and other columns are ignored.
+- These are refused: a date listed twice, a count that isn't a whole number from 0 to a trillion,
+  overlapping terms or overlapping exams, a name used twice for one kind in a year, visits more than
+  27 weeks from any term or exams, no tracked day at all, and an `--out` that's one of the inputs.
