@@ -26,6 +26,16 @@ pub type Day {
 
 // Returns every day from the log's first to its last.
 pub fn analyze(log: VisitLog, dates: Calendar, keep_zeros: Bool) -> List<Day> {
+  claim if succeeds {
+    every day in result {
+      if tracking.is_broken(log, dates.outages, keep_zeros, day.date) {
+        day.parts is none
+      } else {
+        day.parts?.visits == log.counts.get(day.date)
+      }
+    }
+  }
+
   // The ends are checked even if they're blank, since a mistyped year would stretch the timeline.
   for date in log.counts.keys() + [log.first, log.last] {
     if weeks.place(dates, date).week.is_off_calendar() {

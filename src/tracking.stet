@@ -6,7 +6,7 @@ import ./visits { Count, VisitLog }
 // `visits` is none if tracking was broken that day.
 pub data Reading { date: Date, visits: Count? }
 
-spec fn is_broken(log: VisitLog, outages: [Outage], keep_zeros: Bool, date: Date) -> Bool {
+pub spec fn is_broken(log: VisitLog, outages: [Outage], keep_zeros: Bool, date: Date) -> Bool {
   not log.counts.has(date)
     or (log.counts.get(date) == 0 and not keep_zeros)
     or any outage in outages { outage.start <= date <= outage.end }
