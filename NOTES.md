@@ -23,8 +23,9 @@
   rhythm. A day that's near two belongs to the nearer.
 - Names are matched without regard to case. Exams that share a term's name get "exams" added.
 - The trend is a typical day in term, so vacations have a negative term rhythm.
-- Term, exams and vacation each get their own weekday rhythm once they have six weeks of data. A day
-  that stands out in the same way every year, like the eve of term, joins the weekday rhythm.
+- Term, exams and vacation each get their own weekday rhythm once they have three weeks of data, and
+  share the site's until then. A day that stands out in the same way every year, like the eve of
+  term, joins the weekday rhythm.
 - A day is "unjudged", and never unusual, if its academic week has under 3 tracked days, its weekday
   under 6, or its distance from an application date was seen only once.
 - On a small site, an unusual day also has to stand out from the luck in a small count.

@@ -6,56 +6,85 @@ import ./calendar
 import ./helpers { day }
 import ./visits
 
-// Days since the first of August 2022, a Monday. From year to year, terms move by up to four weeks.
-const autumn_starts = [56, 434, 784, 1141]
-const spring_starts = [175, 532, 917, 1253]
-const finals_starts = [287, 637, 1022, 1379]
-const deadlines = [185, 550, 898, 1270]
-const term_days = 77
-const finals_days = 21
+// Dates are counted in days since the first of August 2022, a Monday.
+data Period { start: Int, days: Int }
+
+pub type Campus {
+  autumns: List<Period>,
+  springs: List<Period>,
+  finals: List<Period>,
+  deadlines: List<Int>,
+}
+
+fn periods(starts: [Int], lengths: [Int]) -> List<Period> {
+  List.filled_by(starts.size, year => Period { start: starts[year], days: lengths[year] })
+}
+
+// From year to year, terms move by up to four weeks, but always run for 11 from a Monday.
+const regular = Campus {
+  autumns: periods([56, 434, 784, 1141, 1512], [77; 5]),
+  springs: periods([175, 532, 917, 1253], [77; 4]),
+  finals: periods([287, 637, 1022, 1379], [21; 4]),
+  deadlines: [185, 550, 898, 1270],
+}
+
+// Here they start on other weekdays too, and differ in length. Only the last year has Autumn week
+// 12, and the second has most of Spring week 11. The deadline is in Spring week 2 in all but one.
+pub const uneven = Campus {
+  autumns: periods([58, 434, 787, 1141, 1512], [75, 70, 74, 84, 77]),
+  springs: periods([175, 532, 918, 1253], [72, 77, 69, 67]),
+  finals: periods([289, 637, 1026, 1379], [19, 14, 17, 21]),
+  deadlines: [184, 555, 927, 1262],
+}
 
 pub const four_years = 1456
 
-pub fn calendar_csv() -> Text {
+pub fn calendar_csv(campus: Campus = regular) -> Text {
   var text = "year,kind,name,start,end\n"
   for year in 0..4 {
-    text += period_row("Y{year},term,Autumn", autumn_starts[year], term_days)
-    text += period_row("Y{year},term,Spring", spring_starts[year], term_days)
-    text += period_row("Y{year},exam,Finals", finals_starts[year], finals_days)
-    text += "Y{year},application,Deadline,{day(deadlines[year])},\n"
+    text += period_row("Y{year},term,Autumn", campus.autumns[year])
+    text += period_row("Y{year},term,Spring", campus.springs[year])
+    text += period_row("Y{year},exam,Finals", campus.finals[year])
+    text += "Y{year},application,Deadline,{day(campus.deadlines[year])},\n"
   }
 
-  text + period_row("Y4,term,Autumn", 1512, term_days)
+  text + period_row("Y4,term,Autumn", campus.autumns[4])
 }
 
-fn period_row(first_cells: Str, start: Int, days: Int) -> Text {
-  "{first_cells},{day(start)},{day(start + days - 1)}\n"
+fn period_row(first_cells: Str, period: Period) -> Text {
+  "{first_cells},{day(period.start)},{day(period.start + period.days - 1)}\n"
 }
 
-fn days_into(starts: [Int], days: Int, today: Int) -> Int? {
-  today - try starts.first_where(start => start <= today < start + days)
+fn days_into(years: [Period], today: Int) -> Int? {
+  period = try years.first_where(year => year.start <= today < year.start + year.days)
+  today - period.start
 }
 
 // Terms start busy and fade. Weekends are quiet, but less so in exams.
-fn rhythm(today: Int) -> F64 {
+fn rhythm(campus: Campus, today: Int) -> F64 {
   is_weekend = today % 7 >= 5
-  if days_into(finals_starts, finals_days, today) is not none {
+  if days_into(campus.finals, today) is not none {
     return if is_weekend { 1.2 } else { 1.5 }
   }
 
-  in_term =
-    days_into(autumn_starts, term_days, today) else days_into(spring_starts, term_days, today)
+  in_term = days_into(campus.autumns, today) else days_into(campus.springs, today)
   season = if in_term is some(days) { 1.4 - 0.04 * F64(days / 7) } else { 0.45 }
+  deadlines = campus.deadlines
   rush = if deadlines.has(today) { 2.5 } else if deadlines.has(today + 1) { 1.7 } else { 1.0 }
   season * rush * if is_weekend { 0.5 } else { 1.0 }
 }
 
 // The site grows by a tenth each year. `noise` is the most that chance adds or takes, as a share.
-pub fn traffic(days: Int = four_years, noise: F64 = 0.0, seed: u64 = 1) -> List<Int> {
+pub fn traffic(
+  days: Int = four_years,
+  noise: F64 = 0.0,
+  seed: u64 = 1,
+  campus: Campus = regular,
+) -> List<Int> {
   var rng = random.new(seed)
   List.filled_by(days, today => {
     chance = 1.0 + noise * (rng.float() + rng.float() - 1.0)
-    (1000.0 * 1.1.pow(F64(today) / 365.0) * rhythm(today) * chance).round().to_int()
+    (1000.0 * 1.1.pow(F64(today) / 365.0) * rhythm(campus, today) * chance).round().to_int()
       else panic("the traffic is finite")
   })
 }
@@ -67,8 +96,13 @@ pub fn visits_csv(counts: [Int]) -> Text {
 }
 
 // `more_dates` are extra rows for the calendar.
-pub fn analyzed(counts: [Int], more_dates: Str = "", keep_zeros: Bool = false) -> List<Day> {
-  dates = calendar.parse(calendar_csv() + more_dates)
+pub fn analyzed(
+  counts: [Int],
+  more_dates: Str = "",
+  keep_zeros: Bool = false,
+  campus: Campus = regular,
+) -> List<Day> {
+  dates = calendar.parse(calendar_csv(campus) + more_dates)
   log = visits.parse(visits_csv(counts))
   analysis.analyze(log, dates, keep_zeros)
 }

@@ -24,7 +24,7 @@ const rounds = 10
 // With fewer days than this, a median can't outvote a surprise.
 pub const min_days = 3
 
-// A weekday rhythm is trusted once it has been seen this often. A season then gets its own.
+// A weekday rhythm is trusted once it has been seen this often.
 pub const min_weeks = 6
 
 // Growth is measured once the years have three weeks in common, so that one odd week can't set it.
@@ -49,7 +49,7 @@ pub fn fit(observed: [Observation]) -> List<Levels> {
   academic_weeks = groups(observed, 1, place => some(place.week))
   weekdays = groups(observed, min_days, place => some(place.weekday))
   season_weekdays =
-    groups(observed, min_weeks, place => some((place.week.phase.season, place.weekday)))
+    groups(observed, min_days, place => some((place.week.phase.season, place.weekday)))
   like_days = groups(observed, 2, place => some((place.week, place.weekday)))
   application_days = groups(observed, 1, place => place.application)
   term_weeks = groups(observed, 1, place => if is_in_term(place) { some(place.week) } else { none })

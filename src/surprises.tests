@@ -1,5 +1,5 @@
 import time
-import ./campus { analyzed, four_years, traffic }
+import ./campus { analyzed, four_years, traffic, uneven }
 import ./helpers
 
 // Returns the position and the verdict of each unusual day.
@@ -12,6 +12,26 @@ fn unusual(counts: [Int]) -> List<(Int, Verdict)> {
 test "vacations, exams and deadlines that moved are no surprise" {
   counts = traffic(days: each(728, 1092, four_years), noise: each(0.0, 0.15), seed: each(1, 2, 3))
   expect unusual(counts) == []
+}
+
+fn alarms_on_uneven_campus(days: Int, noise: F64, seed: u64) -> Int {
+  counts = traffic(days, noise, seed, uneven)
+  analyzed(counts, campus: uneven).count(day => day.verdict.is_unusual())
+}
+
+test "nor are terms that change their length or their first weekday" {
+  expect alarms_on_uneven_campus(each(364, 728, 1092, four_years), 0.0, 1) == 0
+}
+
+// Luck alone can put a day four deviations from its few like days, so this counts over many sites.
+test "in noisy traffic, such terms raise at most one false alarm in ten years" {
+  years = each(1, 2, 4)
+  alarms = List.filled_by(40 / years, seed => alarms_on_uneven_campus(364 * years, 0.15, u64(seed)))
+  expect alarms.sum() <= 4
+}
+
+test "the busy weekends of the first year's exams are no surprise" {
+  expect unusual(traffic(days: 364, noise: each(0.0, 0.15))) == []
 }
 
 test "a real spike or drop is found, and blamed on no other day" {
