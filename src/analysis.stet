@@ -99,11 +99,13 @@ fn gather_evidence(observed: [Observation]) -> List<Evidence> {
     if seen.place.application is some(near) { by_application_day.increment(near) }
   }
 
+  deciding_years = polish.deciding_years(observed)
   observed.map(seen => {
     Evidence {
       same_week: by_week[seen.place.week],
       same_weekday: by_weekday[seen.place.weekday],
       same_application_day: seen.place.application.map(near => by_application_day[near]),
+      year_decides_week: deciding_years.get(seen.place.week) == seen.place.year,
     }
   })
 }

@@ -6,7 +6,7 @@
 import ./medians { Point, median }
 import ./trend
 import ./visits { Count, max_count }
-import ./weeks { Place }
+import ./weeks { Place, Week }
 
 // A tracked day. Broken days have no Observation, so nothing here can see them.
 pub data Observation { day: Int, place: Place, visits: Count }
@@ -112,12 +112,29 @@ fn sweep(edit levels: [Levels], group: Group, rhythm: Rhythm) {
   explain(edit levels, group, rhythm, median_residual(levels, group))
 }
 
+fn sweep_week(edit levels: [Levels], observed: [Observation], week: Group) {
+  explain(edit levels, week, :term, median_residual(levels, voters(observed, week)))
+}
+
 // A week is measured on its days away from application dates, where it has enough. Otherwise it
 // would expect a deadline's rush even in a year when the deadline has moved.
-fn sweep_week(edit levels: [Levels], observed: [Observation], week: Group) {
+fn voters(observed: [Observation], week: Group) -> Group {
   calm = week.filter(at => observed[at].place.application is none)
-  effect = median_residual(levels, if calm.size >= min_days { calm } else { week })
-  explain(edit levels, week, :term, effect)
+  if calm.size >= min_days { calm } else { week }
+}
+
+// Returns the weeks whose median is decided by a single year, each with that year. Whatever
+// happened to such a week in that year is taken for its rhythm.
+pub fn deciding_years(observed: [Observation]) -> Map<Week, Text> {
+  var deciders = Map<Week, Text>()
+  for week in groups(observed, 1, place => some(place.week)) {
+    days = voters(observed, week)
+    for year, its_days in days.group_by(at => observed[at].place.year) {
+      if its_days.size * 2 > days.size { deciders[observed[week[0]].place.week] = year }
+    }
+  }
+
+  deciders
 }
 
 // A day that stands out in the same way every year, like the Sunday before term, is part of the

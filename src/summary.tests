@@ -11,7 +11,7 @@ test "the unusual days are listed with what was expected of them" {
     2 days are unusual, and 1 day is blank for broken tracking.
     Growth or decline can't be told from the term rhythm until a second year is tracked.
     11 academic weeks were tracked in under three years, too few to tell an odd week from the rhythm.
-    1 day has too few like days to be judged.
+    68 days have too few like days to be judged.
 
     date             visits  expected  surprise  when
     Wed 28 Sep 2022   2,500     1,000    +1,500  Autumn week 1

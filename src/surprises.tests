@@ -68,8 +68,46 @@ test "a day isn't judged until its weekday and its week are known" {
   expect analyzed(traffic(days: 35)).all(day => day.verdict == :unjudged)
 
   var counts = traffic(days: 72)
-  counts[71] *= 10
-  expect analyzed(counts).last_items(3).map(day => day.verdict) == [:usual, :unjudged, :unjudged]
+  for at in 69..72 { counts[at] *= 10 }
+  expect analyzed(counts).last_items(3).map(day => day.verdict) == [:high, :unjudged, :unjudged]
+}
+
+const lone_week = 1141 + 77
+
+test "a slump in a week that only one year has isn't passed as usual" {
+  var counts = traffic(noise: 0.15, campus: uneven)
+  for at in lone_week..lone_week + 7 { counts[at] /= 10 }
+  days = analyzed(counts, campus: uneven)[lone_week - 1..lone_week + 8]
+  expect days[1].place.week.title() == "Autumn week 12"
+  expect days.map(day => day.verdict) == [:usual] + List.filled(7, Verdict.unjudged) + [:usual]
+}
+
+test "a day can still stand out from such a week" {
+  var counts = traffic(noise: 0.15, campus: uneven)
+  counts[lone_week + 1] *= 3
+  counts[lone_week + 3] /= 3
+  days = analyzed(counts, campus: uneven)[lone_week..lone_week + 5]
+  expect days.map(day => day.verdict) == [:unjudged, :high, :unjudged, :low, :unjudged]
+}
+
+// The second year is the only one whose Spring week 2 is clear of the deadline.
+test "whichever week of a year slumps or soars, none of its days is passed as usual" {
+  set_time_limit(120s)
+  healthy = traffic(noise: 0.15, campus: uneven)
+  places = analyzed(healthy, campus: uneven).map(day => day.place)
+  all_weeks = Set.of(places.filter(place => place.year == "Y1").map(place => place.week)).keys()
+  for turn, week in all_weeks {
+    hit = List
+      .filled_by(places.size, at => at)
+      .filter(at => places[at].year == "Y1" and places[at].week == week)
+    var counts = copy healthy
+    for at in hit {
+      counts[at] = if turn % 2 == 0 { counts[at] / 10 } else { counts[at] * 10 }
+    }
+
+    days = analyzed(counts, campus: uneven)
+    expect hit.filter(at => days[at].verdict == :usual).map(at => places[at].title()) == []
+  }
 }
 
 test "a rush on the eve of term is a surprise only if it isn't a habit" {
