@@ -28,9 +28,10 @@
   term, joins the weekday rhythm.
 - A day is "unjudged", and never unusual, if its academic week has under 3 tracked days, its weekday
   under 6, or its distance from an application date was seen only once.
-- A day is also "unjudged" in place of "usual" if its own year supplies most of the days that its
-  week is measured on, since a slump of that whole week would pass for rhythm. It can still be
-  unusual, by standing out from the rest of the week. So with one year of data, no day is "usual".
+- A week is measured on its days away from application dates, if it has 3. Where those come from
+  under three years, the days of a year that supplies most of them are "unjudged" in place of
+  "usual", since a slump of that whole week would pass for rhythm. They can still be unusual, by
+  standing out from the rest of the week. So with one year of data, no day is "usual".
 - On a small site, an unusual day also has to stand out from the luck in a small count.
 - Public holidays aren't known, so one can be labeled as a surprise.
 - Consecutive days that are unusual in the same direction share a label, with their total.

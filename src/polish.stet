@@ -24,6 +24,9 @@ const rounds = 10
 // With fewer days than this, a median can't outvote a surprise.
 pub const min_days = 3
 
+// With fewer years than this, a median can't tell which year was the odd one.
+pub const years_to_outvote = 3
+
 // A weekday rhythm is trusted once it has been seen this often.
 pub const min_weeks = 6
 
@@ -47,6 +50,7 @@ pub fn fit(observed: [Observation]) -> List<Levels> {
   require observed.size > 0
 
   academic_weeks = groups(observed, 1, place => some(place.week))
+  electorates = academic_weeks.map(week => electorate_of(observed, week))
   weekdays = groups(observed, min_days, place => some(place.weekday))
   season_weekdays =
     groups(observed, min_days, place => some((place.week.phase.season, place.weekday)))
@@ -58,7 +62,7 @@ pub fn fit(observed: [Observation]) -> List<Levels> {
 
   var levels = first_guess(observed, like_days)
   for _ in 0..rounds {
-    for group in academic_weeks { sweep_week(edit levels, observed, group) }
+    for at, week in academic_weeks { sweep_week(edit levels, week, electorates[at]) }
     for group in weekdays { sweep(edit levels, group, :weekday) }
     for group in season_weekdays { sweep(edit levels, group, :weekday) }
     for group in application_days { sweep(edit levels, group, :term) }
@@ -112,15 +116,25 @@ fn sweep(edit levels: [Levels], group: Group, rhythm: Rhythm) {
   explain(edit levels, group, rhythm, median_residual(levels, group))
 }
 
-fn sweep_week(edit levels: [Levels], observed: [Observation], week: Group) {
-  explain(edit levels, week, :term, median_residual(levels, voters(observed, week)))
+fn sweep_week(edit levels: [Levels], week: Group, electorate: [Group]) {
+  votes = electorate.map(voters => median_residual(levels, voters))
+  explain(edit levels, week, :term, median(votes))
 }
 
-// A week is measured on its days away from application dates, where it has enough. Otherwise it
-// would expect a deadline's rush even in a year when the deadline has moved.
-fn voters(observed: [Observation], week: Group) -> Group {
+// Returns the days that a week is measured on, in groups that have one vote each.
+//
+// They're its days away from application dates, where it has enough. Otherwise it would expect a
+// deadline's rush even in a year when the deadline has moved. That can leave one year with most of
+// the days, and then the years vote in place of the days, if there are enough to outvote it.
+fn electorate_of(observed: [Observation], week: Group) -> List<Group> {
   calm = week.filter(at => observed[at].place.application is none)
-  if calm.size >= min_days { calm } else { week }
+  days = if calm.size >= min_days { calm } else { week }
+  years = days.group_by(at => observed[at].place.year).values()
+  if years.size >= years_to_outvote and years.any(year => year.size * 2 > days.size) {
+    return years
+  }
+
+  days.map(at => [at])
 }
 
 // Returns the weeks whose median is decided by a single year, each with that year. Whatever
@@ -128,9 +142,9 @@ fn voters(observed: [Observation], week: Group) -> Group {
 pub fn deciding_years(observed: [Observation]) -> Map<Week, Text> {
   var deciders = Map<Week, Text>()
   for week in groups(observed, 1, place => some(place.week)) {
-    days = voters(observed, week)
-    for year, its_days in days.group_by(at => observed[at].place.year) {
-      if its_days.size * 2 > days.size { deciders[observed[week[0]].place.week] = year }
+    electorate = electorate_of(observed, week)
+    for year, votes in electorate.group_by(voters => observed[voters[0]].place.year) {
+      if votes.size * 2 > electorate.size { deciders[observed[week[0]].place.week] = year }
     }
   }
 

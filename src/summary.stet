@@ -6,9 +6,6 @@ import ./polish
 import ./visits { Count }
 import ./weeks { Week }
 
-// With fewer years than this, a median can't tell which year was the odd one.
-const years_to_outvote = 3
-
 // Returns a few sentences, and a table of the unusual days.
 pub fn render(days: [Day]) -> Text {
   text = (findings(days) + cautions(days)).join("\n") + "\n"
@@ -68,7 +65,7 @@ pub fn cautions(days: [Day]) -> List<Text> {
     )
   }
 
-  thin = years_by_week.count((_, years) => years.size < years_to_outvote)
+  thin = years_by_week.count((_, years) => years.size < polish.years_to_outvote)
   if thin > 0 {
     sentences.push(
       "{thin.with_noun("academic week was", "academic weeks were")} tracked in under three years, "

@@ -91,6 +91,14 @@ test "a day can still stand out from such a week" {
 }
 
 // The second year is the only one whose Spring week 2 is clear of the deadline.
+test "a slump is found, and blamed on no other year, though a deadline hides most of their week" {
+  var counts = traffic(campus: uneven)
+  for at in 539..546 { counts[at] /= 10 }
+  found = analyzed(counts, campus: uneven).filter(day => day.verdict.is_unusual())
+  expect found.map(day => (day.date, day.verdict))
+    == List.filled_by(7, offset => (helpers.day(539 + offset), Verdict.low))
+}
+
 test "whichever week of a year slumps or soars, none of its days is passed as usual" {
   set_time_limit(120s)
   healthy = traffic(noise: 0.15, campus: uneven)
