@@ -36,14 +36,40 @@ pub fn analyze(log: VisitLog, dates: Calendar, keep_zeros: Bool) -> List<Day> {
     }
   }
 
-  // The ends are checked even if they're blank, since a mistyped year would stretch the timeline.
-  for date in log.counts.keys() + [log.first, log.last] {
-    if weeks.place(dates, date).week.is_off_calendar() {
-      fail InputError { message: "the calendar has no term within half a year of {date}" }
-    }
+  split_days(tracking.readings(log, dates.outages, keep_zeros), dates)
+}
+
+// What the counter said on broken days changes nothing in the answer, or in a refusal. It doesn't
+// even matter whether such a day was missing, blank, 0 or in an outage.
+pub proof fn broken_counts_change_nothing(
+  a: VisitLog,
+  b: VisitLog,
+  dates: Calendar,
+  keep_zeros: Bool,
+) {
+  require a.first == b.first and a.last == b.last
+  require every date: Date {
+    a.counts.get(date) == b.counts.get(date)
+      or (tracking.is_broken(a, dates.outages, keep_zeros, date)
+        and tracking.is_broken(b, dates.outages, keep_zeros, date))
   }
 
-  split_days(tracking.readings(log, dates.outages, keep_zeros), dates)
+  claim if outcome(a, dates, keep_zeros) returns for_a {
+    if outcome(b, dates, keep_zeros) returns for_b { for_a == for_b }
+  }
+
+  spec of_a = tracking.readings(a, dates.outages, keep_zeros)
+  spec of_b = tracking.readings(b, dates.outages, keep_zeros)
+  prove of_a.size == of_b.size
+  prove every at in 0..of_a.size { of_a[at].date == of_b[at].date }
+  prove every at in 0..of_a.size { of_a[at].visits == of_b[at].visits }
+  prove identical(of_a, of_b)
+}
+
+type Outcome = answered(List<Day>) | refused(InputError)
+
+fn outcome(log: VisitLog, dates: Calendar, keep_zeros: Bool) -> Outcome {
+  :answered(analyze(log, dates, keep_zeros) catch e { return :refused(e) })
 }
 
 fn split_days(readings: [Reading], dates: Calendar) -> List<Day> {
@@ -54,6 +80,7 @@ fn split_days(readings: [Reading], dates: Calendar) -> List<Day> {
     }
   }
 
+  refuse_off_calendar(readings, dates)
   places = readings.map(reading => weeks.place(dates, reading.date))
   observed = observe(readings, places)
   levels = polish.fit(observed)
@@ -74,6 +101,16 @@ fn split_days(readings: [Reading], dates: Calendar) -> List<Day> {
   }
 
   days
+}
+
+// The ends are checked even if they're blank, since a mistyped year would stretch the timeline.
+fn refuse_off_calendar(readings: [Reading], dates: Calendar) {
+  for at, reading in readings {
+    if reading.visits is none and 0 < at < readings.size - 1 { continue }
+    if weeks.place(dates, reading.date).week.is_off_calendar() {
+      fail InputError { message: "the calendar has no term within half a year of {reading.date}" }
+    }
+  }
 }
 
 fn observe(readings: [Reading], places: [Place]) -> List<Observation> {

@@ -20,6 +20,18 @@ test "what the counter said during an outage changes nothing" {
   expect analyzed(broken, outage(450, 520)) == analyzed(healthy, outage(450, 520))
 }
 
+test "nor does it matter in years that the calendar leaves out" {
+  later = "Y9,term,Autumn,{helpers.day(2500)},{helpers.day(2576)}\n"
+  dates = calendar.parse(campus.calendar_csv() + later + outage(1990, 2010))
+  ends = "date,visits\n{helpers.day(1512)},900\n{helpers.day(2500)},950\n"
+  row = each("{helpers.day(1980)},", "{helpers.day(1980)},0", "{helpers.day(2000)},7")
+  expect analyze(visits.parse(ends + row), dates, false)
+    == analyze(visits.parse(ends), dates, false)
+  expect analyze(visits.parse(ends + "{helpers.day(1980)},7"), dates, false) fails InputError {
+    message: "the calendar has no term within half a year of 2028-01-02",
+  }
+}
+
 test "months of zeros stay blank and leave the trend where it was" {
   healthy = analyzed(traffic())
   first = each(10, 430, 700, 1336)
