@@ -5,6 +5,10 @@
   it's taken as broken. A small site with real empty days can pass `--keep-zeros`.
 - Should a very low count be guessed to be broken tracking? It isn't, since that could hide a real
   drop. It's labeled as unusual until the calendar lists it as broken.
+- Does "never pull the trend down" allow the trend to move at all? It's taken to mean that a broken
+  day's count has no effect. The trend is still estimated from fewer days, so in noisy traffic a gap
+  of months moves it by a few percent, up or down. And if a gap hides the only sighting of a term
+  week, as it does in one year of data, "a typical day in term" is that of the other weeks.
 
 ## Rules that must always hold
 1. The parts that I'm shown for a day add back up to its exact visit count.

@@ -44,6 +44,42 @@ test "months of zeros stay blank and leave the trend where it was" {
   }
 }
 
+// Returns how far each tracked day's trend is above the one in `before`, as a share of it.
+fn trend_shifts(before: [Day], after: [Day]) -> List<F64> {
+  var shifts = List<F64>()
+  for at, day in after {
+    (some(found), some(earlier)) = (day.parts, before[at].parts) else continue
+    shifts.push(F64(found.trend) / F64(earlier.trend) - 1.0)
+  }
+
+  shifts
+}
+
+// The trend is an estimate, so any change to the days that it's made from moves it a little. The
+// harm would be a pull that's downward on the whole.
+test "in noisy traffic, months of zeros move the trend a little, and no more down than up" {
+  set_time_limit(120s)
+  var shifts = List<F64>()
+  for site in 0..24 {
+    var counts = traffic(noise: 0.2, seed: u64(site))
+    healthy = analyzed(counts)
+    for at in 56 * site..56 * site + 120 { counts[at] = 0 }
+    shifts.append(trend_shifts(healthy, analyzed(counts)))
+  }
+
+  expect shifts.all(shift => shift.abs() <= 0.06)
+  expect (shifts.sum() / F64(shifts.size)).abs() <= 0.005
+}
+
+test "a spike or a slump doesn't bend the trend, however far it goes" {
+  var counts = traffic(noise: 0.2)
+  healthy = analyzed(counts)
+  first = each(0, 800, campus.four_years - 7)
+  said = each(1, 1_000_000_000_000)
+  for at in first..first + each(1, 7) { counts[at] = said }
+  expect trend_shifts(healthy, analyzed(counts)).all(shift => shift.abs() <= 0.02)
+}
+
 test "there has to be something to align" {
   expect analyzed([0, 0]) fails InputError { message: "tracking was broken on every day" }
   expect analyzed(List.filled(1800, 5)) fails InputError {
