@@ -24,8 +24,26 @@ pub type Day {
       and (@verdict != :low or day.visits < day.trend + day.term + day.weekday - 8)
   }
 
-// Returns every day from the log's first to its last.
+// Some day was tracked, and the calendar reaches the first day, the last and each tracked one.
+pub spec fn can_be_analyzed(readings: [Reading], dates: Calendar) -> Bool {
+  readings.any(reading => reading.visits is not none) and every at in 0..readings.size {
+    (readings[at].visits is none and 0 < at < readings.size - 1)
+      or not weeks.place(dates, readings[at].date).week.is_off_calendar()
+  }
+}
+
 pub fn analyze(log: VisitLog, dates: Calendar, keep_zeros: Bool) -> List<Day> {
+  // No day is left out or repeated, and none that has a count falls outside the answer.
+  claim if succeeds { result.map(day => day.date) == log.first.through(log.last) }
+  claim if succeeds {
+    every date, _ in log.counts {
+      any day in result { day.date == date }
+    }
+  }
+
+  claim succeeds == can_be_analyzed(tracking.readings(log, dates.outages, keep_zeros), dates)
+
+  // Just the broken days are blank, and the others keep their counts.
   claim if succeeds {
     every day in result {
       if tracking.is_broken(log, dates.outages, keep_zeros, day.date) {
@@ -80,6 +98,8 @@ fn split_days(readings: [Reading], dates: Calendar) -> List<Day> {
     }
   }
 
+  claim succeeds == can_be_analyzed(readings, dates)
+
   refuse_off_calendar(readings, dates)
   places = readings.map(reading => weeks.place(dates, reading.date))
   observed = observe(readings, places)
@@ -114,6 +134,8 @@ fn refuse_off_calendar(readings: [Reading], dates: Calendar) {
 }
 
 fn observe(readings: [Reading], places: [Place]) -> List<Observation> {
+  claim succeeds == any reading in readings { reading.visits is not none }
+
   var observed = List<Observation>()
   for at, reading in readings {
     count = reading.visits else continue

@@ -8,11 +8,19 @@ pub const max_count = 1_000_000_000_000
 pub type Count = Int where 0 <= it <= max_count
 
 // A day between `first` and `last` that has no entry in `counts` wasn't recorded.
-pub data VisitLog { first: Date, last: Date, counts: Map<Date, Count> }
+pub type VisitLog {
+  pub readonly first: Date,
+  pub readonly last: Date,
+  pub readonly counts: Map<Date, Count>,
+}
+  claim @first <= @last
+  claim every date, _ in @counts { @first <= date <= @last }
 
 pub fn parse(text: Str) -> VisitLog {
   var dates = Set<Date>(), counts = Map<Date, Count>()
   for row in sheet.read_rows(text, ["date", "visits"]) {
+    invariant every counted, _ in counts { dates.has(counted) }
+
     date = row.date("date")
     if not dates.add(date) { fail row.error("{date} is listed twice") }
     if not is_blank(row.cell("visits")) { counts[date] = parse_count(row) }
