@@ -40,6 +40,7 @@
 - Public holidays aren't known, so one can be labeled as a surprise.
 - Consecutive days that are unusual in the same direction share a label, with their total.
 - The strips share one scale. A spike far above the rhythms is cut off and marked with an arrowhead.
+  Its surprise bar loses as much as its visits bar, so that they still add up. Its label is exact.
 - `NA`, `N/A` and `-` count as blank. Rows may be in any order, and other columns are ignored.
 - These are refused: a date listed twice, a count that isn't a whole number from 0 to a trillion,
   overlapping terms or overlapping exams, a name used twice for one kind in a year, a tracked, first or

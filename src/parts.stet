@@ -1,6 +1,6 @@
 // One day's visits, split into the whole numbers that every output shows.
 import ./polish { Levels, count_at }
-import ./visits { Count }
+import ./visits { Count, max_count }
 
 pub type Parts {
   pub readonly visits: Count,
@@ -13,6 +13,7 @@ pub type Parts {
 
   // Nobody is told to expect fewer than no visits.
   claim @trend + @term >= 0 and @trend + @term + @weekday >= 0
+  claim @trend + @term <= max_count and @trend + @term + @weekday <= max_count
 
 // The running totals are rounded, and not the parts, so that rounding can't lose a visit.
 pub fn split(count: Count, levels: Levels) -> Parts {
@@ -31,6 +32,18 @@ pub fn split(count: Count, levels: Levels) -> Parts {
 }
 
 pub fn Parts.expected(self) -> Int { @trend + @term + @weekday }
+
+// Returns the day as it's drawn on an axis that ends at `ceiling`. The surprise loses what the
+// visits do, so that the bars still add up.
+pub fn Parts.cut_off(self, ceiling: Int) -> Parts {
+  require ceiling >= 0
+
+  claim result.visits == min(@visits, ceiling)
+  claim result.trend == @trend and result.term == @term and result.weekday == @weekday
+
+  visits = min(@visits, ceiling)
+  Parts { ..self, visits, surprise: visits - @expected() }
+}
 
 test "a doubling and a halving become visits" {
   found =

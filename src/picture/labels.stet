@@ -66,7 +66,7 @@ pub fn Labels.draw(self, edit page: Canvas, days: [Day], axis: Axis, edge: F64) 
     if day.verdict == @verdict and day.parts is some(parts) {
       page.dot(
         @verdict.name,
-        Spot { x: scale.day_middle(days, at), y: axis.y(parts.surprise) },
+        Spot { x: scale.day_middle(days, at), y: axis.y(parts.cut_off(axis.ceiling).surprise) },
         3.0,
       )
     }

@@ -40,12 +40,46 @@ test "the numbers shown for each day add up to the count that was supplied" {
   }
 }
 
-test "the bars add up too" {
-  svg = render(analyzed(with_outage()), "")
+// A spike may be cut off in the visits alone, or be too tall even for the surprises.
+test "the bars add up too, even where a spike is cut off" {
+  (vacation_day, term_day) = (380, 1150)
+  var counts = with_outage()
+  if each(none, some(3000), some(20_000)) is some(spike) {
+    counts[each(vacation_day, term_day)] = spike
+  }
+
+  svg = render(analyzed(counts), "")
   strips = part_classes.map(class => bars(svg, class))
   for at, (_, height) in bars(svg, "visits") {
     expect (strips.sum(strip => strip[at].1) - height).abs() <= 0.05
   }
+}
+
+test "each strip shows its own part, on the same scale" {
+  days = analyzed(with_outage())
+  svg = render(days, "")
+  tracked = days.filter_map(day => day.parts)
+  per_visit = bars(svg, "visits")[0].1 / F64(tracked[0].visits)
+  for position, class in part_classes {
+    for at, (_, height) in bars(svg, class) {
+      day = tracked[at]
+      part = [day.trend, day.term, day.weekday, day.surprise][position]
+      expect (height - per_visit * F64(part)).abs() <= 0.05
+    }
+  }
+}
+
+test "a spike's dot and arrowhead are at the end of its shortened bar" {
+  var counts = List.filled(1170, 1000)
+  counts[500] = 2000
+  svg = render(analyzed(counts), "")
+  bar = between(between(svg, "<path class='surprise' d='", "'")[0], "M570.00 ", "H")[0]
+  (zero, some(top)) = bar.cut('V') else panic("a bar has two ends")
+
+  // The axis ends at 1,250 visits, and is 200 high.
+  expect (number(zero) - number(top) - 40.0).abs() <= 0.01
+  expect svg.contains("<circle class='high' cx='570.50' cy='{top}'")
+  expect svg.contains("<path class='overflow' d='M570.50 {canvas.px(number(top) - 3.0)}h")
 }
 
 test "every strip has a bar for just the tracked days" {

@@ -22,17 +22,23 @@ pub fn day_middle(days: [Day], at: Int) -> F64 {
 // Returns the most visits that an axis shows. The trend and the rhythms always fit, but a spike
 // that goes well above them is cut off, so that it can't flatten everything else.
 pub fn ceiling(days: [Day]) -> Int {
-  var regular = 1, busiest = 0
-  for day in days {
-    parts = day.parts else continue
-    for size in [parts.trend, parts.trend + parts.term, parts.expected()] {
-      regular = max(regular, size)
-    }
+  claim result >= 1 and every day in days { rhythms_fit(day, result) }
 
+  var regular = 1, busiest = 0
+  for at, day in days {
+    invariant regular >= 1 and every earlier in days[..at] { rhythms_fit(earlier, regular) }
+
+    parts = day.parts else continue
+    regular = max(max(regular, parts.trend), max(parts.trend + parts.term, parts.expected()))
     busiest = max(busiest, parts.visits)
   }
 
   busiest.clamp(regular, regular + regular / 4)
+}
+
+pub spec fn rhythms_fit(day: Day, limit: Int) -> Bool {
+  p = day.parts else return true
+  p.trend <= limit and p.trend + p.term <= limit and p.trend + p.term + p.weekday <= limit
 }
 
 // A vertical axis, on which `ceiling` visits are `height` above `zero`.

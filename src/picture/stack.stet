@@ -27,6 +27,29 @@ fn Strip.value(self, parts: Parts) -> Int {
   }
 }
 
+// Returns how many visits a day's bar stands for, or none if it has no bar.
+fn Strip.bar(self, day: Day, ceiling: Int) -> Int? {
+  proved require scale.rhythms_fit(day, ceiling)
+
+  claim (result is none) == (day.parts is none)
+
+  // No bar is so long that its axis would shorten it.
+  claim if result is some(length) { -ceiling <= length <= ceiling }
+
+  @value((try day.parts).cut_off(ceiling))
+}
+
+// A tracked day's four lower bars add up to its top one, which shows as many of its visits as fit.
+pub proof fn bars_add_up(day: Day, ceiling: Int) {
+  require ceiling >= 1 and scale.rhythms_fit(day, ceiling)
+
+  spec part_strips = [Strip.trend, :term, :weekday, :surprise]
+  claim if day.parts is some(parts) {
+    Strip.visits.bar(day, ceiling) == min(parts.visits, ceiling)
+      and part_strips.sum(strip => strip.bar(day, ceiling) else 0) == min(parts.visits, ceiling)
+  }
+}
+
 pub fn draw(edit page: Canvas, days: [Day]) {
   timeline.draw_calendar(edit page, days)
   top = page.bottom + 36.0
@@ -64,13 +87,13 @@ fn draw_surprises(edit page: Canvas, days: [Day]) {
 }
 
 fn draw_strip(edit page: Canvas, days: [Day], strip: Strip) -> Axis {
-  values = days.map(day => day.parts.map(parts => strip.value(parts)))
   var axis = Axis { zero: 0.0, height: ceiling_height, ceiling: scale.ceiling(days) }
+  values = days.map(day => strip.bar(day, axis.ceiling))
   var lowest = 0, highest = 0
   for value in values {
     visits = value else continue
     lowest = min(lowest, visits)
-    highest = max(highest, min(visits, axis.ceiling))
+    highest = max(highest, visits)
   }
 
   top = page.bottom
@@ -94,7 +117,7 @@ fn draw_strip(edit page: Canvas, days: [Day], strip: Strip) -> Axis {
 
   page.path(strip.class, bars(days, values, axis))
   for at, value in values {
-    if value is some(visits) and visits > axis.ceiling {
+    if value is some(visits) and days[at].parts is some(parts) and visits < strip.value(parts) {
       page.arrowhead("overflow", Spot { x: scale.day_middle(days, at), y: axis.y(visits) - 3.0 })
     }
   }
