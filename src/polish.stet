@@ -3,6 +3,8 @@
 //
 // A weekend costs a site a share of its visits, and not a fixed number of them. So the values here
 // are levels, or logarithms of counts, for which shares add up.
+part proofs/polish
+
 import ./medians { Point, median }
 import ./trend
 import ./visits { Count, max_count }
@@ -13,6 +15,23 @@ pub data Observation { day: Int, place: Place, visits: Count }
 
 // The parts of a day's level. `term` includes exams, vacations and application dates.
 pub data Levels { trend: Int = 0, term: Int = 0, weekday: Int = 0, residual: Int }
+
+pub spec fn Levels.total(self) -> Int { @trend + @term + @weekday + @residual }
+
+// Days have the same rhythms wherever they have the same place in the calendar, whatever the year.
+pub spec fn rhythms_agree(a: Place, of_a: Levels, b: Place, of_b: Levels) -> Bool {
+  a.week != b.week
+    or ((a.application != b.application or of_a.term == of_b.term)
+      and (a.weekday != b.weekday or of_a.weekday == of_b.weekday))
+}
+
+pub spec fn follows_calendar(levels: [Levels], observed: [Observation]) -> Bool {
+  levels.size == observed.size and every a in 0..levels.size {
+    every b in 0..levels.size {
+      rhythms_agree(observed[a].place, levels[a], observed[b].place, levels[b])
+    }
+  }
+}
 
 type Rhythm = term | weekday
 
@@ -49,6 +68,9 @@ pub fn count_at(level: Int) -> Count {
 pub fn fit(observed: [Observation]) -> List<Levels> {
   require observed.size > 0
 
+  claim follows_calendar(result, observed)
+  claim every at in 0..observed.size { result[at].total() == level_of(observed[at].visits) }
+
   academic_weeks = groups(observed, 1, place => some(place.week))
   electorates = academic_weeks.map(week => electorate_of(observed, week))
   weekdays = groups(observed, min_days, place => some(place.weekday))
@@ -61,17 +83,50 @@ pub fn fit(observed: [Observation]) -> List<Levels> {
     groups(observed, 1, place => if is_in_term(place) { some(place.weekday) } else { none })
 
   var levels = first_guess(observed, like_days)
+  spec guess = levels
+  prove every group in academic_weeks { can_share(observed, group, :term) }
+  prove every group in weekdays { can_share(observed, group, :weekday) }
+  prove every group in season_weekdays { can_share(observed, group, :weekday) }
+  prove every group in application_days { can_share(observed, group, :term) }
+  prove every group in like_days { can_share(observed, group, :weekday) }
   for _ in 0..rounds {
-    for at, week in academic_weeks { sweep_week(edit levels, week, electorates[at]) }
-    for group in weekdays { sweep(edit levels, group, :weekday) }
-    for group in season_weekdays { sweep(edit levels, group, :weekday) }
-    for group in application_days { sweep(edit levels, group, :term) }
+    invariant is_sound(levels, observed, guess)
+
+    for at, week in academic_weeks {
+      invariant is_sound(levels, observed, guess)
+
+      sweep_week(edit levels, week, electorates[at])
+    }
+
+    for group in weekdays {
+      invariant is_sound(levels, observed, guess)
+
+      sweep(edit levels, group, :weekday)
+    }
+
+    for group in season_weekdays {
+      invariant is_sound(levels, observed, guess)
+
+      sweep(edit levels, group, :weekday)
+    }
+
+    for group in application_days {
+      invariant is_sound(levels, observed, guess)
+
+      sweep(edit levels, group, :term)
+    }
+
     center_rhythms(edit levels, term_weeks, term_weekdays)
     refit_trend(edit levels, observed)
   }
 
   noise = spread(levels)
-  for group in like_days { sweep_habit(edit levels, group, noise) }
+  for group in like_days {
+    invariant is_sound(levels, observed, guess)
+
+    sweep_habit(edit levels, group, noise)
+  }
+
   levels
 }
 
@@ -87,6 +142,12 @@ pub fn spread(levels: [Levels]) -> Int {
 // The trend starts as a straight line, whose slope compares like days of different years. If it
 // started flat, the weeks would take the growth for a rhythm and never give it all back.
 fn first_guess(observed: [Observation], like_days: [Group]) -> List<Levels> {
+  claim result.size == observed.size and every at in 0..result.size {
+    result[at].term == 0
+      and result[at].weekday == 0
+      and result[at].total() == level_of(observed[at].visits)
+  }
+
   points = observed.map(seen => Point { day: seen.day, value: level_of(seen.visits) })
   slopes = like_days.map(group => medians.slope(group.map(at => points[at])))
   line = medians.line(points, if slopes.size >= min_like_days { median(slopes) } else { 0 })
@@ -99,14 +160,32 @@ fn first_guess(observed: [Observation], like_days: [Group]) -> List<Levels> {
 fn is_in_term(place: Place) -> Bool { place.week.phase == :in_term }
 
 // Gathers the observations that have the same key, and leaves out those that have none.
-fn groups<K: Key + Copy + Owned>(
+inline fn groups<K: Key + Copy + Owned>(
   observed: [Observation],
   min_size: Int,
   key: fn(Place) -> K?,
 ) -> List<Group> {
+  positions_by_key(observed.map(seen => key(seen.place)), min_size)
+}
+
+fn positions_by_key<K: Key + Copy + Owned>(keys: [K?], min_size: Int) -> List<Group> {
+  claim every group in result {
+    is_ascending(group) and every a in group {
+      0 <= a < keys.size and every b in 0..keys.size { group.has(b) == (keys[a] == keys[b]) }
+    }
+  }
+
   var by_key = Map<K, Group>()
-  for at, seen in observed {
-    if key(seen.place) is some(shared_key) { by_key.get_or_insert(shared_key, []).push(at) }
+  for at, key in keys {
+    invariant every listed, group in by_key {
+      is_ascending(group) and (every a in group { 0 <= a < at and keys[a] == listed })
+    }
+
+    invariant every b in 0..at {
+      if keys[b] is some(listed) { by_key.get(listed) is some(group) and group.has(b) }
+    }
+
+    if key is some(shared_key) { by_key.get_or_insert(shared_key, []).push(at) }
   }
 
   by_key.values().filter(group => group.size >= min_size)
@@ -166,7 +245,13 @@ fn median_residual(levels: [Levels], group: Group) -> Int {
 
 // Moves `effect` from the residual of each day in the group to one of its rhythms.
 fn explain(edit levels: [Levels], group: Group, rhythm: Rhythm, effect: Int) {
-  for at in group {
+  claim if is_ascending(group) { has_moved(levels, old levels, group, rhythm, effect) }
+
+  for done, at in group {
+    invariant if is_ascending(group) {
+      has_moved(levels, old levels, group[..done], rhythm, effect)
+    }
+
     edit day = levels[at]
     day.residual -= effect
     match rhythm {
@@ -180,6 +265,11 @@ fn explain(edit levels: [Levels], group: Group, rhythm: Rhythm, effect: Int) {
 // however often it was tracked, since otherwise an outage in busy weeks would lower the whole
 // trend.
 fn center_rhythms(edit levels: [Levels], term_weeks: [Group], term_weekdays: [Group]) {
+  claim has_same_totals(levels, old levels)
+  claim every observed: [Observation] {
+    if follows_calendar(old levels, observed) { follows_calendar(levels, observed) }
+  }
+
   if term_weeks.is_empty() { return }
   term = median(term_weeks.map(group => median(group.map(at => levels[at].term))))
   weekday = median(term_weekdays.map(group => median(group.map(at => levels[at].weekday))))
@@ -191,6 +281,9 @@ fn center_rhythms(edit levels: [Levels], term_weeks: [Group], term_weekdays: [Gr
 }
 
 fn refit_trend(edit levels: [Levels], observed: [Observation]) {
+  proved require follows_calendar(levels, observed)
+  claim follows_calendar(levels, observed) and has_same_totals(levels, old levels)
+
   without_rhythms = List.filled_by(observed.size, at => Point {
     day: observed[at].day,
     value: levels[at].trend + levels[at].residual,

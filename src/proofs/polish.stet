@@ -1,0 +1,52 @@
+// The terms in which the steps of the polish are proved.
+part of polish
+
+// What every step keeps: the rhythms follow the calendar, and no day's level is lost or changed.
+spec fn is_sound(levels: [Levels], observed: [Observation], guess: [Levels]) -> Bool {
+  follows_calendar(levels, observed) and has_same_totals(levels, guess)
+}
+
+spec fn has_same_totals(levels: [Levels], before: [Levels]) -> Bool {
+  levels.size == before.size
+    and every at in 0..levels.size { levels[at].total() == before[at].total() }
+}
+
+// A rhythm may be measured on a group only if that doesn't part days which have to share it.
+spec fn can_share(observed: [Observation], group: Group, rhythm: Rhythm) -> Bool {
+  is_ascending(group) and every a in group {
+    0 <= a < observed.size and every b in 0..observed.size {
+      group.has(b) or not must_share(observed[a].place, observed[b].place, rhythm)
+    }
+  }
+}
+
+spec fn must_share(a: Place, b: Place, rhythm: Rhythm) -> Bool {
+  a.week == b.week and match rhythm {
+    :term => a.application == b.application
+    :weekday => a.weekday == b.weekday
+  }
+}
+
+spec fn is_ascending(group: Group) -> Bool {
+  every a in 0..group.size {
+    every b in 0..a { group[b] < group[a] }
+  }
+}
+
+// `effect` went from the residual to `rhythm` on each of the `moved` days, and nothing else
+// changed.
+spec fn has_moved(
+  levels: [Levels],
+  before: [Levels],
+  moved: [Int],
+  rhythm: Rhythm,
+  effect: Int,
+) -> Bool {
+  levels.size == before.size and every at in 0..levels.size {
+    shift = if moved.has(at) { effect } else { 0 }
+    levels[at].trend == before[at].trend
+      and levels[at].residual == before[at].residual - shift
+      and levels[at].term == before[at].term + (if rhythm == :term { shift } else { 0 })
+      and levels[at].weekday == before[at].weekday + (if rhythm == :weekday { shift } else { 0 })
+  }
+}
