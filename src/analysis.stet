@@ -2,21 +2,23 @@
 import time { Date }
 import ./calendar { Calendar }
 import ./parts { Parts }
-import ./polish { Observation }
+import ./polish { Levels, Observation }
 import ./sheet { InputError }
 import ./surprises { Evidence, Verdict }
 import ./tracking { Reading }
 import ./visits { VisitLog }
 import ./weeks { ApplicationDay, Place, Week }
 
-// `parts` is none if tracking was broken that day.
+// `levels` and `parts` are none if tracking was broken that day.
 pub type Day {
   pub readonly date: Date,
   pub readonly place: Place,
+  pub readonly levels: Levels?,
   pub readonly parts: Parts?,
   pub readonly verdict: Verdict,
 }
-  claim (@verdict == :broken) == (@parts is none)
+  claim (@verdict == :broken) == (@parts is none) and (@levels is none) == (@parts is none)
+  claim if @parts is some(day) and @levels is some(fitted) { day.come_from(fitted) }
 
   // Nobody is alarmed by a day that its trend, term week and weekday explain to within 8 visits.
   claim if @parts is some(day) {
@@ -29,6 +31,17 @@ pub spec fn can_be_analyzed(readings: [Reading], dates: Calendar) -> Bool {
   readings.any(reading => reading.visits is not none) and every at in 0..readings.size {
     (readings[at].visits is none and 0 < at < readings.size - 1)
       or not weeks.place(dates, readings[at].date).week.is_off_calendar()
+  }
+}
+
+// Each day has the place that the calendar gives it, and shares its rhythms with the days like it.
+pub spec fn have_their_own_rhythms(days: [Day], dates: Calendar) -> Bool {
+  every a in days {
+    a.place == weeks.place(dates, a.date) and every b in days {
+      if a.levels is some(of_a) and b.levels is some(of_b) {
+        polish.rhythms_agree(a.place, of_a, b.place, of_b)
+      }
+    }
   }
 }
 
@@ -53,6 +66,8 @@ pub fn analyze(log: VisitLog, dates: Calendar, keep_zeros: Bool) -> List<Day> {
       }
     }
   }
+
+  claim if succeeds { have_their_own_rhythms(result, dates) }
 
   split_days(tracking.readings(log, dates.outages, keep_zeros), dates)
 }
@@ -90,33 +105,83 @@ fn outcome(log: VisitLog, dates: Calendar, keep_zeros: Bool) -> Outcome {
   :answered(analyze(log, dates, keep_zeros) catch e { return :refused(e) })
 }
 
+// Every day keeps its date and its count, and is blank just if it has no count.
+spec fn stand_for(days: [Day], readings: [Reading]) -> Bool {
+  days.size == readings.size and every at in 0..readings.size {
+    days[at].date == readings[at].date and days[at].parts?.visits == readings[at].visits
+  }
+}
+
 fn split_days(readings: [Reading], dates: Calendar) -> List<Day> {
-  // Every day keeps its date and its count, and is blank just if it has no count.
+  claim succeeds == can_be_analyzed(readings, dates)
   claim if succeeds {
-    result.size == readings.size and every at in 0..readings.size {
-      result[at].date == readings[at].date and result[at].parts?.visits == readings[at].visits
-    }
+    stand_for(result, readings) and have_their_own_rhythms(result, dates)
   }
 
-  claim succeeds == can_be_analyzed(readings, dates)
-
   refuse_off_calendar(readings, dates)
-  places = readings.map(reading => weeks.place(dates, reading.date))
-  observed = observe(readings, places)
+  tracked = readings.filter(reading => reading.visits is not none)
+  if tracked.is_empty() {
+    fail InputError { message: "tracking was broken on every day" }
+  }
+
+  with_blanks(split_tracked(tracked, dates), readings, dates)
+}
+
+fn split_tracked(tracked: [Reading], dates: Calendar) -> List<Day> {
+  claim stand_for(result, tracked) and have_their_own_rhythms(result, dates)
+
+  observed = tracked.map(reading => Observation {
+    day: reading.date.day_number(),
+    place: weeks.place(dates, reading.date),
+    visits: reading.visits else panic("the day was tracked"),
+  })
+
   levels = polish.fit(observed)
   spread = polish.spread(levels)
   evidence = gather_evidence(observed)
+  List.filled_by(observed.size, at => {
+    split = parts.split(observed[at].visits, levels[at])
+    verdict = surprises.judge(split, evidence[at], spread)
+    Day {
+      date: tracked[at].date,
+      place: observed[at].place,
+      levels: levels[at],
+      parts: split,
+      verdict,
+    }
+  })
+}
 
-  var days = List<Day>(), tracked = 0
+// Puts the broken days back among the tracked ones.
+fn with_blanks(tracked: [Day], readings: [Reading], dates: Calendar) -> List<Day> {
+  proved require stand_for(tracked, readings.filter(reading => reading.visits is not none))
+
+  claim stand_for(result, readings)
+  claim every day in tracked { result.has(day) }
+  claim every day in result {
+    tracked.has(day) or (day.parts is none and day.place == weeks.place(dates, day.date))
+  }
+
+  var days = List<Day>(), next = 0
   for at, reading in readings {
-    (date, place) = (reading.date, places[at])
-    if reading.visits is some(count) {
-      split = parts.split(count, levels[tracked])
-      verdict = surprises.judge(split, evidence[tracked], spread)
-      days.push(Day { date, place, parts: split, verdict })
-      tracked += 1
+    invariant next == readings[..at].count(earlier => earlier.visits is not none)
+    invariant stand_for(days, readings[..at])
+    invariant every day in tracked[..next] { days.has(day) }
+    invariant every day in days {
+      tracked.has(day) or (day.parts is none and day.place == weeks.place(dates, day.date))
+    }
+
+    if reading.visits is not none {
+      spec believed = readings.filter(each => each.visits is not none)
+      prove believed
+        == readings[..at].filter(each => each.visits is not none)
+          + readings[at..].filter(each => each.visits is not none)
+      prove next < believed.size and believed[next] == reading
+      days.push(tracked[next])
+      next += 1
     } else {
-      days.push(Day { date, place, parts: none, verdict: :broken })
+      place = weeks.place(dates, reading.date)
+      days.push(Day { date: reading.date, place, levels: none, parts: none, verdict: :broken })
     }
   }
 
@@ -131,22 +196,6 @@ fn refuse_off_calendar(readings: [Reading], dates: Calendar) {
       fail InputError { message: "the calendar has no term within half a year of {reading.date}" }
     }
   }
-}
-
-fn observe(readings: [Reading], places: [Place]) -> List<Observation> {
-  claim succeeds == any reading in readings { reading.visits is not none }
-
-  var observed = List<Observation>()
-  for at, reading in readings {
-    count = reading.visits else continue
-    observed.push(Observation { day: reading.date.day_number(), place: places[at], visits: count })
-  }
-
-  if observed.is_empty() {
-    fail InputError { message: "tracking was broken on every day" }
-  }
-
-  observed
 }
 
 fn gather_evidence(observed: [Observation]) -> List<Evidence> {

@@ -15,9 +15,23 @@ pub type Parts {
   claim @trend + @term >= 0 and @trend + @term + @weekday >= 0
   claim @trend + @term <= max_count and @trend + @term + @weekday <= max_count
 
+// Whether these are the levels that were fitted to this very count, turned into visits.
+pub spec fn Parts.come_from(self, levels: Levels) -> Bool {
+  opaque
+  levels.add_up_to(@visits)
+    and is_count_at(@trend, levels.trend)
+    and is_count_at(@trend + @term, levels.trend + levels.term)
+    and is_count_at(@trend + @term + @weekday, levels.trend + levels.term + levels.weekday)
+}
+
+spec fn is_count_at(count: Int, level: Int) -> Bool {
+  Int.min_value() <= level <= Int.max_value() and count == count_at(level)
+}
+
 // The running totals are rounded, and not the parts, so that rounding can't lose a visit.
 pub fn split(count: Count, levels: Levels) -> Parts {
   claim result.visits == count
+  claim if levels.add_up_to(count) { result.come_from(levels) }
 
   trend = count_at(levels.trend)
   with_term = count_at(levels.trend + levels.term)

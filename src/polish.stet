@@ -16,7 +16,11 @@ pub data Observation { day: Int, place: Place, visits: Count }
 // The parts of a day's level. `term` includes exams, vacations and application dates.
 pub data Levels { trend: Int = 0, term: Int = 0, weekday: Int = 0, residual: Int }
 
-pub spec fn Levels.total(self) -> Int { @trend + @term + @weekday + @residual }
+spec fn Levels.total(self) -> Int { @trend + @term + @weekday + @residual }
+
+pub spec fn Levels.add_up_to(self, count: Count) -> Bool {
+  checked_level_of(count) is some(level) and @total() == level
+}
 
 // Days have the same rhythms wherever they have the same place in the calendar, whatever the year.
 pub spec fn rhythms_agree(a: Place, of_a: Levels, b: Place, of_b: Levels) -> Bool {
@@ -56,7 +60,12 @@ pub const min_like_days = 21
 const levels_per_log = 10_000.0
 
 pub fn level_of(count: Count) -> Int {
-  (F64(count + 1).ln() * levels_per_log).round().to_int() else panic("a count's logarithm is small")
+  checked_level_of(count) else panic("a count's logarithm is small")
+}
+
+// A type's claim can only call a function that doesn't panic, and proofs can't see into `ln`.
+fn checked_level_of(count: Count) -> Int? {
+  (F64(count + 1).ln() * levels_per_log).round().to_int()
 }
 
 // A fit to wild data can overshoot what a count can be. Its nearest count is then the best guess.
@@ -69,7 +78,7 @@ pub fn fit(observed: [Observation]) -> List<Levels> {
   require observed.size > 0
 
   claim follows_calendar(result, observed)
-  claim every at in 0..observed.size { result[at].total() == level_of(observed[at].visits) }
+  claim every at in 0..observed.size { result[at].add_up_to(observed[at].visits) }
 
   academic_weeks = groups(observed, 1, place => some(place.week))
   electorates = academic_weeks.map(week => electorate_of(observed, week))
@@ -143,9 +152,7 @@ pub fn spread(levels: [Levels]) -> Int {
 // started flat, the weeks would take the growth for a rhythm and never give it all back.
 fn first_guess(observed: [Observation], like_days: [Group]) -> List<Levels> {
   claim result.size == observed.size and every at in 0..result.size {
-    result[at].term == 0
-      and result[at].weekday == 0
-      and result[at].total() == level_of(observed[at].visits)
+    result[at].term == 0 and result[at].weekday == 0 and result[at].add_up_to(observed[at].visits)
   }
 
   points = observed.map(seen => Point { day: seen.day, value: level_of(seen.visits) })
