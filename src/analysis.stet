@@ -2,7 +2,7 @@
 import time { Date }
 import ./calendar { Calendar }
 import ./parts { Parts }
-import ./polish { Levels, Observation }
+import ./polish { Fit, Levels, Observation }
 import ./sheet { InputError }
 import ./surprises { Evidence, Verdict }
 import ./tracking { Reading }
@@ -45,6 +45,21 @@ pub spec fn have_their_own_rhythms(days: [Day], dates: Calendar) -> Bool {
   }
 }
 
+// What happens every year is no surprise. If a day is called high or low, and its week and weekday
+// were tracked on other dates, then at least one of those isn't called the same.
+pub spec fn no_alarm_is_yearly(days: [Day]) -> Bool {
+  every day in days {
+    if day.verdict.is_unusual()
+        and any other in days { other.date != day.date and is_tracked_like(other, day) } {
+      any other in days { is_tracked_like(other, day) and other.verdict != day.verdict }
+    }
+  }
+}
+
+pub spec fn is_tracked_like(other: Day, day: Day) -> Bool {
+  other.parts is not none and other.place.is_like(day.place)
+}
+
 pub fn analyze(log: VisitLog, dates: Calendar, keep_zeros: Bool) -> List<Day> {
   // No day is left out or repeated, and none that has a count falls outside the answer.
   claim if succeeds { result.map(day => day.date) == log.first.through(log.last) }
@@ -68,6 +83,8 @@ pub fn analyze(log: VisitLog, dates: Calendar, keep_zeros: Bool) -> List<Day> {
   }
 
   claim if succeeds { have_their_own_rhythms(result, dates) }
+
+  claim if succeeds { no_alarm_is_yearly(result) }
 
   split_days(tracking.readings(log, dates.outages, keep_zeros), dates)
 }
@@ -118,6 +135,8 @@ fn split_days(readings: [Reading], dates: Calendar) -> List<Day> {
     stand_for(result, readings) and have_their_own_rhythms(result, dates)
   }
 
+  claim if succeeds { no_alarm_is_yearly(result) }
+
   refuse_off_calendar(readings, dates)
   tracked = readings.filter(reading => reading.visits is not none)
   if tracked.is_empty() {
@@ -130,18 +149,19 @@ fn split_days(readings: [Reading], dates: Calendar) -> List<Day> {
 fn split_tracked(tracked: [Reading], dates: Calendar) -> List<Day> {
   claim stand_for(result, tracked) and have_their_own_rhythms(result, dates)
 
+  claim no_alarm_is_yearly(result)
+
   observed = tracked.map(reading => Observation {
     day: reading.date.day_number(),
     place: weeks.place(dates, reading.date),
     visits: reading.visits else panic("the day was tracked"),
   })
 
-  levels = polish.fit(observed)
-  spread = polish.spread(levels)
+  Fit { levels, noise } = polish.fit(observed)
   evidence = gather_evidence(observed)
   List.filled_by(observed.size, at => {
     split = parts.split(observed[at].visits, levels[at])
-    verdict = surprises.judge(split, evidence[at], spread)
+    verdict = surprises.judge(split, levels[at].residual, evidence[at], noise)
     Day {
       date: tracked[at].date,
       place: observed[at].place,

@@ -16,6 +16,9 @@ pub data Observation { day: Int, place: Place, visits: Count }
 // The parts of a day's level. `term` includes exams, vacations and application dates.
 pub data Levels { trend: Int = 0, term: Int = 0, weekday: Int = 0, residual: Int }
 
+// `noise` is how far an ordinary day strays from what's expected of it, as a standard deviation.
+pub data Fit { levels: List<Levels>, noise: Int }
+
 spec fn Levels.total(self) -> Int { @trend + @term + @weekday + @residual }
 
 pub spec fn Levels.add_up_to(self, count: Count) -> Bool {
@@ -33,6 +36,22 @@ pub spec fn follows_calendar(levels: [Levels], observed: [Observation]) -> Bool 
   levels.size == observed.size and every a in 0..levels.size {
     every b in 0..levels.size {
       rhythms_agree(observed[a].place, levels[a], observed[b].place, levels[b])
+    }
+  }
+}
+
+// Wherever a week and a weekday were seen together more than once, those days aren't all left more
+// than twice the noise above what's expected of them, nor all as far below.
+pub spec fn leaves_no_habit(found: Fit, observed: [Observation]) -> Bool {
+  found.levels.size == observed.size and every a in 0..observed.size {
+    place = observed[a].place
+    if any b in 0..observed.size { b != a and observed[b].place.is_like(place) } {
+      (any b in 0..observed.size {
+        observed[b].place.is_like(place) and found.levels[b].residual <= 2 * found.noise
+      })
+        and any b in 0..observed.size {
+          observed[b].place.is_like(place) and found.levels[b].residual >= -2 * found.noise
+        }
     }
   }
 }
@@ -74,11 +93,12 @@ pub fn count_at(level: Int) -> Count {
 }
 
 // Returns the parts of each observation. They're in order, with at most one for each day.
-pub fn fit(observed: [Observation]) -> List<Levels> {
+pub fn fit(observed: [Observation]) -> Fit {
   require observed.size > 0
 
-  claim follows_calendar(result, observed)
-  claim every at in 0..observed.size { result[at].add_up_to(observed[at].visits) }
+  claim follows_calendar(result.levels, observed)
+  claim every at in 0..observed.size { result.levels[at].add_up_to(observed[at].visits) }
+  claim result.noise >= 0 and leaves_no_habit(result, observed)
 
   academic_weeks = groups(observed, 1, place => some(place.week))
   electorates = academic_weeks.map(week => electorate_of(observed, week))
@@ -130,19 +150,23 @@ pub fn fit(observed: [Observation]) -> List<Levels> {
   }
 
   noise = spread(levels)
-  for group in like_days {
+  prove every group in like_days { is_like_days(observed, group) }
+  for done, group in like_days {
     invariant is_sound(levels, observed, guess)
+    invariant every earlier in like_days[..done] { is_settled(levels, earlier, noise) }
 
     sweep_habit(edit levels, group, noise)
   }
 
-  levels
+  Fit { levels, noise }
 }
 
 // Estimates the residuals' standard deviation from the upper quartile of their sizes, which is 1.15
 // deviations in normal noise. Their median would be too low, since a polish leaves many at zero.
-pub fn spread(levels: [Levels]) -> Int {
+fn spread(levels: [Levels]) -> Int {
   require levels.size > 0
+
+  claim result >= 0
 
   sizes = levels.map(day => day.residual.abs()).sorted()
   sizes[sizes.size * 3 / 4] * 100 / 115
@@ -176,6 +200,14 @@ inline fn groups<K: Key + Copy + Owned>(
 }
 
 fn positions_by_key<K: Key + Copy + Owned>(keys: [K?], min_size: Int) -> List<Group> {
+  claim every a in 0..keys.size {
+    every b in 0..keys.size {
+      if min_size <= 2 and a != b and keys[a] is not none and keys[a] == keys[b] {
+        any group in result { group.has(a) }
+      }
+    }
+  }
+
   claim every group in result {
     is_ascending(group) and every a in group {
       0 <= a < keys.size and every b in 0..keys.size { group.has(b) == (keys[a] == keys[b]) }
@@ -240,6 +272,11 @@ pub fn deciding_years(observed: [Observation]) -> Map<Week, Text> {
 // A day that stands out in the same way every year, like the Sunday before term, is part of the
 // rhythm. With so few years to go by, a smaller effect would only be noise.
 fn sweep_habit(edit levels: [Levels], like_days: Group, noise: Int) {
+  proved require is_ascending(like_days) and noise >= 0
+
+  claim is_settled(levels, like_days, noise)
+  claim any effect: Int { has_moved(levels, old levels, like_days, :weekday, effect) }
+
   effect = median_residual(levels, like_days)
   if effect.abs() > 2 * noise and like_days.all(at => levels[at].residual.sign() == effect.sign()) {
     explain(edit levels, like_days, :weekday, effect)

@@ -6,7 +6,7 @@ fn fit_campus(counts: [Int]) -> List<Levels> {
   dates = calendar.parse(campus.calendar_csv())
   fit(List.filled_by(counts.size, day => {
     Observation { day, place: weeks.place(dates, helpers.day(day)), visits: counts[day] }
-  }))
+  })).levels
 }
 
 const one_percent = 100

@@ -1,6 +1,6 @@
 // Decides which days are still surprising once the trend and the rhythms are allowed for.
 import ./parts { Parts }
-import ./polish { level_of }
+import ./polish
 
 pub type Verdict = usual | high | low | unjudged | broken
 
@@ -18,20 +18,29 @@ pub data Evidence {
 // A surprise has to be this many standard deviations, which chance reaches once in many years.
 const deviations = 4
 
-// `spread` is the site's day-to-day noise, as a level. A surprise has to stand out from that, and
-// also from the luck in any small count, where 2 visits in place of 6 mean nothing.
-pub fn judge(day: Parts, evidence: Evidence, spread: Int) -> Verdict {
+// `residual` is the day's surprise as a level, and `noise` is the site's. A surprise has to stand
+// out from that, and also from the luck in any small count, where 2 visits in place of 6 mean
+// nothing.
+pub fn judge(day: Parts, residual: Int, evidence: Evidence, noise: Int) -> Verdict {
   claim result != :broken
-  claim if evidence.same_week < 3
-      or evidence.same_weekday < 6
-      or evidence.same_application_day == 1 {
+
+  spec has_few_like_days =
+    evidence.same_week < 3 or evidence.same_weekday < 6 or evidence.same_application_day == 1
+  claim if has_few_like_days {
     result == :unjudged
   } else {
     result != if evidence.year_decides_week { Verdict.usual } else { Verdict.unjudged }
   }
 
-  claim if result == :high { day.visits > day.trend + day.term + day.weekday + 8 }
-  claim if result == :low { day.visits < day.trend + day.term + day.weekday - 8 }
+  spec expected = day.trend + day.term + day.weekday
+  claim if result == :high { day.visits > expected + 8 and residual > 4 * noise }
+  claim if result == :low { day.visits < expected - 8 and residual < -4 * noise }
+
+  // A day that's beyond both the noise and the luck is never passed over.
+  claim if not has_few_like_days and day.surprise * day.surprise > 8 * (day.visits + expected) {
+    (result == :high) == (day.visits > expected and residual > 4 * noise)
+      and (result == :low) == (day.visits < expected and residual < -4 * noise)
+  }
 
   if evidence.same_week < polish.min_days or evidence.same_weekday < polish.min_weeks {
     return :unjudged
@@ -40,11 +49,9 @@ pub fn judge(day: Parts, evidence: Evidence, spread: Int) -> Verdict {
   // Such a day is its own median, so it would look usual whatever happened on it.
   if evidence.same_application_day == 1 { return :unjudged }
 
-  is_beyond_noise = (level_of(day.visits) - level_of(day.expected())).abs() > deviations * spread
   luck = (deviations * deviations * (day.visits + day.expected()) / 2).isqrt()
-  if is_beyond_noise and day.surprise.abs() > luck {
-    return if day.surprise > 0 { :high } else { :low }
-  }
+  if residual > deviations * noise and day.surprise > luck { return :high }
+  if residual < -deviations * noise and day.surprise < -luck { return :low }
 
   // The day is in line with its week, but the whole week could have slumped unseen.
   if evidence.year_decides_week { :unjudged } else { :usual }

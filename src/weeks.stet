@@ -35,6 +35,10 @@ pub fn place(dates: Calendar, date: Date) -> Place {
   Place { year, week, weekday: date.weekday(), application: find_application(dates, date) }
 }
 
+pub spec fn Place.is_like(self, other: Place) -> Bool {
+  @week == other.week and @weekday == other.weekday
+}
+
 pub fn Place.title(self) -> Text {
   if @application is some(near) { "{@week.title()}, {near.title()}" } else { @week.title() }
 }
