@@ -8,13 +8,24 @@ pub data Landmark { year: Text, name: Text, start: Date, end: Date }
 
 pub data Outage { start: Date, end: Date }
 
-// The landmarks are in order of date. No two terms overlap, and no two exam periods do.
+pub spec fn are_in_order(landmarks: [Landmark]) -> Bool {
+  every later in 0..landmarks.size {
+    every earlier in 0..later { landmarks[earlier].start <= landmarks[later].start }
+  }
+}
+
+// Each period ends before the next one starts.
+pub spec fn are_apart(periods: [Landmark]) -> Bool {
+  are_in_order(periods) and every at in 1..periods.size { periods[at - 1].end < periods[at].start }
+}
+
 pub type Calendar {
   pub readonly terms: List<Landmark>,
   pub readonly exams: List<Landmark>,
   pub readonly applications: List<Landmark>,
   pub readonly outages: List<Outage>,
 } where terms.size > 0
+  claim are_apart(@terms) and are_apart(@exams) and are_in_order(@applications)
 
 type Kind = term | exam | application | broken
 
@@ -58,6 +69,10 @@ fn parse_outage(row: Row) -> Outage {
 }
 
 fn parse_landmarks(rows: [Row], kind: Kind) -> List<Landmark> {
+  claim if succeeds {
+    if kind == :application { are_in_order(result) } else { are_apart(result) }
+  }
+
   var landmarks = List<Landmark>(), listed = Set<(Text, Text)>(), spellings = Map<Text, Text>()
   for row in rows {
     if parse_kind(row) != kind { continue }

@@ -31,8 +31,50 @@ const aftermath_days = 2
 const max_vacation_week = 27
 
 pub fn place(dates: Calendar, date: Date) -> Place {
+  claim result.weekday == date.weekday()
+
+  // A day's week is counted from the start of its own exams or term, wherever those have moved.
+  claim every exam in dates.exams {
+    if exam.start <= date <= exam.end {
+      result.is_counted_from(exam, :in_exams, time.days_between(exam.start, date))
+    }
+  }
+
+  claim every term in dates.terms {
+    if term.start <= date <= term.end and result.week.phase != :in_exams {
+      result.is_counted_from(term, :in_term, time.days_between(term.start, date))
+    }
+  }
+
+  // Only the weekend after a term or exams can be counted with them.
+  claim if result.week.phase == :in_exams { dates.exams.any(exam => could_be_in(exam, date)) }
+  claim if result.week.phase == :in_term { dates.terms.any(term => could_be_in(term, date)) }
+
+  // A rush is counted from its application date, wherever that has moved.
+  claim (result.application is not none)
+    == dates.applications.any(each => -7 <= time.days_between(each.start, date) <= 2)
+  claim if result.application is some(near) {
+    -7 <= near.offset <= 2
+      and dates.applications.any(
+        each => each.name == near.name and time.days_between(each.start, date) == near.offset
+      )
+  }
+
   (year, week) = find_week(dates, date)
   Place { year, week, weekday: date.weekday(), application: find_application(dates, date) }
+}
+
+pub spec fn Place.is_counted_from(self, period: Landmark, phase: Phase, days: Int) -> Bool {
+  @year == period.year
+    and @week.landmark == period.name
+    and @week.phase == phase
+    and days >= 0
+    and @week.number == days / 7 + 1
+}
+
+pub spec fn could_be_in(period: Landmark, date: Date) -> Bool {
+  period.start <= date
+    and (date <= period.end or (date.weekday() >= 6 and time.days_between(period.end, date) <= 2))
 }
 
 pub spec fn Place.is_like(self, other: Place) -> Bool {
@@ -111,10 +153,18 @@ fn week_of(landmark: Landmark, phase: Phase, days_counted: Int) -> (Text, Week) 
 
 // A term or an exam period keeps the weekend that follows it, as far as its last week has room.
 fn last_day(period: Landmark) -> Date {
+  claim result == period.end
+    or (result.weekday() == 6 and time.days_between(period.end, result) == 1)
+    or (result.weekday() == 7 and 1 <= time.days_between(period.end, result) <= 2)
+
   var last = period.end
   while last.plus_days(1) is some(next)
       and is_weekend(next)
       and time.days_between(period.start, next) % 7 != 0 {
+    invariant last == period.end
+      or (last.weekday() == 6 and time.days_between(period.end, last) == 1)
+      or (last.weekday() == 7 and 1 <= time.days_between(period.end, last) <= 2)
+
     last = next
   }
 
