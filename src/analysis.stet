@@ -219,9 +219,33 @@ fn refuse_off_calendar(readings: [Reading], dates: Calendar) {
 }
 
 fn gather_evidence(observed: [Observation]) -> List<Evidence> {
+  claim result.size == observed.size and every at, seen in observed {
+    result[at].same_week == observed.count(other => other.place.week == seen.place.week)
+      and result[at].same_weekday
+        == observed.count(other => other.place.weekday == seen.place.weekday)
+      and (result[at].same_application_day is none) == (seen.place.application is none)
+      and if result[at].same_application_day is some(days) {
+        days == observed.count(other => other.place.application == seen.place.application)
+      }
+  }
+
   var by_week = Map<Week, Int>(), by_weekday = Map<Int, Int>()
   var by_application_day = Map<ApplicationDay, Int>()
-  for seen in observed {
+  for at, seen in observed {
+    invariant every week: Week {
+      (by_week.get(week) else 0) == observed[..at].count(other => other.place.week == week)
+    }
+
+    invariant every weekday: Int {
+      (by_weekday.get(weekday) else 0)
+        == observed[..at].count(other => other.place.weekday == weekday)
+    }
+
+    invariant every near: ApplicationDay {
+      (by_application_day.get(near) else 0)
+        == observed[..at].count(other => other.place.application == near)
+    }
+
     by_week.increment(seen.place.week)
     by_weekday.increment(seen.place.weekday)
     if seen.place.application is some(near) { by_application_day.increment(near) }
