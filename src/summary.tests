@@ -24,5 +24,25 @@ test "a growing site that ends in a vacation is still said to grow" {
   expect findings(analyzed(traffic()))[1].starts_with("The trend rose from")
 }
 
+test "what's expected of a day allows for its week and its weekday" {
+  vacation_sunday = 1112
+  var counts = traffic()
+  usual = counts[vacation_sunday]
+  counts[vacation_sunday] = 900
+  row = render(analyzed(counts)).lines().last() else panic("the table has a row")
+  expect row.words().list()[..7] == ["Sun", "17", "Aug", "2025", "900", "{usual}", "+{900 - usual}"]
+}
+
+test "broken days at either end aren't reported as a trend of nothing" {
+  counts = List.filled(10, 0) + List.filled(100, 1000) + List.filled(10, 0)
+  expect findings(analyzed(counts))[1]
+    == "The trend is level at 1,000 visits on a typical day in term."
+}
+
+test "a year of broken tracking doesn't count as a second year" {
+  expect cautions(analyzed(traffic(days: 364) + List.filled(364, 0)))
+    == cautions(analyzed(traffic(days: 364)))
+}
+
 expect describe_trend([1200, 900])
   == "The trend fell from 1,200 to 900 visits on a typical day in term."

@@ -25,5 +25,19 @@ test "a broken day has no dot, and no line crosses it" {
   expect page.to_svg("").count("<path class='year") == 4 + key_lines
 }
 
+test "a panel puts each day's own count at its weekday, in its year's color" {
+  var counts = List.filled(800, 1000)
+  (first_wednesday, second_friday) = (58, 438)
+  counts[first_wednesday] = 990
+  counts[second_friday] = 1010
+  days = analyzed(counts)
+  var page = Canvas.new()
+  axis = Axis { zero: 2000.0, height: 2000.0, ceiling: 2000 }
+  draw_years(edit page, [days[first_wednesday], days[second_friday]], ["Y1", "Y0"], 0.0, axis)
+  svg = page.to_svg("")
+  expect svg.contains("class='year year-1' cx='{px(panel_width * 2.5 / 7.0)}' cy='1010.00'")
+  expect svg.contains("class='year year-0' cx='{px(panel_width * 4.5 / 7.0)}' cy='990.00'")
+}
+
 expect short_title(Week { landmark: "Undergraduate Semester 2", phase: :before, number: 3 })
   == "3 weeks before Under…ster 2"

@@ -29,7 +29,8 @@ fn with_outage() -> List<Int> {
 
 test "the numbers shown for each day add up to the count that was supplied" {
   counts = with_outage()
-  tips = between(render(analyzed(counts), ""), "<rect class='day'", "</title>")
+  days = analyzed(counts)
+  tips = between(render(days, ""), "<rect class='day'", "</title>")
   expect tips.size == counts.size
   for at, tip in tips {
     expect tip.ends_with(": broken tracking") == (counts[at] == 0)
@@ -37,6 +38,15 @@ test "the numbers shown for each day add up to the count that was supplied" {
     words = between(tip, ": ", "<")[0].words().map(word => "{word}")
     expect number(words[0]) == F64(counts[at])
     expect [3, 5, 7, 9].sum(position => number(words[position])) == F64(counts[at])
+
+    shown = [3, 5, 7, 9].map(position => (words[position + 1], number(words[position])))
+    expect days[at].parts is some(p)
+      and shown == [
+        ("trend", F64(p.trend)),
+        ("term", F64(p.term)),
+        ("weekday", F64(p.weekday)),
+        ("surprise", F64(p.surprise)),
+      ]
   }
 }
 
@@ -88,6 +98,13 @@ test "every strip has a bar for just the tracked days" {
   for class in ["visits", "trend", "term-rhythm", "weekday-rhythm", "surprise"] {
     expect bars(svg, class).map(bar => bar.0) == tracked.map(at => left_edge + F64(at))
   }
+}
+
+test "the timeline marks just the days with broken tracking" {
+  marks = between(render(analyzed(with_outage()), ""), "<rect class='broken' ", "</rect>")
+  [_in_key, mark] = marks else panic("there's one outage")
+  expect mark.starts_with("x='570.00'") and mark.contains("width='20.00'")
+  expect mark.contains("Broken tracking, 14 Dec 2023 – 2 Jan 2024")
 }
 
 test "just the unusual days are labeled, with their dates and exact surprise" {
