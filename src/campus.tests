@@ -7,9 +7,9 @@ import ./helpers { day }
 import ./visits
 
 // Dates are counted in days since the first of August 2022, a Monday.
-data Period { start: Int, days: Int }
+pub data Period { start: Int, days: Int }
 
-pub type Campus {
+pub data Campus {
   autumns: List<Period>,
   springs: List<Period>,
   finals: List<Period>,

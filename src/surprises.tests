@@ -1,5 +1,5 @@
 import time
-import ./campus { analyzed, four_years, traffic, uneven }
+import ./campus { Campus, analyzed, four_years, traffic, uneven }
 import ./helpers
 
 // Returns the position and the verdict of each unusual day.
@@ -32,6 +32,28 @@ test "in noisy traffic, such terms raise at most one false alarm in ten years" {
 
 test "the busy weekends of the first year's exams are no surprise" {
   expect unusual(traffic(days: 364, noise: each(0.0, 0.15))) == []
+}
+
+test "a rush that fills the week before a deadline moves with it" {
+  // In all but the second year, that week is Spring week 1.
+  dates = Campus { ..uneven, deadlines: [182, 555, 925, 1260] }
+  var counts = traffic(campus: dates)
+  for deadline in dates.deadlines {
+    for at in deadline - 7..deadline { counts[at] *= 2 }
+  }
+
+  expect analyzed(counts, campus: dates).filter(day => day.verdict.is_unusual()) == []
+}
+
+// The noise has a deviation of 6%, so the line is at about 27%.
+test "a surprise is labeled from about four times the noise" {
+  at = each(100, 500, 1200)
+  truth = traffic()[at]
+  var counts = traffic(noise: 0.15)
+  counts[at] = truth * 140 / 100
+  expect unusual(counts) == [(at, :high)]
+  counts[at] = truth * 115 / 100
+  expect unusual(counts) == []
 }
 
 test "a real spike or drop is found, and blamed on no other day" {
@@ -70,6 +92,11 @@ test "a day isn't judged until its weekday and its week are known" {
   var counts = traffic(days: 72)
   for at in 69..72 { counts[at] *= 10 }
   expect analyzed(counts).last_items(3).map(day => day.verdict) == [:high, :unjudged, :unjudged]
+}
+
+test "a second year is enough for a term's days to be usual" {
+  autumn = each(56, 434)
+  expect analyzed(traffic(days: 728))[autumn..autumn + 77].all(day => day.verdict == :usual)
 }
 
 const lone_week = 1141 + 77
