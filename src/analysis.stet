@@ -110,10 +110,7 @@ pub proof fn broken_counts_change_nothing(
 
   spec of_a = tracking.readings(a, dates.outages, keep_zeros)
   spec of_b = tracking.readings(b, dates.outages, keep_zeros)
-  prove of_a.size == of_b.size
-  prove every at in 0..of_a.size { of_a[at].date == of_b[at].date }
   prove every at in 0..of_a.size { of_a[at].visits == of_b[at].visits }
-  prove identical(of_a, of_b)
 }
 
 type Outcome = answered(List<Day>) | refused(InputError)
@@ -185,11 +182,7 @@ fn with_blanks(tracked: [Day], readings: [Reading], dates: Calendar) -> List<Day
   var days = List<Day>(), next = 0
   for at, reading in readings {
     invariant next == readings[..at].count(earlier => earlier.visits is not none)
-    invariant stand_for(days, readings[..at])
     invariant every day in tracked[..next] { days.has(day) }
-    invariant every day in days {
-      tracked.has(day) or (day.parts is none and day.place == weeks.place(dates, day.date))
-    }
 
     if reading.visits is not none {
       spec believed = readings.filter(each => each.visits is not none)

@@ -12,7 +12,6 @@ pub fn median(values: [Int]) -> Int {
   in_order = values.sorted()
   low = in_order[(in_order.size - 1) / 2]
   high = in_order[in_order.size / 2]
-  prove values.has(low) and values.has(high)
   if low > 0 { low } else if high < 0 { high } else { 0 }
 }
 

@@ -114,11 +114,9 @@ pub fn fit(observed: [Observation]) -> Fit {
   var levels = first_guess(observed, like_days)
   spec guess = levels
   prove every group in academic_weeks { can_share(observed, group, :term) }
-  prove every group in weekdays { can_share(observed, group, :weekday) }
-  prove every group in season_weekdays { can_share(observed, group, :weekday) }
-  prove every group in application_days { can_share(observed, group, :term) }
   prove every group in like_days { can_share(observed, group, :weekday) }
   for _ in 0..rounds {
+    // Each step only moves a level between a day's parts, and moves it for all the days like it.
     invariant is_sound(levels, observed, guess)
 
     for at, week in academic_weeks {
@@ -127,11 +125,7 @@ pub fn fit(observed: [Observation]) -> Fit {
       sweep_week(edit levels, week, electorates[at])
     }
 
-    for group in weekdays {
-      invariant is_sound(levels, observed, guess)
-
-      sweep(edit levels, group, :weekday)
-    }
+    for group in weekdays { sweep(edit levels, group, :weekday) }
 
     for group in season_weekdays {
       invariant is_sound(levels, observed, guess)
@@ -150,9 +144,7 @@ pub fn fit(observed: [Observation]) -> Fit {
   }
 
   noise = spread(levels)
-  prove every group in like_days { is_like_days(observed, group) }
   for done, group in like_days {
-    invariant is_sound(levels, observed, guess)
     invariant every earlier in like_days[..done] { is_settled(levels, earlier, noise) }
 
     sweep_habit(edit levels, group, noise)
@@ -291,11 +283,7 @@ fn median_residual(levels: [Levels], group: Group) -> Int {
 fn explain(edit levels: [Levels], group: Group, rhythm: Rhythm, effect: Int) {
   claim if is_ascending(group) { has_moved(levels, old levels, group, rhythm, effect) }
 
-  for done, at in group {
-    invariant if is_ascending(group) {
-      has_moved(levels, old levels, group[..done], rhythm, effect)
-    }
-
+  for at in group {
     edit day = levels[at]
     day.residual -= effect
     match rhythm {

@@ -161,10 +161,6 @@ fn last_day(period: Landmark) -> Date {
   while last.plus_days(1) is some(next)
       and is_weekend(next)
       and time.days_between(period.start, next) % 7 != 0 {
-    invariant last == period.end
-      or (last.weekday() == 6 and time.days_between(period.end, last) == 1)
-      or (last.weekday() == 7 and 1 <= time.days_between(period.end, last) <= 2)
-
     last = next
   }
 

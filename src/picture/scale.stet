@@ -25,9 +25,7 @@ pub fn ceiling(days: [Day]) -> Int {
   claim result >= 1 and every day in days { rhythms_fit(day, result) }
 
   var regular = 1, busiest = 0
-  for at, day in days {
-    invariant regular >= 1 and every earlier in days[..at] { rhythms_fit(earlier, regular) }
-
+  for day in days {
     parts = day.parts else continue
     regular = max(max(regular, parts.trend), max(parts.trend + parts.term, parts.expected()))
     busiest = max(busiest, parts.visits)

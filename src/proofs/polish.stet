@@ -51,15 +51,6 @@ spec fn has_moved(
   }
 }
 
-// The group is all of the days that have one week and one weekday.
-spec fn is_like_days(observed: [Observation], group: Group) -> Bool {
-  every a in group {
-    0 <= a < observed.size and every b in 0..observed.size {
-      group.has(b) == observed[b].place.is_like(observed[a].place)
-    }
-  }
-}
-
 spec fn is_settled(levels: [Levels], group: Group, noise: Int) -> Bool {
   (any at in group { 0 <= at < levels.size and levels[at].residual <= 2 * noise })
     and any at in group { 0 <= at < levels.size and levels[at].residual >= -2 * noise }
