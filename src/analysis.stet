@@ -83,7 +83,6 @@ pub fn analyze(log: VisitLog, dates: Calendar, keep_zeros: Bool) -> List<Day> {
   }
 
   claim if succeeds { have_their_own_rhythms(result, dates) }
-
   claim if succeeds { no_alarm_is_yearly(result) }
 
   split_days(tracking.readings(log, dates.outages, keep_zeros), dates)
