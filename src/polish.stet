@@ -231,11 +231,11 @@ fn sweep_week(edit levels: [Levels], week: Group, electorate: [Group]) {
   explain(edit levels, week, :term, median(votes))
 }
 
-// Returns the days that a week is measured on, in groups that have one vote each.
+// Returns the days that a week is measured on, as one group, or as a group for each year.
 //
 // They're its days away from application dates, where it has enough. Otherwise it would expect a
 // deadline's rush even in a year when the deadline has moved. That can leave one year with most of
-// the days, and then the years vote in place of the days, if there are enough to outvote it.
+// the days, and then each year gets one vote, if there are enough years to outvote it.
 fn electorate_of(observed: [Observation], week: Group) -> List<Group> {
   calm = week.filter(at => observed[at].place.application is none)
   days = if calm.size >= min_days { calm } else { week }
@@ -244,7 +244,7 @@ fn electorate_of(observed: [Observation], week: Group) -> List<Group> {
     return years
   }
 
-  days.map(at => [at])
+  [days]
 }
 
 // Returns the weeks whose median is decided by a single year, each with that year. Whatever
@@ -252,9 +252,9 @@ fn electorate_of(observed: [Observation], week: Group) -> List<Group> {
 pub fn deciding_years(observed: [Observation]) -> Map<Week, Text> {
   var deciders = Map<Week, Text>()
   for week in groups(observed, 1, place => some(place.week)) {
-    electorate = electorate_of(observed, week)
-    for year, votes in electorate.group_by(voters => observed[voters[0]].place.year) {
-      if votes.size * 2 > electorate.size { deciders[observed[week[0]].place.week] = year }
+    [days] = electorate_of(observed, week) else continue
+    for year, its_days in days.group_by(at => observed[at].place.year) {
+      if its_days.size * 2 > days.size { deciders[observed[week[0]].place.week] = year }
     }
   }
 
