@@ -126,6 +126,15 @@ test "a slump is found, and blamed on no other year, though a deadline hides mos
     == List.filled_by(7, offset => (helpers.day(539 + offset), Verdict.low))
 }
 
+test "a slump is found though its year has exactly half of the week's days away from a deadline" {
+  dates = Campus { ..uneven, deadlines: [183, 555, 927, 1262] }
+  var counts = traffic(campus: dates)
+  for at in 539..546 { counts[at] /= 10 }
+  found = analyzed(counts, campus: dates).filter(day => day.verdict.is_unusual())
+  expect found.map(day => (day.date, day.verdict))
+    == List.filled_by(7, offset => (helpers.day(539 + offset), Verdict.low))
+}
+
 test "whichever week of a year slumps or soars, none of its days is passed as usual" {
   set_time_limit(120s)
   healthy = traffic(noise: 0.15, campus: uneven)
