@@ -135,6 +135,20 @@ test "a slump is found though its year has exactly half of the week's days away 
     == List.filled_by(7, offset => (helpers.day(539 + offset), Verdict.low))
 }
 
+// In the other years, the deadline leaves from one to four days at the end of Spring week 2.
+test "however a deadline shares a week out among the years, just the odd year is labeled" {
+  dates = Campus { ..uneven, deadlines: [each(182..186), 555, each(925..929), each(1260..1264)] }
+  verdict = each(Verdict.low, Verdict.high)
+  var counts = traffic(campus: dates)
+  for at in 539..546 {
+    counts[at] = if verdict == :low { counts[at] / 3 } else { counts[at] * 3 }
+  }
+
+  found = analyzed(counts, campus: dates).filter(day => day.verdict.is_unusual())
+  expect found.map(day => (day.date, day.verdict))
+    == List.filled_by(7, offset => (helpers.day(539 + offset), verdict))
+}
+
 test "whichever week of a year slumps or soars, none of its days is passed as usual" {
   set_time_limit(120s)
   healthy = traffic(noise: 0.15, campus: uneven)
