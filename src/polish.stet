@@ -234,13 +234,13 @@ fn sweep_week(edit levels: [Levels], week: Group, electorate: [Group]) {
 // Returns the days that a week is measured on, as one group, or as a group for each year.
 //
 // They're its days away from application dates, where it has enough. Otherwise it would expect a
-// deadline's rush even in a year when the deadline has moved. That can leave one year with most of
-// the days, and then each year gets one vote, if there are enough years to outvote it.
+// deadline's rush even in a year when the deadline has moved. That can leave one year with half of
+// the days or more, and then each year gets one vote, if there are enough years to outvote it.
 fn electorate_of(observed: [Observation], week: Group) -> List<Group> {
   calm = week.filter(at => observed[at].place.application is none)
   days = if calm.size >= min_days { calm } else { week }
   years = days.group_by(at => observed[at].place.year).values()
-  if years.size >= years_to_outvote and years.any(year => year.size * 2 > days.size) {
+  if years.size >= years_to_outvote and years.any(year => year.size * 2 >= days.size) {
     return years
   }
 
