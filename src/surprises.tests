@@ -99,6 +99,12 @@ test "a second year is enough for a term's days to be usual" {
   expect analyzed(traffic(days: 728))[autumn..autumn + 77].all(day => day.verdict == :usual)
 }
 
+test "with two years, a slump in the summer isn't blamed on the summer before" {
+  var counts = traffic(days: 728)
+  for at in 665..672 { counts[at] /= 3 }
+  expect unusual(counts) == List.filled_by(7, offset => (665 + offset, Verdict.low))
+}
+
 const lone_week = 1141 + 77
 
 test "a slump in a week that only one year has isn't passed as usual" {
