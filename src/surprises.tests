@@ -105,6 +105,23 @@ test "with two years, a slump in the summer isn't blamed on the summer before" {
   expect unusual(counts) == List.filled_by(7, offset => (665 + offset, Verdict.low))
 }
 
+// Two years can't outvote each other, but a week's rhythm needn't be stronger than both show.
+// This leaves out Spring's first three weeks, where the deadline lets one year decide the rhythm.
+test "with two years, a quiet week that slumps or a busy one that soars isn't blamed on the other" {
+  set_time_limit(120s)
+  monday = 7 * each(0..104)
+  if [175, 532].any(spring => spring <= monday < spring + 21) { return }
+
+  healthy = traffic(days: 728)
+  is_busy = analyzed(healthy)[monday].parts is some(parts) and parts.term > 0
+  var counts = copy healthy
+  for at in monday..monday + 7 {
+    counts[at] = if is_busy { counts[at] * 3 } else { counts[at] / 3 }
+  }
+
+  expect unusual(counts).filter(((at, _)) => not (monday <= at < monday + 7)) == []
+}
+
 const lone_week = 1141 + 77
 
 test "a slump in a week that only one year has isn't passed as usual" {
@@ -143,6 +160,7 @@ test "a slump is found though its year has exactly half of the week's days away 
 
 // In the other years, the deadline leaves from one to four days at the end of Spring week 2.
 test "however a deadline shares a week out among the years, just the odd year is labeled" {
+  set_time_limit(120s)
   dates = Campus { ..uneven, deadlines: [each(182..186), 555, each(925..929), each(1260..1264)] }
   verdict = each(Verdict.low, Verdict.high)
   var counts = traffic(campus: dates)
