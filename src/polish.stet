@@ -226,9 +226,12 @@ fn sweep(edit levels: [Levels], group: Group, rhythm: Rhythm) {
   explain(edit levels, group, rhythm, median_residual(levels, group))
 }
 
+// Measures the week's whole rhythm again, and not just what's left of it. Where two years disagree,
+// anything between them is a median, so an error from an early round would otherwise stay.
 fn sweep_week(edit levels: [Levels], week: Group, electorate: [Group]) {
-  votes = electorate.map(voters => median_residual(levels, voters))
-  explain(edit levels, week, :term, median(votes))
+  so_far = levels[electorate[0][0]].term
+  votes = electorate.map(voters => median(voters.map(at => so_far + levels[at].residual)))
+  explain(edit levels, week, :term, median(votes) - so_far)
 }
 
 // Returns the days that a week is measured on, as one group, or as a group for each year.
