@@ -200,6 +200,12 @@ test "a rush on the eve of term is a surprise only if it isn't a habit" {
   expect unusual(counts) == []
 }
 
+test "the eve of term is a habit though it's on another weekday each year" {
+  var counts = traffic(noise: 0.15, campus: uneven)
+  for autumn in uneven.autumns[..4] { counts[autumn.start - 1] *= 3 }
+  expect analyzed(counts, campus: uneven).count(day => day.verdict.is_unusual()) == 0
+}
+
 test "an application date that was seen only once isn't passed as usual" {
   deadline = 185
   var counts = traffic(days: 364)
