@@ -206,6 +206,38 @@ test "the eve of term is a habit though it's on another weekday each year" {
   expect analyzed(counts, campus: uneven).count(day => day.verdict.is_unusual()) == 0
 }
 
+test "what happens on the same day of a term or exams every year is no surprise" {
+  set_time_limit(120s)
+  periods = each(uneven.autumns, uneven.springs, uneven.finals)
+  offset = each(-8, -2, -1, 0, 1, 6, 7)
+  is_rush = each(true, false)
+  var counts = traffic(campus: uneven)
+  for period in periods[..4] {
+    at = period.start + offset
+    counts[at] = if is_rush { counts[at] * 3 } else { counts[at] / 3 }
+  }
+
+  expect analyzed(counts, campus: uneven).count(day => day.verdict.is_unusual()) == 0
+}
+
+test "nor is what happens on the same weekday of its week" {
+  weekday = each(0..7)
+  var counts = traffic(campus: uneven)
+  for autumn in uneven.autumns[..4] {
+    counts[autumn.start + (weekday - autumn.start).floor_mod(7)] *= 3
+  }
+
+  expect analyzed(counts, campus: uneven).count(day => day.verdict.is_unusual()) == 0
+}
+
+test "but a rush on the first day of just one or two years' terms is labeled" {
+  first_days = uneven.autumns[..each(1, 2)].map(autumn => autumn.start)
+  var counts = traffic(campus: uneven)
+  for at in first_days { counts[at] *= 3 }
+  found = analyzed(counts, campus: uneven).filter(day => day.verdict.is_unusual())
+  expect found.map(day => day.date) == first_days.map(at => helpers.day(at))
+}
+
 test "an application date that was seen only once isn't passed as usual" {
   deadline = 185
   var counts = traffic(days: 364)
