@@ -29,7 +29,8 @@
 - The trend is a typical day in term, so vacations have a negative term rhythm.
 - Term, exams and vacation each get their own weekday rhythm once they have three weeks of data, and
   share the site's until then. A day that stands out in the same way every year, like the eve of
-  term, joins the weekday rhythm.
+  term, joins the weekday rhythm. It may keep its weekday, or its distance from the date that its
+  week is counted from.
 - A day is "unjudged", and never unusual, if its academic week has under 3 tracked days, its weekday
   under 6, or its distance from an application date was seen only once.
 - A week is measured on its days away from application dates, if it has 3. Where those come from

@@ -29,7 +29,9 @@ pub spec fn Levels.add_up_to(self, count: Count) -> Bool {
 pub spec fn rhythms_agree(a: Place, of_a: Levels, b: Place, of_b: Levels) -> Bool {
   a.week != b.week
     or ((a.application != b.application or of_a.term == of_b.term)
-      and (a.weekday != b.weekday or of_a.weekday == of_b.weekday))
+      and (a.weekday != b.weekday
+        or a.day_in_week != b.day_in_week
+        or of_a.weekday == of_b.weekday))
 }
 
 pub spec fn follows_calendar(levels: [Levels], observed: [Observation]) -> Bool {
@@ -106,6 +108,7 @@ pub fn fit(observed: [Observation]) -> Fit {
   season_weekdays =
     groups(observed, min_days, place => some((place.week.phase.season, place.weekday)))
   like_days = groups(observed, 2, place => some((place.week, place.weekday)))
+  counted_days = groups(observed, 2, place => some((place.week, place.day_in_week)))
   application_days = groups(observed, 1, place => place.application)
   term_weeks = groups(observed, 1, place => if is_in_term(place) { some(place.week) } else { none })
   term_weekdays =
@@ -113,6 +116,7 @@ pub fn fit(observed: [Observation]) -> Fit {
 
   var levels = first_guess(observed, like_days)
   spec guess = levels
+  prove gather_like_days(like_days, observed)
   prove every group in academic_weeks { can_share(observed, group, :term) }
   prove every group in like_days { can_share(observed, group, :weekday) }
   for _ in 0..rounds {
@@ -144,10 +148,20 @@ pub fn fit(observed: [Observation]) -> Fit {
   }
 
   noise = spread(levels)
+  for group in counted_days {
+    invariant is_sound(levels, observed, guess)
+
+    sweep_counted_habit(edit levels, group, noise)
+  }
+
   for done, group in like_days {
     invariant every earlier in like_days[..done] { is_settled(levels, earlier, noise) }
 
     sweep_habit(edit levels, group, noise)
+  }
+
+  proof {
+    settled_groups_leave_no_habit(Fit { levels, noise }, observed, like_days)
   }
 
   Fit { levels, noise }
@@ -275,6 +289,16 @@ fn sweep_habit(edit levels: [Levels], like_days: Group, noise: Int) {
   effect = median_residual(levels, like_days)
   if effect.abs() > 2 * noise and like_days.all(at => levels[at].residual.sign() == effect.sign()) {
     explain(edit levels, like_days, :weekday, effect)
+  }
+}
+
+// A habit can also keep its distance from a landmark, like the first day of a term that starts on
+// another weekday each year. Every year has to show it clearly, since the group may hold all but
+// one of the days of a weekday's habit.
+fn sweep_counted_habit(edit levels: [Levels], counted_days: Group, noise: Int) {
+  effect = median_residual(levels, counted_days)
+  if counted_days.all(at => levels[at].residual * effect.sign() > 2 * noise) {
+    explain(edit levels, counted_days, :weekday, effect)
   }
 }
 

@@ -211,13 +211,16 @@ test "what happens on the same day of a term or exams every year is no surprise"
   periods = each(uneven.autumns, uneven.springs, uneven.finals)
   offset = each(-8, -2, -1, 0, 1, 6, 7)
   is_rush = each(true, false)
-  var counts = traffic(campus: uneven)
+
+  // The deadlines are later here, since a week that they cut to two days can't outvote a habit.
+  dates = Campus { ..uneven, deadlines: [205, 560, 950, 1285] }
+  var counts = traffic(campus: dates)
   for period in periods[..4] {
     at = period.start + offset
     counts[at] = if is_rush { counts[at] * 3 } else { counts[at] / 3 }
   }
 
-  expect analyzed(counts, campus: uneven).count(day => day.verdict.is_unusual()) == 0
+  expect analyzed(counts, campus: dates).count(day => day.verdict.is_unusual()) == 0
 }
 
 test "nor is what happens on the same weekday of its week" {

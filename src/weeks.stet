@@ -22,7 +22,14 @@ pub data Week { landmark: Text, phase: Phase, number: Int }
 // `offset` is the number of days since the application date, so it's negative in the run-up.
 pub data ApplicationDay { name: Text, offset: Int }
 
-pub data Place { year: Text, week: Week, weekday: Int, application: ApplicationDay? }
+// `day_in_week` is counted as the week is, so it's 0 on the first day of term and on its eve.
+pub data Place {
+  year: Text,
+  week: Week,
+  day_in_week: Int,
+  weekday: Int,
+  application: ApplicationDay?,
+}
 
 const run_up_days = 7
 const aftermath_days = 2
@@ -60,8 +67,14 @@ pub fn place(dates: Calendar, date: Date) -> Place {
       )
   }
 
-  (year, week) = find_week(dates, date)
-  Place { year, week, weekday: date.weekday(), application: find_application(dates, date) }
+  (year, week, day_in_week) = find_week(dates, date)
+  Place {
+    year,
+    week,
+    day_in_week,
+    weekday: date.weekday(),
+    application: find_application(dates, date),
+  }
 }
 
 pub spec fn Place.is_counted_from(self, period: Landmark, phase: Phase, days: Int) -> Bool {
@@ -70,6 +83,7 @@ pub spec fn Place.is_counted_from(self, period: Landmark, phase: Phase, days: In
     and @week.phase == phase
     and days >= 0
     and @week.number == days / 7 + 1
+    and @day_in_week == days % 7
 }
 
 pub spec fn could_be_in(period: Landmark, date: Date) -> Bool {
@@ -103,14 +117,15 @@ pub fn ApplicationDay.title(self) -> Text {
   "{@offset.abs().with_noun("day")} {if @offset < 0 { "before" } else { "after" }} {@name}"
 }
 
-// Returns the academic year and the week. Exams come first, since they may fall in a term.
-fn find_week(dates: Calendar, date: Date) -> (Text, Week) {
+// Returns the academic year, the week and the day in it. Exams come first, since they may fall in a
+// term.
+fn find_week(dates: Calendar, date: Date) -> (Text, Week, Int) {
   week_during(dates.exams, :in_exams, date)
     else week_during(dates.terms, :in_term, date)
     else vacation_week(dates, date)
 }
 
-fn week_during(periods: [Landmark], phase: Phase, date: Date) -> (Text, Week)? {
+fn week_during(periods: [Landmark], phase: Phase, date: Date) -> (Text, Week, Int)? {
   period = try periods.get(count_started(periods, date) - 1)
   if date > last_day(period) { return none }
   week_of(period, phase, time.days_between(period.start, date))
@@ -118,7 +133,7 @@ fn week_during(periods: [Landmark], phase: Phase, date: Date) -> (Text, Week)? {
 
 // A vacation's length varies, so the whole weeks of its second half are counted back from the term
 // or the exams that end it. Any extra days then fall in its quiet middle.
-fn vacation_week(dates: Calendar, date: Date) -> (Text, Week) {
+fn vacation_week(dates: Calendar, date: Date) -> (Text, Week, Int) {
   var ended = List<Landmark>(), ahead = List<Landmark>()
   for periods in [dates.terms[..], dates.exams[..]] {
     started = count_started(periods, date)
@@ -143,12 +158,13 @@ fn count_started(landmarks: [Landmark], date: Date) -> Int {
   landmarks.partition_point(landmark => landmark.start <= date)
 }
 
-fn week_before(period: Landmark, date: Date) -> (Text, Week) {
+fn week_before(period: Landmark, date: Date) -> (Text, Week, Int) {
   week_of(period, :before, time.days_between(date, period.start) - 1)
 }
 
-fn week_of(landmark: Landmark, phase: Phase, days_counted: Int) -> (Text, Week) {
-  (landmark.year, Week { landmark: landmark.name, phase, number: days_counted / 7 + 1 })
+fn week_of(landmark: Landmark, phase: Phase, days_counted: Int) -> (Text, Week, Int) {
+  week = Week { landmark: landmark.name, phase, number: days_counted / 7 + 1 }
+  (landmark.year, week, days_counted % 7)
 }
 
 // A term or an exam period keeps the weekend that follows it, as far as its last week has room.

@@ -23,7 +23,7 @@ spec fn can_share(observed: [Observation], group: Group, rhythm: Rhythm) -> Bool
 spec fn must_share(a: Place, b: Place, rhythm: Rhythm) -> Bool {
   a.week == b.week and match rhythm {
     :term => a.application == b.application
-    :weekday => a.weekday == b.weekday
+    :weekday => a.weekday == b.weekday and a.day_in_week == b.day_in_week
   }
 }
 
@@ -54,4 +54,29 @@ spec fn has_moved(
 spec fn is_settled(levels: [Levels], group: Group, noise: Int) -> Bool {
   (any at in group { 0 <= at < levels.size and levels[at].residual <= 2 * noise })
     and any at in group { 0 <= at < levels.size and levels[at].residual >= -2 * noise }
+}
+
+// Each group's days are alike, and every day that has a like one is in a group.
+spec fn gather_like_days(like_days: [Group], observed: [Observation]) -> Bool {
+  (every group in like_days {
+    every a in group {
+      0 <= a < observed.size and every b in group {
+        0 <= b < observed.size and observed[b].place.is_like(observed[a].place)
+      }
+    }
+  })
+    and every a in 0..observed.size {
+      every b in 0..observed.size {
+        if b != a and observed[b].place.is_like(observed[a].place) {
+          any group in like_days { group.has(a) }
+        }
+      }
+    }
+}
+
+proof fn settled_groups_leave_no_habit(found: Fit, observed: [Observation], like_days: [Group]) {
+  require found.levels.size == observed.size and gather_like_days(like_days, observed)
+  require every group in like_days { is_settled(found.levels, group, found.noise) }
+
+  claim leaves_no_habit(found, observed)
 }
