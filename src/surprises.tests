@@ -241,6 +241,14 @@ test "but a rush on the first day of just one or two years' terms is labeled" {
   expect found.map(day => day.date) == first_days.map(at => helpers.day(at))
 }
 
+test "the eve of term is still a habit when its vacation shrinks to under two weeks" {
+  var dates = copy uneven
+  dates.springs[3].start = 1141 + 84 + 13
+  var counts = traffic(campus: dates)
+  for spring in dates.springs { counts[spring.start - 1] *= 3 }
+  expect analyzed(counts, campus: dates).count(day => day.verdict.is_unusual()) == 0
+}
+
 test "an application date that was seen only once isn't passed as usual" {
   deadline = 185
   var counts = traffic(days: 364)
