@@ -34,6 +34,27 @@ test "a vacation is counted from both ends" {
   expect week_on(each("2026-01-12", "2026-01-18")) == "1 week before Spring"
 }
 
+test "a vacation of over a week is counted from both ends, whatever its length" {
+  length = each(8..60)
+  next_term = 70 + length
+  dates = calendar.parse("""
+    year,kind,name,start,end
+    Y,term,A,{helpers.day(0)},{helpers.day(69)}
+    Y,term,B,{helpers.day(next_term)},{helpers.day(next_term + 69)}
+    """)
+  for days in 0..min(length / 2, 7) {
+    early = place(dates, helpers.day(70 + days))
+    late = place(dates, helpers.day(next_term - 1 - days))
+    expect (early.week.title(), early.day_in_week) == ("1 week after A", days)
+    expect (late.week.title(), late.day_in_week) == ("1 week before B", days)
+  }
+}
+
+test "a break of one week stays in one piece" {
+  dates = calendar.parse(one_year + "\n2025/26,term,Winter,2025-12-22,2026-01-09")
+  expect place(dates, on(each("2025-12-15", "2025-12-21"))).week.title() == "1 week after Autumn"
+}
+
 test "exams replace the term or vacation days that they fall on" {
   expect week_on("2025-11-05") == "Midterms week 1"
   expect week_on("2025-11-06") == "Autumn week 6"
