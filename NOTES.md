@@ -22,7 +22,8 @@
 - Weeks are blocks of seven days from a term's or an exam period's first day. The last one keeps the
   weekend after it, if it has room. Exams replace any term days that they fall on.
 - A vacation's first half is counted from the term or exams before it, and its second half back from
-  those after it. So an academic year begins in the middle of a vacation.
+  those after it. So an academic year begins in the middle of a vacation. From two weeks up, the
+  second half is rounded down to whole weeks. A break of a week or less is all counted forward.
 - An application date covers the 7 days before it and the 2 after, and its effect is part of the term
   rhythm. A day that's near two belongs to the nearer.
 - Names are matched without regard to case. Exams that share a term's name get "exams" added.

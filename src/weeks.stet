@@ -131,8 +131,8 @@ fn week_during(periods: [Landmark], phase: Phase, date: Date) -> (Text, Week, In
   week_of(period, phase, time.days_between(period.start, date))
 }
 
-// A vacation's length varies, so the whole weeks of its second half are counted back from the term
-// or the exams that end it. Any extra days then fall in its quiet middle.
+// A vacation's length varies, so its second half is counted back from the term or the exams that
+// end it.
 fn vacation_week(dates: Calendar, date: Date) -> (Text, Week, Int) {
   var ended = List<Landmark>(), ahead = List<Landmark>()
   for periods in [dates.terms[..], dates.exams[..]] {
@@ -146,12 +146,18 @@ fn vacation_week(dates: Calendar, date: Date) -> (Text, Week, Int) {
     else return week_before(next else panic("a calendar has a term"), date)
   if next is some(period) {
     vacation_days = time.days_between(last_day(previous), period.start) - 1
-    if time.days_between(date, period.start) <= vacation_days / 14 * 7 {
+    if time.days_between(date, period.start) <= days_counted_back(vacation_days) {
       return week_before(period, date)
     }
   }
 
   week_of(previous, :after, time.days_between(last_day(previous), date) - 1)
+}
+
+// These are whole weeks where there's room, so that any extra days fall in the quiet middle.
+fn days_counted_back(vacation_days: Int) -> Int {
+  if vacation_days <= 7 { return 0 }
+  if vacation_days < 14 { vacation_days / 2 } else { vacation_days / 14 * 7 }
 }
 
 fn count_started(landmarks: [Landmark], date: Date) -> Int {
