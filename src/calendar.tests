@@ -42,3 +42,7 @@ test "a calendar that can't be right is refused" {
   expect refusal(autumn + "2025/26,application,Masters,2026-01-01,2026-02-01")
     == "line 3: an application date is one day, so give the opening and closing a row each"
 }
+
+test "a term with no end isn't taken for a term of one day" {
+  expect refusal(autumn + "2025/26,term,Spring,2026-01-19,") == "line 3: a term needs an end date"
+}
