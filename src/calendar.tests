@@ -46,3 +46,10 @@ test "a calendar that can't be right is refused" {
 test "a term with no end isn't taken for a term of one day" {
   expect refusal(autumn + "2025/26,term,Spring,2026-01-19,") == "line 3: a term needs an end date"
 }
+
+test "a term is refused if any of its cells is blank" {
+  var cells: List<Text> = ["2025/26", "term", "Spring", "2026-01-19", "2026-03-27"]
+  expect refusal(autumn + cells.join(",")) == "accepted"
+  cells[each(0..5)] = ""
+  expect refusal(autumn + cells.join(",")).starts_with("line 3: ")
+}
