@@ -44,6 +44,7 @@
 - The strips share one scale. A spike far above the rhythms is cut off and marked with an arrowhead.
   Its surprise bar loses as much as its visits bar, so that they still add up. Its label is exact.
 - `NA`, `N/A` and `-` count as blank. Rows may be in any order, and other columns are ignored.
+- Exams or an outage with no end last one day. A term has to have an end.
 - These are refused: a date listed twice, a count that isn't a whole number from 0 to a trillion,
   overlapping terms or overlapping exams, a name used twice for one kind in a year, a tracked, first or
   last day more than 27 weeks from any term or exams, no tracked day at all, and an `--out` that's

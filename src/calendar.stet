@@ -85,6 +85,7 @@ fn parse_landmarks(rows: [Row], kind: Kind) -> List<Landmark> {
     if not listed.add((year, name)) { fail row.error("{name} is listed twice for {year}") }
 
     (start, end) = parse_dates(row)
+    if kind == :term and row.cell("end") == "" { fail row.error("a term needs an end date") }
     if kind == :application and end != start {
       fail row.error("an application date is one day, so give the opening and closing a row each")
     }
