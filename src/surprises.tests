@@ -1,6 +1,9 @@
 import time
+import ./analysis
+import ./calendar
 import ./campus { Campus, analyzed, four_years, traffic, uneven }
 import ./helpers
+import ./visits
 
 // Returns the position and the verdict of each unusual day.
 fn unusual(counts: [Int]) -> List<(Int, Verdict)> {
@@ -247,6 +250,18 @@ test "the eve of term is still a habit when its vacation shrinks to under two we
   var counts = traffic(campus: dates)
   for spring in dates.springs { counts[spring.start - 1] *= 3 }
   expect analyzed(counts, campus: dates).count(day => day.verdict.is_unusual()) == 0
+}
+
+test "two deadlines of the same day line up, whichever is listed first" {
+  var text = ""
+  for row in campus.calendar_csv(uneven).lines() {
+    twin = if row.contains(",Deadline,") { row.replace("Deadline", "Bursary") } else { "" }
+    text += if row.starts_with("Y2") { "{twin}\n{row}\n" } else { "{row}\n{twin}\n" }
+  }
+
+  log = visits.parse(campus.visits_csv(traffic(campus: uneven)))
+  days = analysis.analyze(log, calendar.parse(text), false)
+  expect uneven.deadlines.map(at => days[at].verdict) == List.filled(4, Verdict.usual)
 }
 
 test "an application date that was seen only once isn't passed as usual" {
