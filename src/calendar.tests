@@ -1,3 +1,4 @@
+import random
 import ./helpers { on }
 
 const autumn = "year,kind,name,start,end\n2025/26,term,Autumn,2025-09-29,2025-12-12\n"
@@ -52,4 +53,17 @@ test "a term is refused if any of its cells is blank" {
   expect refusal(autumn + cells.join(",")) == "accepted"
   cells[each(0..5)] = ""
   expect refusal(autumn + cells.join(",")).starts_with("line 3: ")
+}
+
+test "the order of the rows changes no landmark" (dates: [u8; 6], seed: u64) {
+  var rows: List<Text> = ["2024/25,term,Autumn,2024-09-30,2024-12-13"]
+  for at, date in dates {
+    rows.push("Y{at / 3},application,Round {at % 3},{helpers.day(date % 4)},")
+  }
+
+  listed = parse(autumn + rows.join("\n"))
+  var rng = random.new(seed)
+  rng.shuffle(edit rows)
+  shuffled = parse(autumn + rows.join("\n"))
+  expect shuffled.terms == listed.terms and shuffled.applications == listed.applications
 }
