@@ -25,7 +25,8 @@
   those after it. So an academic year begins in the middle of a vacation. From two weeks up, the
   second half is rounded down to whole weeks. A break of a week or less is all counted forward.
 - An application date covers the 7 days before it and the 2 after, and its effect is part of the term
-  rhythm. A day that's near two belongs to the nearer.
+  rhythm. A day that's near two belongs to the nearer. If they share a date, the first by name gets
+  the days before it, and the last gets the rest.
 - Names are matched without regard to case. Exams that share a term's name get "exams" added.
 - The trend is a typical day in term, so vacations have a negative term rhythm.
 - Term, exams and vacation each get their own weekday rhythm once they have three weeks of data, and

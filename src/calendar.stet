@@ -93,6 +93,8 @@ fn parse_landmarks(rows: [Row], kind: Kind) -> List<Landmark> {
     landmarks.push(Landmark { year, name, start, end })
   }
 
+  // Those of one date go in the same order every year, however they were listed.
+  landmarks.sort_by(landmark => (unicode.name_key(landmark.name), landmark.year[..]))
   landmarks.sort_by(landmark => landmark.start)
   if kind != :application { refuse_overlaps(landmarks) }
   landmarks
