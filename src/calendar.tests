@@ -30,6 +30,13 @@ test "exams that are named after a term are told apart from it" {
   expect parse(autumn + "2025/26,exam,Autumn,2025-12-15,2025-12-19").exams[0].name == "Autumn exams"
 }
 
+test "that holds in any case of letters, and can't give two exams of a year one name" {
+  exams = "2025/26,exam,{each("Autumn", "AUTUMN")},2025-12-15,2025-12-19\n"
+  expect parse(autumn + exams).exams[0].name.lower_ascii() == "autumn exams"
+  expect refusal(autumn + "2025/26,exam,Autumn exams,2025-11-03,2025-11-07\n" + exams)
+    == "line 4: Autumn exams is listed twice for 2025/26"
+}
+
 test "a calendar that can't be right is refused" {
   expect refusal("year,kind,name,start,end\n") == "it lists no terms"
   expect refusal(autumn + "2025/26,party,Ball,2025-12-01,")
