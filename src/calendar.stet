@@ -34,16 +34,10 @@ pub fn parse(text: Str) -> Calendar {
   terms = parse_landmarks(rows, :term)
   if terms.is_empty() { fail InputError { message: "it lists no terms" } }
 
-  // Weeks are known by these names, so a term and its exams can't share one.
-  var exams = parse_landmarks(rows, :exam)
-  term_names = Set.of(terms.map(term => term.name))
-  for edit exam in exams {
-    if term_names.has(exam.name) { exam.name += " exams" }
-  }
-
+  term_names = Set.of(terms.map(term => unicode.name_key(term.name)))
   Calendar {
     terms,
-    exams,
+    exams: parse_landmarks(rows, :exam, term_names),
     applications: parse_landmarks(rows, :application),
     outages: rows.filter(row => parse_kind(row) == :broken).map(row => parse_outage(row)),
   }
@@ -68,7 +62,7 @@ fn parse_outage(row: Row) -> Outage {
   Outage { start, end }
 }
 
-fn parse_landmarks(rows: [Row], kind: Kind) -> List<Landmark> {
+fn parse_landmarks(rows: [Row], kind: Kind, term_names: Set<Text> = Set()) -> List<Landmark> {
   claim if succeeds {
     if kind == :application { are_in_order(result) } else { are_apart(result) }
   }
@@ -77,8 +71,11 @@ fn parse_landmarks(rows: [Row], kind: Kind) -> List<Landmark> {
   for row in rows {
     if parse_kind(row) != kind { continue }
     year = row.cell("year")
-    typed_name = row.cell("name")
+    var typed_name: Text = row.cell("name")
     if year == "" or typed_name == "" { fail row.error("it needs a year and a name") }
+
+    // Weeks are known by these names, so a term and its exams can't share one.
+    if term_names.has(unicode.name_key(typed_name)) { typed_name += " exams" }
 
     // The first spelling stands for the others, so that "autumn" is aligned with "Autumn".
     name: Text = spellings.get_or_insert(unicode.name_key(typed_name), typed_name)
