@@ -44,5 +44,12 @@ test "a year of broken tracking doesn't count as a second year" {
     == cautions(analyzed(traffic(days: 364)))
 }
 
+test "a vacation's level isn't reported as that of a day in term" {
+  var counts = List.filled(160, 400)
+  for at in 56..133 { counts[at] = 0 }
+  expect findings(analyzed(counts))[1]
+    == "The trend is level at 400 visits on a typical day out of term."
+}
+
 expect describe_trend([1200, 900])
   == "The trend fell from 1,200 to 900 visits on a typical day in term."
