@@ -51,5 +51,25 @@ test "a vacation's level isn't reported as that of a day in term" {
     == "The trend is level at 400 visits on a typical day out of term."
 }
 
+test "in one year of data, a gap never lowers the trend without a warning" {
+  var counts = traffic(days: 364)
+  healthy = analyzed(counts)
+  first = 15 * each(0..24)
+  for at in first..min(first + each(10, 60, 240), 364) { counts[at] = 0 }
+  days = analyzed(counts)
+  if cautions(days).any(caution => caution.contains("too low")) { return }
+
+  for at, day in days {
+    (some(found), some(truth)) = (day.parts, healthy[at].parts) else continue
+    expect found.trend * 100 >= truth.trend * 99
+  }
+}
+
+test "there's no such warning if other years show the weeks of the gap" {
+  var counts = traffic(days: 728)
+  for at in 56..133 { counts[at] = 0 }
+  expect not cautions(analyzed(counts)).any(caution => caution.contains("too low"))
+}
+
 expect describe_trend([1200, 900])
   == "The trend fell from 1,200 to 900 visits on a typical day in term."
