@@ -28,7 +28,9 @@
   rhythm. A day that's near two belongs to the nearer. If they share a date, the first by name gets
   the days before it, and the last gets the rest.
 - Names are matched without regard to case. Exams that share a term's name get "exams" added.
-- The trend is a typical day in term, so vacations have a negative term rhythm.
+- The trend is a typical day in term, so vacations have a negative term rhythm. If no day in term
+  was tracked, it's a typical day out of term, and the findings say so. They also warn if broken
+  tracking hides a week of term in every year.
 - Term, exams and vacation each get their own weekday rhythm once they have three weeks of data, and
   share the site's until then. A day that stands out in the same way every year, like the eve of
   term, joins the weekday rhythm. It may keep its weekday, or its distance from the date that its

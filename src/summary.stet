@@ -33,12 +33,15 @@ pub fn findings(days: [Day]) -> List<Text> {
   broken = days.count(day => day.verdict == :broken).with_noun("day is", "days are")
   [
     "Visits from {date_name(days[0].date)} to {date_name(days[days.size - 1].date)}.",
-    describe_trend(days.filter_map(day => day.parts?.trend)),
+    describe_trend(
+      days.filter_map(day => day.parts?.trend),
+      days.any(day => day.parts is not none and day.place.week.phase == :in_term),
+    ),
     "{unusual} unusual, and {broken} blank for broken tracking.",
   ]
 }
 
-fn describe_trend(trend: [Count]) -> Text {
+fn describe_trend(trend: [Count], is_term_tracked: Bool) -> Text {
   (first, last) = (trend[0], trend[trend.size - 1])
   change = if first == last {
     "is level at"
@@ -46,7 +49,8 @@ fn describe_trend(trend: [Count]) -> Text {
     "{if last > first { "rose" } else { "fell" }} from {first.with_commas()} to"
   }
 
-  "The trend {change} {last.with_noun("visit")} on a typical day in term."
+  season = if is_term_tracked { "in term" } else { "out of term" }
+  "The trend {change} {last.with_noun("visit")} on a typical day {season}."
 }
 
 // Says where there's too little data to trust the findings.
@@ -62,6 +66,16 @@ pub fn cautions(days: [Day]) -> List<Text> {
   if years_by_week.count((_, years) => years.size > 1) * 7 < polish.min_like_days {
     sentences.push(
       "Growth or decline can't be told from the term rhythm until a second year is tracked."
+    )
+  }
+
+  // The trend is the level of a middling week in term, among those that were tracked.
+  hidden = Set.of(days.map(day => day.place.week))
+    .count(week => week.phase == :in_term and not years_by_week.has(week))
+  if hidden > 0 {
+    sentences.push(
+      "Broken tracking hides {hidden.with_noun("week")} of term in every year, "
+        + "so the trend may be too low or too high."
     )
   }
 

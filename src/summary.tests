@@ -71,5 +71,5 @@ test "there's no such warning if other years show the weeks of the gap" {
   expect not cautions(analyzed(counts)).any(caution => caution.contains("too low"))
 }
 
-expect describe_trend([1200, 900])
+expect describe_trend([1200, 900], true)
   == "The trend fell from 1,200 to 900 visits on a typical day in term."

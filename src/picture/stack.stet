@@ -9,7 +9,7 @@ import ./timeline
 
 table Strip | class: Str       | heading: Str       | note: Str {
   visits    | "visits"         | "Daily visits"     | "Point at a day for its exact parts"
-  trend     | "trend"          | "= Trend"          | "A typical day in term"
+  trend     | "trend"          | "= Trend"          | "The long-term level of a typical day"
   term      | "term-rhythm"    | "+ Term rhythm"    | "What the academic week and application dates add or take"
   weekday   | "weekday-rhythm" | "+ Weekday rhythm" | "What the day of the week adds or takes"
   surprise  | "surprise"       | "+ Surprises"      | "What the calendar doesn't explain"
