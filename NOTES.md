@@ -8,7 +8,25 @@
 - Does "never pull the trend down" allow the trend to move at all? It's taken to mean that a broken
   day's count has no effect. The trend is still estimated from fewer days, so in noisy traffic a gap
   of months moves it by a few percent, up or down. And if a gap hides the only sighting of a term
-  week, as it does in one year of data, "a typical day in term" is that of the other weeks.
+  week, as it does in one year of data, "a typical day in term" is that of the other weeks. The
+  findings warn of that.
+- Should a sudden, lasting change be a step in the trend? It's a slope, so when traffic halves for
+  good, some 20 ordinary days before the drop are labeled high, and only some 10 after it low.
+  Finding steps would mend that, but could take a long slump for the trend.
+- Should a week that only two years have be judged? It is. Where they disagree, the one nearer to a
+  typical week in term is taken for normal, so a spike in a vacation or a slump in a busy week can
+  get the other year labeled. With two years in all, a slump of four or five months can pass as
+  usual and halve the whole trend. The alternative is to call those days "unjudged".
+- Should the rushes of two application dates add up? A day near both belongs to the nearer, so a
+  minor date that moves next to a major one can get the major one's rush labeled, against rule 5.
+  Leaving such days "unjudged" would stop that, but hide real drops on them.
+- Should days be labeled where a deadline covers the same week in all years but one? They are. That
+  one year sets the week's rhythm, so its slump goes unlabeled and a few days around the deadlines
+  are labeled instead. With two years, a week-long rush that moves can raise false alarms too.
+- Should weekends be labeled before three weeks of exams are tracked? They are, by the site's weekday
+  rhythm, so a first year's busy exam weekends are called high. Not judging them would hide spikes.
+- Is the weekend after a term part of it? It is if the last week has room, which depends on the
+  weekday that the term began. If that varies by year, the weekend can be labeled in some of them.
 
 ## Rules that must always hold
 1. The parts that I'm shown for a day add back up to its exact visit count.
