@@ -3,6 +3,8 @@ import ./analysis
 import ./calendar
 import ./campus { Campus, analyzed, four_years, traffic, uneven }
 import ./helpers
+import ./steady { Site, alarms, called, positions }
+import ./summary
 import ./visits
 
 // Returns the position and the verdict of each unusual day.
@@ -269,4 +271,18 @@ test "an application date that was seen only once isn't passed as usual" {
   var counts = traffic(days: 364)
   counts[deadline] = 1
   expect analyzed(counts)[deadline].verdict == :unjudged
+}
+
+test "the busy weekends of a first fortnight of exams aren't labeled" {
+  var site = Site(years: 1)
+  site.add_finals(positions("2022-05-09", "2022-05-22"))
+  expect summary.render(site.analyzed()) == """
+    Visits from 2 Aug 2021 to 31 Jul 2022.
+    The trend is level at 999 visits on a typical day in term.
+    0 days are unusual, and 0 days are blank for broken tracking.
+    Growth or decline can't be told from the term rhythm until a second year is tracked.
+    52 academic weeks were tracked in under three years, too few to tell an odd week from the rhythm.
+    364 days have too few like days to be judged.
+
+    """
 }
