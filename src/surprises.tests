@@ -3,7 +3,7 @@ import ./analysis
 import ./calendar
 import ./campus { Campus, analyzed, four_years, traffic, uneven }
 import ./helpers
-import ./steady { Site, alarms, called, positions }
+import ./steady { Site, alarms, called, positions, stretch }
 import ./summary
 import ./visits
 
@@ -285,4 +285,27 @@ test "the busy weekends of a first fortnight of exams aren't labeled" {
     364 days have too few like days to be judged.
 
     """
+}
+
+test "a weekend day in exams is judged just when its weekday was tracked three times in them" {
+  var site = Site(years: 1)
+  exams = stretch(steady.position("2022-05-09") + each(0, 2), each(7, 14, 21, 28))
+  site.add_finals(exams)
+  weekday = each(4, 5, 6)
+  sightings = exams.filter(at => at % 7 == weekday)
+  broken = sightings[1..].last_items(each(0, 1))
+  site.scale(broken, 0.0)
+  site.scale(sightings[..1], 5.0)
+  is_judged = weekday < 5 or sightings.size - broken.size >= 3
+  expect alarms(site.analyzed()) == sightings.first_items(if is_judged { 1 } else { 0 })
+}
+
+test "the weekend that follows exams counts as theirs, in whichever year" {
+  var site = Site()
+  mondays = List.filled_by(each(2, 3), number => steady.position("2022-05-09") + number * 364)
+  for monday in mondays { site.add_finals(stretch(monday, 5)) }
+  saturday = mondays[0] + 5
+  site.scale([saturday], 20.0)
+  expect site.analyzed()[saturday].verdict
+    == if mondays.size < 3 { Verdict.unjudged } else { :high }
 }
