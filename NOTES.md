@@ -23,8 +23,6 @@
 - Should days be labeled where a deadline covers the same week in all years but one? They are. That
   one year sets the week's rhythm, so its slump goes unlabeled and a few days around the deadlines
   are labeled instead. With two years, a week-long rush that moves can raise false alarms too.
-- Should weekends be labeled before three weeks of exams are tracked? They are, by the site's weekday
-  rhythm, so a first year's busy exam weekends are called high. Not judging them would hide spikes.
 - Is the weekend after a term part of it? It is if the last week has room, which depends on the
   weekday that the term began. If that varies by year, the weekend can be labeled in some of them.
 
@@ -55,6 +53,8 @@
   week is counted from.
 - A day is "unjudged", and never unusual, if its academic week has under 3 tracked days, its weekday
   under 6, or its distance from an application date was seen only once.
+- So is a Saturday or Sunday that's counted in exams, until that weekday has been tracked three times
+  in exams, anywhere in the file.
 - A week is measured on its days away from application dates, if it has 3. Where those come from
   under three years, the days of a year that supplies most of them are "unjudged" in place of
   "usual", since a slump of that whole week would pass for rhythm. They can still be unusual, by

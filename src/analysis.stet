@@ -215,6 +215,11 @@ fn gather_evidence(observed: [Observation]) -> List<Evidence> {
     result[at].same_week == observed.count(other => other.place.week == seen.place.week)
       and result[at].same_weekday
         == observed.count(other => other.place.weekday == seen.place.weekday)
+      and (result[at].same_exam_weekend_day is not none)
+        == (seen.place.week.phase == :in_exams and seen.place.weekday >= 6)
+      and (if result[at].same_exam_weekend_day is some(days) {
+        days == observed.count(other => other.place.exam_weekend_day() == seen.place.weekday)
+      })
       and (result[at].same_application_day is none) == (seen.place.application is none)
       and if result[at].same_application_day is some(days) {
         days == observed.count(other => other.place.application == seen.place.application)
@@ -222,7 +227,7 @@ fn gather_evidence(observed: [Observation]) -> List<Evidence> {
   }
 
   var by_week = Map<Week, Int>(), by_weekday = Map<Int, Int>()
-  var by_application_day = Map<ApplicationDay, Int>()
+  var by_exam_weekend_day = Map<Int, Int>(), by_application_day = Map<ApplicationDay, Int>()
   for at, seen in observed {
     invariant every week: Week {
       (by_week.get(week) else 0) == observed[..at].count(other => other.place.week == week)
@@ -233,6 +238,11 @@ fn gather_evidence(observed: [Observation]) -> List<Evidence> {
         == observed[..at].count(other => other.place.weekday == weekday)
     }
 
+    invariant every weekday: Int {
+      (by_exam_weekend_day.get(weekday) else 0)
+        == observed[..at].count(other => other.place.exam_weekend_day() == weekday)
+    }
+
     invariant every near: ApplicationDay {
       (by_application_day.get(near) else 0)
         == observed[..at].count(other => other.place.application == near)
@@ -240,6 +250,7 @@ fn gather_evidence(observed: [Observation]) -> List<Evidence> {
 
     by_week.increment(seen.place.week)
     by_weekday.increment(seen.place.weekday)
+    if seen.place.exam_weekend_day() is some(weekday) { by_exam_weekend_day.increment(weekday) }
     if seen.place.application is some(near) { by_application_day.increment(near) }
   }
 
@@ -248,6 +259,7 @@ fn gather_evidence(observed: [Observation]) -> List<Evidence> {
     Evidence {
       same_week: by_week[seen.place.week],
       same_weekday: by_weekday[seen.place.weekday],
+      same_exam_weekend_day: seen.place.exam_weekend_day().map(day => by_exam_weekend_day[day]),
       same_application_day: seen.place.application.map(near => by_application_day[near]),
       year_decides_week: deciding_years.get(seen.place.week) == seen.place.year,
     }

@@ -11,6 +11,7 @@ pub fn Verdict.is_unusual(self) -> Bool { self is :high | :low }
 pub data Evidence {
   same_week: Int,
   same_weekday: Int,
+  same_exam_weekend_day: Int?,  // A Saturday or a Sunday in exams has this many of its kind.
   same_application_day: Int?,
   year_decides_week: Bool,  // No other years can outvote this one about the week's rhythm.
 }
@@ -24,8 +25,10 @@ const deviations = 4
 pub fn judge(day: Parts, residual: Int, evidence: Evidence, noise: Int) -> Verdict {
   claim result != :broken
 
-  spec has_few_like_days =
-    evidence.same_week < 3 or evidence.same_weekday < 6 or evidence.same_application_day == 1
+  spec has_few_like_days = evidence.same_week < 3
+    or evidence.same_weekday < 6
+    or evidence.same_application_day == 1
+    or (evidence.same_exam_weekend_day is some(days) and days < 3)
   claim if has_few_like_days {
     result == :unjudged
   } else {
@@ -45,6 +48,9 @@ pub fn judge(day: Parts, residual: Int, evidence: Evidence, noise: Int) -> Verdi
   if evidence.same_week < polish.min_days or evidence.same_weekday < polish.min_weeks {
     return :unjudged
   }
+
+  // Until then it's given the rest of the site's weekend, which is quieter than one in exams.
+  if evidence.same_exam_weekend_day is some(days) and days < polish.min_days { return :unjudged }
 
   // Such a day is its own median, so it would look usual whatever happened on it.
   if evidence.same_application_day == 1 { return :unjudged }

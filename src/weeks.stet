@@ -95,6 +95,11 @@ pub spec fn Place.is_like(self, other: Place) -> Bool {
   @week == other.week and @weekday == other.weekday
 }
 
+// Returns the weekday of a Saturday or a Sunday that's counted in exams.
+pub fn Place.exam_weekend_day(self) -> Int? {
+  if @week.phase == :in_exams and @weekday >= 6 { @weekday } else { none }
+}
+
 pub fn Place.title(self) -> Text {
   if @application is some(near) { "{@week.title()}, {near.title()}" } else { @week.title() }
 }
