@@ -3,7 +3,7 @@ import ./analysis
 import ./calendar
 import ./campus { Campus, analyzed, four_years, traffic, uneven }
 import ./helpers
-import ./steady { Site, alarms, called, positions, stretch }
+import ./steady { Site, alarms, called, moved, positions, stretch }
 import ./summary
 import ./visits
 
@@ -308,4 +308,30 @@ test "the weekend that follows exams counts as theirs, in whichever year" {
   site.scale([saturday], 20.0)
   expect site.analyzed()[saturday].verdict
     == if mondays.size < 3 { Verdict.unjudged } else { :high }
+}
+
+const nothing_happened = """
+  Visits from 2 Aug 2021 to 27 Jul 2025.
+  The trend is level at 999 visits on a typical day in term.
+  0 days are unusual, and 0 days are blank for broken tracking.
+
+  """
+
+test "a minor date that moves next to a major one raises no alarm" {
+  var site = Site()
+  site.add_admissions(moved("2022-01-26", "2025-01-22"))
+  site.add_application("Bursary", moved("2022-02-23", "2025-01-21"))
+  days = site.analyzed()
+  expect summary.render(days) == nothing_happened + "9 days have too few like days to be judged.\n"
+  expect called(days, :unjudged) == positions("2025-01-15", "2025-01-23")
+}
+
+test "nor does a minor date that parts from a major one" {
+  var site = Site()
+  site.add_admissions(moved("2022-01-26", "2025-01-22"))
+  site.add_application("Bursary", moved("2022-01-26", "2025-02-19"))
+  days = site.analyzed()
+  expect summary.render(days) == nothing_happened + "20 days have too few like days to be judged.\n"
+  expect called(days, :unjudged)
+    == positions("2025-01-15", "2025-01-24") + positions("2025-02-12", "2025-02-21")
 }
