@@ -335,3 +335,34 @@ test "nor does a minor date that parts from a major one" {
   expect called(days, :unjudged)
     == positions("2025-01-15", "2025-01-24") + positions("2025-02-12", "2025-02-21")
 }
+
+test "however two dates meet or part, a day that stands like no other is unjudged, and none is odd" {
+  set_time_limit(120s)
+  admissions = moved("2022-01-26", "2025-01-22")
+  (apart, now_apart) = (each(-3, 0, 8, 28), each(-9, -1, 0, 2, 5, 28))
+  bursaries = admissions[..3].map(at => at + apart) + [admissions[3] + now_apart]
+  var site = Site()
+  site.add_admissions(admissions)
+  site.add_application("Bursary", bursaries)
+  site.scale(bursaries, each(1.0, 1.5))
+  days = site.analyzed()
+  expect alarms(days) == []
+
+  by_distances = stretch(0, days.size).group_by(at => {
+    [admissions, bursaries].map(dates => dates.map(date => at - date).filter(gap => -7 <= gap <= 2))
+  })
+
+  for _, alike in by_distances {
+    if alike is [alone] { expect days[alone].verdict == :unjudged }
+  }
+}
+
+test "a drop is still labeled between two dates that keep their distance" {
+  admissions = moved("2022-01-26", "2025-01-22")
+  apart = each(-1, 0, 3)
+  var site = Site()
+  site.add_admissions(admissions)
+  site.add_application("Bursary", admissions.map(at => at + apart))
+  site.scale(admissions[3..], 0.5)
+  expect alarms(site.analyzed()) == admissions[3..]
+}
