@@ -17,9 +17,6 @@
   typical week in term is taken for normal, so a spike in a vacation or a slump in a busy week can
   get the other year labeled. With two years in all, a slump of four or five months can pass as
   usual and halve the whole trend. The alternative is to call those days "unjudged".
-- Should the rushes of two application dates add up? A day near both belongs to the nearer, so a
-  minor date that moves next to a major one can get the major one's rush labeled, against rule 5.
-  Leaving such days "unjudged" would stop that, but hide real drops on them.
 - Should days be labeled where a deadline covers the same week in all years but one? They are. That
   one year sets the week's rhythm, so its slump goes unlabeled and a few days around the deadlines
   are labeled instead. With two years, a week-long rush that moves can raise false alarms too.
@@ -41,8 +38,10 @@
   those after it. So an academic year begins in the middle of a vacation. From two weeks up, the
   second half is rounded down to whole weeks. A break of a week or less is all counted forward.
 - An application date covers the 7 days before it and the 2 after, and its effect is part of the term
-  rhythm. A day that's near two belongs to the nearer. If they share a date, the first by name gets
-  the days before it, and the last gets the rest.
+  rhythm. A day that's near two is named after the nearer. If they share a date, the first by name
+  gets the days before it, and the last gets the rest.
+- A day's rush is learned only from days at the same distances from the same application dates,
+  counting every date that covers them.
 - Names are matched without regard to case. Exams that share a term's name get "exams" added.
 - The trend is a typical day in term, so vacations have a negative term rhythm. If no day in term
   was tracked, it's a typical day out of term, and the findings say so. They also warn if broken
@@ -52,7 +51,7 @@
   term, joins the weekday rhythm. It may keep its weekday, or its distance from the date that its
   week is counted from.
 - A day is "unjudged", and never unusual, if its academic week has under 3 tracked days, its weekday
-  under 6, or its distance from an application date was seen only once.
+  under 6, or no other tracked day shares its rush.
 - So is a Saturday or Sunday that's counted in exams, until that weekday has been tracked three times
   in exams, anywhere in the file.
 - A week is measured on its days away from application dates, if it has 3. Where those come from

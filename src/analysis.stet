@@ -7,7 +7,7 @@ import ./sheet { InputError }
 import ./surprises { Evidence, Verdict }
 import ./tracking { Reading }
 import ./visits { VisitLog }
-import ./weeks { ApplicationDay, Place, Week }
+import ./weeks { Place, Rush, Week }
 
 // `levels` and `parts` are none if tracking was broken that day.
 pub type Day {
@@ -220,14 +220,14 @@ fn gather_evidence(observed: [Observation]) -> List<Evidence> {
       and (if result[at].same_exam_weekend_day is some(days) {
         days == observed.count(other => other.place.exam_weekend_day() == seen.place.weekday)
       })
-      and (result[at].same_application_day is none) == (seen.place.application is none)
-      and if result[at].same_application_day is some(days) {
-        days == observed.count(other => other.place.application == seen.place.application)
+      and (result[at].same_rush is none) == (seen.place.rush is none)
+      and if result[at].same_rush is some(days) {
+        days == observed.count(other => other.place.rush == seen.place.rush)
       }
   }
 
   var by_week = Map<Week, Int>(), by_weekday = Map<Int, Int>()
-  var by_exam_weekend_day = Map<Int, Int>(), by_application_day = Map<ApplicationDay, Int>()
+  var by_exam_weekend_day = Map<Int, Int>(), by_rush = Map<Rush, Int>()
   for at, seen in observed {
     invariant every week: Week {
       (by_week.get(week) else 0) == observed[..at].count(other => other.place.week == week)
@@ -243,15 +243,14 @@ fn gather_evidence(observed: [Observation]) -> List<Evidence> {
         == observed[..at].count(other => other.place.exam_weekend_day() == weekday)
     }
 
-    invariant every near: ApplicationDay {
-      (by_application_day.get(near) else 0)
-        == observed[..at].count(other => other.place.application == near)
+    invariant every rush: Rush {
+      (by_rush.get(rush) else 0) == observed[..at].count(other => other.place.rush == rush)
     }
 
     by_week.increment(seen.place.week)
     by_weekday.increment(seen.place.weekday)
     if seen.place.exam_weekend_day() is some(weekday) { by_exam_weekend_day.increment(weekday) }
-    if seen.place.application is some(near) { by_application_day.increment(near) }
+    if seen.place.rush is some(rush) { by_rush.increment(rush) }
   }
 
   deciding_years = polish.deciding_years(observed)
@@ -260,7 +259,7 @@ fn gather_evidence(observed: [Observation]) -> List<Evidence> {
       same_week: by_week[seen.place.week],
       same_weekday: by_weekday[seen.place.weekday],
       same_exam_weekend_day: seen.place.exam_weekend_day().map(day => by_exam_weekend_day[day]),
-      same_application_day: seen.place.application.map(near => by_application_day[near]),
+      same_rush: seen.place.rush.map(near => by_rush[near]),
       year_decides_week: deciding_years.get(seen.place.week) == seen.place.year,
     }
   })

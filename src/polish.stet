@@ -28,7 +28,7 @@ pub spec fn Levels.add_up_to(self, count: Count) -> Bool {
 // Days have the same rhythms wherever they have the same place in the calendar, whatever the year.
 pub spec fn rhythms_agree(a: Place, of_a: Levels, b: Place, of_b: Levels) -> Bool {
   a.week != b.week
-    or ((a.application != b.application or of_a.term == of_b.term)
+    or ((a.rush != b.rush or of_a.term == of_b.term)
       and (a.weekday != b.weekday
         or a.day_in_week != b.day_in_week
         or of_a.weekday == of_b.weekday))
@@ -109,7 +109,7 @@ pub fn fit(observed: [Observation]) -> Fit {
     groups(observed, min_days, place => some((place.week.phase.season, place.weekday)))
   like_days = groups(observed, 2, place => some((place.week, place.weekday)))
   counted_days = groups(observed, 2, place => some((place.week, place.day_in_week)))
-  application_days = groups(observed, 1, place => place.application)
+  rushes = groups(observed, 1, place => place.rush)
   term_weeks = groups(observed, 1, place => if is_in_term(place) { some(place.week) } else { none })
   term_weekdays =
     groups(observed, 1, place => if is_in_term(place) { some(place.weekday) } else { none })
@@ -137,7 +137,7 @@ pub fn fit(observed: [Observation]) -> Fit {
       sweep(edit levels, group, :weekday)
     }
 
-    for group in application_days {
+    for group in rushes {
       invariant is_sound(levels, observed, guess)
 
       sweep(edit levels, group, :term)
@@ -254,7 +254,7 @@ fn sweep_week(edit levels: [Levels], week: Group, electorate: [Group]) {
 // deadline's rush even in a year when the deadline has moved. That can leave one year with half of
 // the days or more, and then each year gets one vote, if there are enough years to outvote it.
 fn electorate_of(observed: [Observation], week: Group) -> List<Group> {
-  calm = week.filter(at => observed[at].place.application is none)
+  calm = week.filter(at => observed[at].place.rush is none)
   days = if calm.size >= min_days { calm } else { week }
   years = days.group_by(at => observed[at].place.year).values()
   if years.size >= years_to_outvote and years.any(year => year.size * 2 >= days.size) {

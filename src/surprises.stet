@@ -7,12 +7,12 @@ pub type Verdict = usual | high | low | unjudged | broken
 pub fn Verdict.is_unusual(self) -> Bool { self is :high | :low }
 
 // How many tracked days, over all the years, share a day's academic week, its weekday, and its
-// distance from an application date if it's near one.
+// distances from the application dates that cover it, if any do.
 pub data Evidence {
   same_week: Int,
   same_weekday: Int,
   same_exam_weekend_day: Int?,  // A Saturday or a Sunday in exams has this many of its kind.
-  same_application_day: Int?,
+  same_rush: Int?,
   year_decides_week: Bool,  // No other years can outvote this one about the week's rhythm.
 }
 
@@ -27,7 +27,7 @@ pub fn judge(day: Parts, residual: Int, evidence: Evidence, noise: Int) -> Verdi
 
   spec has_few_like_days = evidence.same_week < 3
     or evidence.same_weekday < 6
-    or evidence.same_application_day == 1
+    or evidence.same_rush == 1
     or (evidence.same_exam_weekend_day is some(days) and days < 3)
   claim if has_few_like_days {
     result == :unjudged
@@ -53,7 +53,7 @@ pub fn judge(day: Parts, residual: Int, evidence: Evidence, noise: Int) -> Verdi
   if evidence.same_exam_weekend_day is some(days) and days < polish.min_days { return :unjudged }
 
   // Such a day is its own median, so it would look usual whatever happened on it.
-  if evidence.same_application_day == 1 { return :unjudged }
+  if evidence.same_rush == 1 { return :unjudged }
 
   luck = (deviations * deviations * (day.visits + day.expected()) / 2).isqrt()
   if residual > deviations * noise and day.surprise > luck { return :high }

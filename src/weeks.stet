@@ -22,13 +22,18 @@ pub data Week { landmark: Text, phase: Phase, number: Int }
 // `offset` is the number of days since the application date, so it's negative in the run-up.
 pub data ApplicationDay { name: Text, offset: Int }
 
+// How a day stands to every application date that covers it. Only days that stand alike can be
+// expected to be as busy.
+pub type Rush = List<ApplicationDay>
+
 // `day_in_week` is counted as the week is, so it's 0 on the first day of term and on its eve.
 pub data Place {
   year: Text,
   week: Week,
   day_in_week: Int,
   weekday: Int,
-  application: ApplicationDay?,
+  application: ApplicationDay?,  // The nearest date, which the day is named after.
+  rush: Rush?,
 }
 
 const run_up_days = 7
@@ -60,11 +65,20 @@ pub fn place(dates: Calendar, date: Date) -> Place {
   // A rush is counted from its application date, wherever that has moved.
   claim (result.application is not none)
     == dates.applications.any(each => -7 <= time.days_between(each.start, date) <= 2)
-  claim if result.application is some(near) {
-    -7 <= near.offset <= 2
-      and dates.applications.any(
-        each => each.name == near.name and time.days_between(each.start, date) == near.offset
-      )
+  claim if result.application is some(near) { near.covers(date, dates) }
+
+  // Its rush counts every date that covers it, and no other.
+  claim (result.rush is none) == (result.application is none)
+  claim every each in dates.applications {
+    offset = time.days_between(each.start, date)
+    if -7 <= offset <= 2 {
+      result.rush is some(rush)
+        and rush.any(near => near.name == each.name and near.offset == offset)
+    }
+  }
+
+  claim if result.rush is some(rush) {
+    every near in rush { near.covers(date, dates) }
   }
 
   (year, week, day_in_week) = find_week(dates, date)
@@ -74,6 +88,7 @@ pub fn place(dates: Calendar, date: Date) -> Place {
     day_in_week,
     weekday: date.weekday(),
     application: find_application(dates, date),
+    rush: find_rush(dates, date),
   }
 }
 
@@ -84,6 +99,13 @@ pub spec fn Place.is_counted_from(self, period: Landmark, phase: Phase, days: In
     and days >= 0
     and @week.number == days / 7 + 1
     and @day_in_week == days % 7
+}
+
+pub spec fn ApplicationDay.covers(self, date: Date, dates: Calendar) -> Bool {
+  -7 <= @offset <= 2
+    and dates.applications.any(
+      each => each.name == @name and time.days_between(each.start, date) == @offset
+    )
 }
 
 pub spec fn could_be_in(period: Landmark, date: Date) -> Bool {
@@ -209,4 +231,15 @@ fn find_application(dates: Calendar, date: Date) -> ApplicationDay? {
   }
 
   nearest
+}
+
+fn find_rush(dates: Calendar, date: Date) -> Rush? {
+  listed = dates.applications[..]
+  first = listed.partition_point(each => time.days_between(each.start, date) > aftermath_days)
+  end = listed.partition_point(each => time.days_between(each.start, date) >= -run_up_days)
+  if first == end { return none }
+  listed[first..end].map(each => ApplicationDay {
+    name: each.name,
+    offset: time.days_between(each.start, date),
+  })
 }

@@ -22,7 +22,7 @@ spec fn can_share(observed: [Observation], group: Group, rhythm: Rhythm) -> Bool
 
 spec fn must_share(a: Place, b: Place, rhythm: Rhythm) -> Bool {
   a.week == b.week and match rhythm {
-    :term => a.application == b.application
+    :term => a.rush == b.rush
     :weekday => a.weekday == b.weekday and a.day_in_week == b.day_in_week
   }
 }
