@@ -366,3 +366,13 @@ test "a drop is still labeled between two dates that keep their distance" {
   site.scale(admissions[3..], 0.5)
   expect alarms(site.analyzed()) == admissions[3..]
 }
+
+test "a slump in the week that a deadline left isn't blamed on the week that it moved to" {
+  var site = Site()
+  site.add_admissions(moved("2022-01-28", "2025-02-14"))
+  slump = positions("2025-01-20", "2025-01-26")
+  site.scale(slump, 0.3)
+  days = site.analyzed()
+  expect summary.render(days) == nothing_happened + "14 days have too few like days to be judged.\n"
+  expect called(days, :unjudged) == slump + positions("2025-02-10", "2025-02-16")
+}
