@@ -376,3 +376,36 @@ test "a slump in the week that a deadline left isn't blamed on the week that it 
   expect summary.render(days) == nothing_happened + "14 days have too few like days to be judged.\n"
   expect called(days, :unjudged) == slump + positions("2025-02-10", "2025-02-16")
 }
+
+test "wherever a deadline was and has moved to, no day is blamed for another week's slump or boom" {
+  set_time_limit(120s)
+  var dates = moved("2022-01-24", "2025-01-20")
+  weekday = each(0..7)
+  for edit at in dates { at += weekday }
+  dates[3] += each(-14, 10, 21)
+  var site = Site()
+  site.add_admissions(dates)
+  odd_week = stretch(steady.position(each("2025-01-13", "2025-01-20")), 7)
+  site.scale(odd_week, each(0.3, 3.0))
+  expect alarms(site.analyzed()).filter(at => not odd_week.has(at)) == []
+}
+
+// A gap hides Spring week 3 in the third year, so the last year decides it.
+test "a rush is judged unless over half of its other days are in other weeks that one year decides" {
+  dates = ["2022-01-28", each("2023-01-27", "2023-03-10"), "2024-02-16", "2025-02-14"].map(
+    text => steady.position(text)
+  )
+  var site = Site()
+  site.add_admissions(dates)
+  site.scale(positions("2024-01-22", "2024-01-28"), 0.0)
+  is_over_half = dates[1] == dates[0] + 364
+  if not is_over_half {
+    site.scale(positions("2023-01-23", "2023-01-29") + [dates[1]], 0.0)
+  }
+
+  site.scale(dates[3..], 0.2)
+  site.scale([dates[0] - 1], 0.2)
+  days = site.analyzed()
+  expect days[dates[3]].verdict == if is_over_half { Verdict.unjudged } else { :low }
+  expect days[dates[0] - 1].verdict == :low
+}
