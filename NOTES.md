@@ -17,9 +17,6 @@
   typical week in term is taken for normal, so a spike in a vacation or a slump in a busy week can
   get the other year labeled. With two years in all, a slump of four or five months can pass as
   usual and halve the whole trend. The alternative is to call those days "unjudged".
-- Should days be labeled where a deadline covers the same week in all years but one? They are. That
-  one year sets the week's rhythm, so its slump goes unlabeled and a few days around the deadlines
-  are labeled instead. With two years, a week-long rush that moves can raise false alarms too.
 - Is the weekend after a term part of it? It is if the last week has room, which depends on the
   weekday that the term began. If that varies by year, the weekend can be labeled in some of them.
 
@@ -58,6 +55,8 @@
   under three years, the days of a year that supplies most of them are "unjudged" in place of
   "usual", since a slump of that whole week would pass for rhythm. They can still be unusual, by
   standing out from the rest of the week. So with one year of data, no day is "usual".
+- Such a year "decides" the week. A day is unjudged, and never unusual, if more than half of the other
+  tracked days that share its rush lie in weeks that aren't its own and that a single year decides.
 - On a small site, an unusual day also has to stand out from the luck in a small count.
 - Public holidays aren't known, so one can be labeled as a surprise.
 - Consecutive days that are unusual in the same direction share a label, with their total.

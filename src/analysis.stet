@@ -254,12 +254,18 @@ fn gather_evidence(observed: [Observation]) -> List<Evidence> {
   }
 
   deciding_years = polish.deciding_years(observed)
+  doubtful = observed
+    .filter(seen => seen.place.rush is not none and deciding_years.has(seen.place.week))
+    .group_by(seen => seen.place.rush)
   observed.map(seen => {
     Evidence {
       same_week: by_week[seen.place.week],
       same_weekday: by_weekday[seen.place.weekday],
       same_exam_weekend_day: seen.place.exam_weekend_day().map(day => by_exam_weekend_day[day]),
       same_rush: seen.place.rush.map(near => by_rush[near]),
+      doubtful_in_rush: doubtful.get(seen.place.rush)
+          ?.count(other => other.place.week != seen.place.week)
+        else 0,
       year_decides_week: deciding_years.get(seen.place.week) == seen.place.year,
     }
   })

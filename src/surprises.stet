@@ -13,6 +13,7 @@ pub data Evidence {
   same_weekday: Int,
   same_exam_weekend_day: Int?,  // A Saturday or a Sunday in exams has this many of its kind.
   same_rush: Int?,
+  doubtful_in_rush: Int,    // How many of those are in other weeks, which a single year decides.
   year_decides_week: Bool,  // No other years can outvote this one about the week's rhythm.
 }
 
@@ -28,6 +29,7 @@ pub fn judge(day: Parts, residual: Int, evidence: Evidence, noise: Int) -> Verdi
   spec has_few_like_days = evidence.same_week < 3
     or evidence.same_weekday < 6
     or evidence.same_rush == 1
+    or (evidence.same_rush is some(days) and 2 * evidence.doubtful_in_rush > days - 1)
     or (evidence.same_exam_weekend_day is some(days) and days < 3)
   claim if has_few_like_days {
     result == :unjudged
@@ -54,6 +56,11 @@ pub fn judge(day: Parts, residual: Int, evidence: Evidence, noise: Int) -> Verdi
 
   // Such a day is its own median, so it would look usual whatever happened on it.
   if evidence.same_rush == 1 { return :unjudged }
+
+  // If one of those weeks was odd in the year that decides it, the rush is out by as much.
+  if evidence.same_rush is some(days) and evidence.doubtful_in_rush * 2 > days - 1 {
+    return :unjudged
+  }
 
   luck = (deviations * deviations * (day.visits + day.expected()) / 2).isqrt()
   if residual > deviations * noise and day.surprise > luck { return :high }
