@@ -409,3 +409,21 @@ test "a rush is judged unless over half of its other days are in other weeks tha
   expect days[dates[3]].verdict == if is_over_half { Verdict.unjudged } else { :low }
   expect days[dates[0] - 1].verdict == :low
 }
+
+// In every year, one day of Spring week 1 gets a share of its traffic, and the rest get another.
+fn with_habit(weekday: Int, share: F64, rest: F64) -> Site {
+  var site = Site()
+  for number in 0..4 {
+    for at in stretch(steady.spring + number * steady.year, 7) {
+      site.scale([at], if at % 7 == weekday { share } else { rest })
+    }
+  }
+
+  site
+}
+
+test "a busy first day of term is no surprise when a deadline has moved out of its week" {
+  var site = with_habit(0, 1.8, 0.6)
+  site.add_admissions(moved("2022-01-19", "2025-02-12"))
+  expect summary.render(site.analyzed()) == nothing_happened
+}
