@@ -216,9 +216,7 @@ test "what happens on the same day of a term or exams every year is no surprise"
   periods = each(uneven.autumns, uneven.springs, uneven.finals)
   offset = each(-8, -2, -1, 0, 1, 6, 7)
   is_rush = each(true, false)
-
-  // The deadlines are later here, since a week that they cut to two days can't outvote a habit.
-  dates = Campus { ..uneven, deadlines: [205, 560, 950, 1285] }
+  dates = each(uneven, Campus { ..uneven, deadlines: [205, 560, 950, 1285] })
   var counts = traffic(campus: dates)
   for period in periods[..4] {
     at = period.start + offset
@@ -426,4 +424,31 @@ test "a busy first day of term is no surprise when a deadline has moved out of i
   var site = with_habit(0, 1.8, 0.6)
   site.add_admissions(moved("2022-01-19", "2025-02-12"))
   expect summary.render(site.analyzed()) == nothing_happened
+}
+
+test "a habit is no surprise, however much of its week a deadline covers, and however that moves" {
+  set_time_limit(120s)
+  (share, rest) = each((1.8, 0.6), (0.4, 1.0))
+  var site = with_habit(each(0, 4), share, rest)
+  first = steady.spring + each(-1, 2, 3, 5, 7, 8, 9, 11)
+  var dates = List.filled_by(4, number => first + number * steady.year)
+  dates[3] += each(-1, 7, 28)
+  site.add_admissions(dates)
+  expect alarms(site.analyzed()) == []
+}
+
+test "beside such a habit, a real drop is labeled, and blamed on no other day" {
+  var site = with_habit(0, 1.8, 0.6)
+  site.add_admissions(moved("2022-01-19", "2025-02-12"))
+  at = steady.position(each("2023-01-09", "2025-01-06", "2025-02-03")) + each(0, 1, 3)
+  site.scale([at], 0.3)
+  expect alarms(site.analyzed()) == [at]
+}
+
+test "a drop isn't taken for a habit just because a deadline covers its days in other years" {
+  var site = Site()
+  site.add_admissions(moved("2022-01-19", "2025-02-12")[..each(3, 4)])
+  drop = stretch(steady.position("2025-01-08"), each(1, 5))
+  site.scale(drop, 0.3)
+  expect alarms(site.analyzed()) == drop
 }
