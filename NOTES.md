@@ -47,6 +47,8 @@
   share the site's until then. A day that stands out in the same way every year, like the eve of
   term, joins the weekday rhythm. It may keep its weekday, or its distance from the date that its
   week is counted from.
+- A week's rhythm or a day's habit is found even where an application date covers it in most years,
+  so long as a year in which the date moved shows it too.
 - A day is "unjudged", and never unusual, if its academic week has under 3 tracked days, its weekday
   under 6, or no other tracked day shares its rush.
 - So is a Saturday or Sunday that's counted in exams, until that weekday has been tracked three times

@@ -8,7 +8,7 @@ part proofs/polish
 import ./medians { Point, median }
 import ./trend
 import ./visits { Count, max_count }
-import ./weeks { Place, Week }
+import ./weeks { Place, Rush, Week }
 
 // A tracked day. Broken days have no Observation, so nothing here can see them.
 pub data Observation { day: Int, place: Place, visits: Count }
@@ -148,6 +148,17 @@ pub fn fit(observed: [Observation]) -> Fit {
   }
 
   noise = spread(levels)
+  reclaim_from_rushes(edit levels, observed, rushes, academic_weeks, :term, noise)
+
+  // One day's habit can mask what's hidden in the rest of its week.
+  for weekday in 1..8 {
+    rests =
+      groups(observed, 1, place => if place.weekday == weekday { none } else { some(place.week) })
+    reclaim_from_rushes(edit levels, observed, rushes, rests, :weekday, noise)
+  }
+
+  reclaim_from_rushes(edit levels, observed, rushes, counted_days, :weekday, noise)
+  reclaim_from_rushes(edit levels, observed, rushes, like_days, :weekday, noise)
   for group in counted_days {
     invariant is_sound(levels, observed, guess)
 
@@ -276,6 +287,77 @@ pub fn deciding_years(observed: [Observation]) -> Map<Week, Text> {
   }
 
   deciders
+}
+
+// A rush soaks up the rhythm of the week or the day that it covers in most years. In a year when
+// its date has moved, that rhythm is then missing where it belongs, and expected where it doesn't.
+fn reclaim_from_rushes(
+  edit levels: [Levels],
+  observed: [Observation],
+  rushes: [Group],
+  candidates: [Group],
+  rhythm: Rhythm,
+  noise: Int,
+) {
+  proved require follows_calendar(levels, observed)
+  proved require every rush in rushes { can_share(observed, rush, :term) }
+  proved require every group in candidates { can_share(observed, group, rhythm) }
+
+  claim is_sound(levels, observed, old levels)
+
+  for group in candidates {
+    invariant is_sound(levels, observed, old levels)
+
+    if group.all(at => observed[at].place.rush is none) { continue }
+    met = Set.of(group.map(at => observed[at].place.rush))
+    covering = rushes.filter(rush => met.has(observed[rush[0]].place.rush))
+    effect = hidden_effect(levels, observed, covering, group, noise) else continue
+    explain(edit levels, group, rhythm, effect)
+    for rush in covering {
+      invariant is_sound(levels, observed, old levels)
+
+      sweep(edit levels, rush, :term)
+    }
+  }
+}
+
+// Returns what's left unexplained in a group when its rushes are measured only on days outside it.
+// Each bloc of years has to show most of that, or one year's real surprise could be explained away.
+fn hidden_effect(
+  levels: [Levels],
+  observed: [Observation],
+  covering: [Group],
+  group: Group,
+  noise: Int,
+) -> Int? {
+  var baselines = Map<Rush?, Int>()
+  baselines[none] = 0
+  for rush in covering {
+    outside = rush.filter(at => not group.has(at))
+    if outside.first() is some(at) {
+      baselines[observed[at].place.rush] = median_residual(levels, outside)
+    }
+  }
+
+  var votes = List<Int>()
+  for bloc in blocs_of(observed, group) {
+    shown =
+      bloc.filter_map(at => some(levels[at].residual - try baselines.get(observed[at].place.rush)))
+    if shown.is_empty() { return none }
+    votes.push(median(shown))
+  }
+
+  effect = median(votes)
+  least = max(2 * noise, effect.abs() / 2)
+  if votes.size > 1 and votes.all(vote => vote * effect.sign() > least) { effect } else { none }
+}
+
+// Splits a group into the years whose application dates cover it alike. They're compared with the
+// same days outside it, so together they're just one witness.
+fn blocs_of(observed: [Observation], group: Group) -> List<Group> {
+  years = group.group_by(at => observed[at].place.year).values()
+  alike = years.group_by(days => days.filter_map(at => observed[at].place.rush))
+  alike.values().map(bloc => bloc.flat_map(days => days))
 }
 
 // A day that stands out in the same way every year, like the Sunday before term, is part of the
