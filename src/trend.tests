@@ -1,4 +1,6 @@
-import ./steady { Site, called, positions }
+import ./analysis { Day }
+import ./campus
+import ./steady { Site, alarms, called, positions, stretch }
 import ./summary
 
 fn steady_growth() -> List<Point> { List.filled_by(700, day => Point { day, value: 10 * day }) }
@@ -60,4 +62,114 @@ test "a slump of ten weeks is labeled, and is no step" {
 
   expect called(days, :low) == slump
   expect slump.all(at => days[at].parts?.surprise == if at % 7 < 5 { -500 } else { -250 })
+}
+
+// Returns the days on which the trend jumps by over 5%, and checks that the findings tell of just
+// those. Growth across a gap isn't a jump, so a longer gap allows for more.
+fn steps_told(days: [Day]) -> List<Int> {
+  trends = stretch(0, days.size).filter_map(at => days[at].parts.map(parts => (at, parts.trend)))
+  var jumps = List<Int>(), sentences = List<Text>()
+  for next in 1..trends.size {
+    ((earlier, from), (at, to)) = (trends[next - 1], trends[next])
+    if (F64(to) / F64(from)).ln().abs() <= 0.05 + 0.002 * F64(at - earlier) { continue }
+    jumps.push(at)
+    sentences.push(
+      "A lasting change on {summary.day_name(days[at].date)} took the trend "
+        + "from {from.with_commas()} to {to.with_commas()}."
+    )
+  }
+
+  findings = summary.findings(days)
+  expect findings[2..findings.size - 1] == sentences
+  jumps
+}
+
+// Each change is a day, and the share of its traffic that the site keeps from then on.
+fn changed(years: Int, changes: [(Int, F64)]) -> Site {
+  var site = Site(years)
+  for (first, share) in changes {
+    site.scale(stretch(first, years * steady.year - first), share)
+  }
+
+  site
+}
+
+fn expect_steps(days: [Day], changes: [(Int, F64)]) {
+  expect steps_told(days) == changes.map(change => change.0)
+  for at, day in days {
+    parts = day.parts else continue
+    var truth = 1000.0
+    for (first, share) in changes {
+      if first <= at { truth *= share }
+    }
+
+    expect (F64(parts.trend + 1) - truth).abs() <= 1.0
+  }
+}
+
+test "a change that lasts is a step on its own day, whenever it comes, and no day is labeled" {
+  set_time_limit(120s)
+  years = each(3, 4)
+  first = each(182, 300, 420, 497, 551, 727, years * steady.year - 182)
+  changes = [(first, each(0.1, 0.66, 1.5, 3.0))]
+  days = changed(years, changes).analyzed()
+  expect_steps(days, changes)
+  expect alarms(days) == []
+}
+
+test "each of several changes is a step, even if they undo each other or come a year apart" {
+  set_time_limit(120s)
+  first = each(200, 450)
+  changes = [(first, each(0.5, 2.0)), (first + each(182, 250, 364, 440), each(0.5, 2.0))]
+  days = changed(each(3, 4), changes).analyzed()
+  expect_steps(days, changes)
+  expect alarms(days) == []
+}
+
+test "a change that has held for under 26 weeks is labeled, and leaves the trend alone" {
+  set_time_limit(120s)
+  length = each(30, 120, 175)
+  spell = stretch(each(0, 70, 600, 1300, 1456).clamp(0, 1456 - length), length)
+  var site = Site()
+  site.scale(spell, each(0.3, 2.0))
+  days = site.analyzed()
+  expect_steps(days, [])
+  expect alarms(days) == spell
+}
+
+test "a drop that passes is labeled on either side of a step, and doesn't move the step" {
+  set_time_limit(120s)
+  changes = [(800, each(0.5, 2.0))]
+  var site = changed(4, changes)
+  (first, length) = each((436, 14), (700, 70), (795, 1), (805, 1), (830, 14), (900, 70))
+  site.scale(stretch(first, length), each(0.1, 0.5))
+  days = site.analyzed()
+  expect_steps(days, changes)
+  expect (alarms(days), called(days, :high)) == (stretch(first, length), [])
+}
+
+test "steady growth or decline is no step, however long a gap it crosses" {
+  var site = Site(years: 5)
+  yearly = each(0.6, 1.2, 2.0)
+  for at in 0..5 * steady.year { site.scale([at], yearly.pow(F64(at) / 364.0)) }
+  site.scale(stretch(each(250, 700), each(60, 250, 500)), 0.0)
+  expect steps_told(site.analyzed()) == []
+}
+
+test "nor is a change that takes months, even with a slump after it" {
+  var site = Site()
+  for at in 600..1456 { site.scale([at], 0.5.pow(F64(min(at - 600, 150)) / 150.0)) }
+  site.scale(stretch(760, each(0, 14)), 0.2)
+  expect steps_told(site.analyzed()) == []
+}
+
+test "on a noisy site that grows and whose terms move, a step is found to within a day" {
+  set_time_limit(120s)
+  first = each(250, 440, 620, 860)
+  percent = each(50, 66, 150)
+  var counts = campus.traffic(each(1092, 1456), 0.15, u64(first), campus.uneven)
+  for edit count in counts[first..] { count = count * percent / 100 }
+  days = campus.analyzed(counts, campus: campus.uneven)
+  expect steps_told(days) is [found] and (found - first).abs() <= 1
+  expect alarms(days).size <= 1
 }
