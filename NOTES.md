@@ -10,9 +10,6 @@
   of months moves it by a few percent, up or down. And if a gap hides the only sighting of a term
   week, as it does in one year of data, "a typical day in term" is that of the other weeks. The
   findings warn of that.
-- Should a sudden, lasting change be a step in the trend? It's a slope, so when traffic halves for
-  good, some 20 ordinary days before the drop are labeled high, and only some 10 after it low.
-  Finding steps would mend that, but could take a long slump for the trend.
 - Should a week that only two years have be judged? It is. Where they disagree, the one nearer to a
   typical week in term is taken for normal, so a spike in a vacation or a slump in a busy week can
   get the other year labeled. With two years in all, a slump of four or five months can pass as
@@ -26,7 +23,8 @@
 3. A day with broken tracking stays blank, and a day that was tracked never does.
 4. A day with broken tracking never pulls the trend down, whatever the counter said.
 5. A vacation, an exam period or a deadline that moved is no surprise.
-6. A real spike or drop is labeled, and doesn't bend the trend.
+6. A real spike or a drop that passes is labeled, and doesn't bend the trend.
+7. I'm told of every step that the trend takes.
 
 ## Other rules
 - Weeks are blocks of seven days from a term's or an exam period's first day. The last one keeps the
@@ -43,6 +41,12 @@
 - The trend is a typical day in term, so vacations have a negative term rhythm. If no day in term
   was tracked, it's a typical day out of term, and the findings say so. They also warn if broken
   tracking hides a week of term in every year.
+- Where the file spans three years (156 weeks, blank days included), a sudden fall of a third or rise
+  of a half, with 26 tracked weeks at each level, is a step in the trend. It falls on the first tracked
+  day at the new level. A week counts as tracked if any of its days was. A change that has held for
+  under 26 weeks is never a step, nor is steady growth across a gap.
+- The findings have a sentence for each step, in date order, after the one about the trend. It gives
+  the trends of the tracked day before and of that day.
 - Term, exams and vacation each get their own weekday rhythm once they have three weeks of data, and
   share the site's until then. A day that stands out in the same way every year, like the eve of
   term, joins the weekday rhythm. It may keep its weekday, or its distance from the date that its

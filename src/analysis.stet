@@ -16,6 +16,7 @@ pub type Day {
   pub readonly levels: Levels?,
   pub readonly parts: Parts?,
   pub readonly verdict: Verdict,
+  pub readonly is_step: Bool = false,  // This is the first tracked day of a lasting change.
 }
   claim (@verdict == :broken) == (@parts is none) and (@levels is none) == (@parts is none)
   claim if @parts is some(day) and @levels is some(fitted) { day.come_from(fitted) }
@@ -139,10 +140,10 @@ fn split_days(readings: [Reading], dates: Calendar) -> List<Day> {
     fail InputError { message: "tracking was broken on every day" }
   }
 
-  with_blanks(split_tracked(tracked, dates), readings, dates)
+  with_blanks(split_tracked(tracked, readings.size, dates), readings, dates)
 }
 
-fn split_tracked(tracked: [Reading], dates: Calendar) -> List<Day> {
+fn split_tracked(tracked: [Reading], span: Int, dates: Calendar) -> List<Day> {
   claim stand_for(result, tracked) and have_their_own_rhythms(result, dates)
 
   claim no_alarm_is_yearly(result)
@@ -153,7 +154,7 @@ fn split_tracked(tracked: [Reading], dates: Calendar) -> List<Day> {
     visits: reading.visits else panic("the day was tracked"),
   })
 
-  Fit { levels, noise } = polish.fit(observed)
+  Fit { levels, noise, steps } = polish.fit(observed, span)
   evidence = gather_evidence(observed)
   List.filled_by(observed.size, at => {
     split = parts.split(observed[at].visits, levels[at])
@@ -164,6 +165,7 @@ fn split_tracked(tracked: [Reading], dates: Calendar) -> List<Day> {
       levels: levels[at],
       parts: split,
       verdict,
+      is_step: steps.any(step => step.at == at),
     }
   })
 }

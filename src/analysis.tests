@@ -12,6 +12,25 @@ test "any counts at all are split into parts that add up" (first: Count, rest: L
   }
 }
 
+type Spells = List<(Count, u8)> where 1 <= it.size <= 8
+
+test "so are counts that jump between any levels, and their steps are 26 weeks apart" (
+  spells: Spells,
+) {
+  set_time_limit(120s)
+  pattern = spells.flat_map(((count, length)) => List.filled(2 * Int(length) + 1, Int(count)))
+  counts = List.filled_by(1092, at => pattern[at % pattern.size])
+  if counts.all(count => count == 0) { return }
+
+  var last_step = 0
+  for at, day in analyzed(counts) {
+    expect (day.parts.map(p => p.trend + p.term + p.weekday + p.surprise) else 0) == counts[at]
+    if not day.is_step { continue }
+    expect counts[at] > 0 and at - last_step >= 182 and counts.size - at >= 182
+    last_step = at
+  }
+}
+
 test "what the counter said during an outage changes nothing" {
   healthy = traffic(days: 800, noise: 0.2)
   var broken = copy healthy

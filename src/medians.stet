@@ -15,6 +15,11 @@ pub fn median(values: [Int]) -> Int {
   if low > 0 { low } else if high < 0 { high } else { 0 }
 }
 
+// Returns the middle day of some points that are in order, with their median.
+pub fn middle(points: [Point]) -> Point {
+  Point { day: points[points.size / 2].day, value: median(points.map(point => point.value)) }
+}
+
 // Slopes are whole numbers, so they're measured over this many days to keep their precision.
 const slope_days = 1000
 
@@ -42,5 +47,9 @@ pub fn line(points: [Point], rise: Int) -> Line {
 
 fn median_slope(origin: Point, points: [Point]) -> Int {
   others = points.filter(point => point.day != origin.day)
-  median(others.map(other => (other.value - origin.value) * slope_days / (other.day - origin.day)))
+  median(others.map(other => slope_between(origin, other)))
+}
+
+pub fn slope_between(a: Point, b: Point) -> Int {
+  (b.value - a.value) * slope_days / (b.day - a.day)
 }

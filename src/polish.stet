@@ -5,7 +5,9 @@
 // are levels, or logarithms of counts, for which shares add up.
 part proofs/polish
 
+import ./jumps { Jump }
 import ./medians { Point, median }
+import ./steps
 import ./trend
 import ./visits { Count, max_count }
 import ./weeks { Place, Rush, Week }
@@ -17,7 +19,7 @@ pub data Observation { day: Int, place: Place, visits: Count }
 pub data Levels { trend: Int = 0, term: Int = 0, weekday: Int = 0, residual: Int }
 
 // `noise` is how far an ordinary day strays from what's expected of it, as a standard deviation.
-pub data Fit { levels: List<Levels>, noise: Int }
+pub data Fit { levels: List<Levels>, noise: Int, steps: List<Jump> }
 
 spec fn Levels.total(self) -> Int { @trend + @term + @weekday + @residual }
 
@@ -61,7 +63,7 @@ pub spec fn leaves_no_habit(found: Fit, observed: [Observation]) -> Bool {
 type Rhythm = term | weekday
 
 // The positions of observations that share an effect.
-type Group = List<Int>
+pub type Group = List<Int>
 
 const rounds = 10
 
@@ -70,6 +72,7 @@ pub const min_days = 3
 
 // With fewer years than this, a median can't tell which year was the odd one.
 pub const years_to_outvote = 3
+const min_span_for_steps = years_to_outvote * 52 * 7
 
 // A weekday rhythm is trusted once it has been seen this often.
 pub const min_weeks = 6
@@ -95,7 +98,30 @@ pub fn count_at(level: Int) -> Count {
 }
 
 // Returns the parts of each observation. They're in order, with at most one for each day.
-pub fn fit(observed: [Observation]) -> Fit {
+// `span` is the number of days in the file, tracked or not.
+pub fn fit(observed: [Observation], span: Int) -> Fit {
+  require observed.size > 0
+
+  claim follows_calendar(result.levels, observed)
+  claim every at in 0..observed.size { result.levels[at].add_up_to(observed[at].visits) }
+  claim result.noise >= 0 and leaves_no_habit(result, observed)
+
+  fit_with_steps(observed, if span >= min_span_for_steps { find_steps(observed) } else { [] })
+}
+
+// A trial fit lets the trend take every jump. Taking out its rhythms shows which of them last.
+fn find_steps(observed: [Observation]) -> List<Jump> {
+  runs = jumps.find(observed, groups(observed, 2, place => some((place.week, place.weekday))))
+  if runs.is_empty() { return [] }
+  trial = fit_with_steps(observed, runs.map(run => run[run.size / 2]))
+  steps.among(runs.flat_map(run => run), without_rhythms(trial.levels, observed))
+}
+
+pub fn points_of(observed: [Observation]) -> List<Point> {
+  observed.map(seen => Point { day: seen.day, value: level_of(seen.visits) })
+}
+
+fn fit_with_steps(observed: [Observation], taken: [Jump]) -> Fit {
   require observed.size > 0
 
   claim follows_calendar(result.levels, observed)
@@ -114,7 +140,7 @@ pub fn fit(observed: [Observation]) -> Fit {
   term_weekdays =
     groups(observed, 1, place => if is_in_term(place) { some(place.weekday) } else { none })
 
-  var levels = first_guess(observed, like_days)
+  var levels = first_guess(observed, like_days, taken)
   spec guess = levels
   prove gather_like_days(like_days, observed)
   prove every group in academic_weeks { can_share(observed, group, :term) }
@@ -144,7 +170,7 @@ pub fn fit(observed: [Observation]) -> Fit {
     }
 
     center_rhythms(edit levels, term_weeks, term_weekdays)
-    refit_trend(edit levels, observed)
+    refit_trend(edit levels, observed, taken)
   }
 
   noise = spread(levels)
@@ -172,10 +198,10 @@ pub fn fit(observed: [Observation]) -> Fit {
   }
 
   proof {
-    settled_groups_leave_no_habit(Fit { levels, noise }, observed, like_days)
+    settled_groups_leave_no_habit(Fit { levels, noise, steps: taken }, observed, like_days)
   }
 
-  Fit { levels, noise }
+  Fit { levels, noise, steps: taken }
 }
 
 // Estimates the residuals' standard deviation from the upper quartile of their sizes, which is 1.15
@@ -190,18 +216,19 @@ fn spread(levels: [Levels]) -> Int {
 }
 
 // The trend starts as a straight line, whose slope compares like days of different years. If it
-// started flat, the weeks would take the growth for a rhythm and never give it all back.
-fn first_guess(observed: [Observation], like_days: [Group]) -> List<Levels> {
+// started flat, the weeks would take the growth for a rhythm and never give it all back. The line
+// is broken at each step.
+fn first_guess(observed: [Observation], like_days: [Group], taken: [Jump]) -> List<Levels> {
   claim result.size == observed.size and every at in 0..result.size {
     result[at].term == 0 and result[at].weekday == 0 and result[at].add_up_to(observed[at].visits)
   }
 
-  points = observed.map(seen => Point { day: seen.day, value: level_of(seen.visits) })
+  points = jumps.remove(points_of(observed), like_days, taken)
   slopes = like_days.map(group => medians.slope(group.map(at => points[at])))
   line = medians.line(points, if slopes.size >= min_like_days { median(slopes) } else { 0 })
-  points.map(point => Levels {
-    trend: line.at(point.day),
-    residual: point.value - line.at(point.day),
+  List.filled_by(observed.size, at => {
+    residual = points[at].value - line.at(points[at].day)
+    Levels { trend: level_of(observed[at].visits) - residual, residual }
   })
 }
 
@@ -421,17 +448,20 @@ fn center_rhythms(edit levels: [Levels], term_weeks: [Group], term_weekdays: [Gr
   }
 }
 
-fn refit_trend(edit levels: [Levels], observed: [Observation]) {
+fn refit_trend(edit levels: [Levels], observed: [Observation], taken: [Jump]) {
   proved require follows_calendar(levels, observed)
   claim follows_calendar(levels, observed) and has_same_totals(levels, old levels)
 
-  without_rhythms = List.filled_by(observed.size, at => Point {
+  points = without_rhythms(levels, observed)
+  for at, level in trend.fit(points, taken) {
+    levels[at].trend = level
+    levels[at].residual = points[at].value - level
+  }
+}
+
+fn without_rhythms(levels: [Levels], observed: [Observation]) -> List<Point> {
+  List.filled_by(observed.size, at => Point {
     day: observed[at].day,
     value: levels[at].trend + levels[at].residual,
   })
-
-  for at, level in trend.smooth(without_rhythms) {
-    levels[at].trend = level
-    levels[at].residual = without_rhythms[at].value - level
-  }
 }

@@ -4,9 +4,11 @@ import ./helpers
 
 fn fit_campus(counts: [Int]) -> List<Levels> {
   dates = calendar.parse(campus.calendar_csv())
-  fit(List.filled_by(counts.size, day => {
+  observed = List.filled_by(counts.size, day => {
     Observation { day, place: weeks.place(dates, helpers.day(day)), visits: counts[day] }
-  })).levels
+  })
+
+  fit(observed, counts.size).levels
 }
 
 const one_percent = 100

@@ -31,14 +31,15 @@ pub fn findings(days: [Day]) -> List<Text> {
 
   unusual = days.count(day => day.verdict.is_unusual()).with_noun("day is", "days are")
   broken = days.count(day => day.verdict == :broken).with_noun("day is", "days are")
-  [
+  opening: List<Text> = [
     "Visits from {date_name(days[0].date)} to {date_name(days[days.size - 1].date)}.",
     describe_trend(
       days.filter_map(day => day.parts?.trend),
       days.any(day => day.parts is not none and day.place.week.phase == :in_term),
     ),
-    "{unusual} unusual, and {broken} blank for broken tracking.",
   ]
+
+  opening + describe_steps(days) + ["{unusual} unusual, and {broken} blank for broken tracking."]
 }
 
 fn describe_trend(trend: [Count], is_term_tracked: Bool) -> Text {
@@ -51,6 +52,24 @@ fn describe_trend(trend: [Count], is_term_tracked: Bool) -> Text {
 
   season = if is_term_tracked { "in term" } else { "out of term" }
   "The trend {change} {last.with_noun("visit")} on a typical day {season}."
+}
+
+fn describe_steps(days: [Day]) -> List<Text> {
+  var sentences = List<Text>(), previous: Count? = none
+  for day in days {
+    trend = day.parts?.trend else continue
+    if day.is_step {
+      from = previous else panic("a step has tracked days before it")
+      sentences.push(
+        "A lasting change on {day_name(day.date)} took the trend "
+          + "from {from.with_commas()} to {trend.with_commas()}."
+      )
+    }
+
+    previous = trend
+  }
+
+  sentences
 }
 
 // Says where there's too little data to trust the findings.

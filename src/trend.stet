@@ -1,25 +1,32 @@
 // The long-term trend: a repeated-median line that slides along the data, a year at a time.
-import ./medians { Point, median }
+import ./jumps { Jump }
+import ./medians { Point }
 
 // With a whole year in view, no term or vacation can pass for a trend.
 const window_weeks = 53
 const weeks_between_knots = 4
 
 // Returns the trend at each point. The points are in order, with at most one for each day.
-pub fn smooth(points: [Point]) -> List<Int> {
+// Nothing on one side of a step bears on the other side.
+pub fn fit(points: [Point], steps: [Jump]) -> List<Int> {
+  var levels = List<Int>()
+  for end in steps.map(step => step.at) + [points.size] {
+    levels.append(smooth(points[levels.size..end]))
+  }
+
+  levels
+}
+
+fn smooth(points: [Point]) -> List<Int> {
   require points.size > 0
 
-  weekly = points.chunks_by(point => point.day.floor_div(7)).map(week => middle_of(week))
+  weekly = points.chunks_by(point => point.day.floor_div(7)).map(week => medians.middle(week))
   var knots = List<Point>()
   for at in 0..weekly.size {
     if at % weeks_between_knots == 0 or at == weekly.size - 1 { knots.push(knot(weekly, at)) }
   }
 
   points.map(point => interpolate(knots, point.day))
-}
-
-fn middle_of(week: [Point]) -> Point {
-  Point { day: week[week.size / 2].day, value: median(week.map(point => point.value)) }
 }
 
 // Near either end of the data the window stops sliding, and keeps its size.

@@ -173,3 +173,20 @@ test "on a noisy site that grows and whose terms move, a step is found to within
   expect steps_told(days) is [found] and (found - first).abs() <= 1
   expect alarms(days).size <= 1
 }
+
+test "two slumps don't add up to a lasting change" {
+  var site = Site()
+  site.scale(stretch(600, 105) + stretch(705 + each(21, 42), 105), 0.5)
+  expect not site.analyzed().any(day => day.is_step)
+}
+
+test "a tracked week needn't have all its days" {
+  changes = [(1456 - 196, 0.5)]
+  var site = changed(4, changes)
+  site.scale(stretch(0, 1456).filter(at => at % 7 >= 5), 0.0)
+  expect steps_told(site.analyzed()) == [1456 - 196]
+}
+
+test "a file of under three years has no steps" {
+  expect not changed(2, [(300, 0.5)]).analyzed().any(day => day.is_step)
+}

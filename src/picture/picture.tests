@@ -123,3 +123,13 @@ test "just the unusual days are labeled, with their dates and exact surprise" {
   // The spike runs off the top of the visits, the surprises and its week's panel.
   expect svg.count("<path class='overflow'") == 3
 }
+
+test "a step is drawn on its day, and told after the trend" {
+  svg = render(analyzed(List.filled(600, 999) + List.filled(570, 499)), "")
+  expect between(svg, "<text class='lead", "<").map(line => "{line.cut('>').1 else ""}")[1..3] == [
+    "The trend fell from 999 to 499 visits on a typical day in term.",
+    "A lasting change on Sat 23 Mar 2024 took the trend from 999 to 499.",
+  ]
+
+  expect bars(svg, "trend").chunks_by(bar => bar.1 > 120.0).map(run => run.size) == [600, 570]
+}
