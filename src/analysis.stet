@@ -19,6 +19,7 @@ pub type Day {
   pub readonly is_step: Bool = false,  // This is the first tracked day of a lasting change.
 }
   claim (@verdict == :broken) == (@parts is none) and (@levels is none) == (@parts is none)
+  claim not @is_step or @parts is not none
   claim if @parts is some(day) and @levels is some(fitted) { day.come_from(fitted) }
 
   // Nobody is alarmed by a day that its trend, term week and weekday explain to within 8 visits.
