@@ -1,3 +1,4 @@
+import random
 import ./analysis { Day }
 import ./campus
 import ./steady { Site, alarms, called, positions, stretch }
@@ -189,4 +190,18 @@ test "a tracked week needn't have all its days" {
 
 test "a file of under three years has no steps" {
   expect not changed(2, [(300, 0.5)]).analyzed().any(day => day.is_step)
+}
+
+test "growth by the same number of visits each day is no step across a gap" {
+  years = each(3, 4)
+  var site = Site(years)
+  for at in 0..years * steady.year { site.scale([at], 1.0 + F64(at) / 182.0) }
+  site.scale(stretch(each(190, 230, 390, 510), each(300, 364)), 0.0)
+  expect not site.analyzed().any(day => day.is_step)
+}
+
+test "noise is no step, however wild" {
+  var rng = random.new(each(1, 2, 3, 4))
+  counts = List.filled_by(campus.four_years, _ => 3.pow(rng.below(20)))
+  expect not campus.analyzed(counts).any(day => day.is_step)
 }
