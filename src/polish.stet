@@ -114,7 +114,7 @@ fn find_steps(observed: [Observation]) -> List<Jump> {
   runs = jumps.find(observed, groups(observed, 2, place => some((place.week, place.weekday))))
   if runs.is_empty() { return [] }
   trial = fit_with_steps(observed, runs.map(run => run[run.size / 2]))
-  steps.among(runs.flat_map(run => run), without_rhythms(trial.levels, observed))
+  steps.among(runs.flat_map(run => run), without_rhythms(trial.levels, observed), trial.noise)
 }
 
 pub fn points_of(observed: [Observation]) -> List<Point> {

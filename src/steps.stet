@@ -15,11 +15,16 @@ const recovery_days = 21
 const growth_weeks = 8
 
 // Returns the candidates that are steps. `days` has the tracked days' levels without their rhythms.
-pub fn among(candidates: [Jump], days: [Point]) -> List<Jump> {
+pub fn among(candidates: [Jump], days: [Point], noise: Int) -> List<Jump> {
   points = without_growth(days)
   var found = List<Jump>(), start = 0
   for jump in candidates {
     rise = step_between(points[start..jump.at], points[jump.at..]) else continue
+
+    // Growth across a gap is only an estimate, so a step there has to be larger.
+    grown = [jump.at - 1, jump.at].map(at => days[at].value - points[at].value)
+    if rise.abs() < max(min_change, noise) + (grown[1] - grown[0]).abs() / 4 { continue }
+
     found.push(Jump { at: jump.at, rise })
     start = jump.at
   }
