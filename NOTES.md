@@ -1,21 +1,16 @@
 # Notes
 
 ## Open questions
-- Is a count of 0 broken tracking? Analytics exports write 0 for a day when the tag was missing, so
-  it's taken as broken. A small site with real empty days can pass `--keep-zeros`.
-- Should a very low count be guessed to be broken tracking? It isn't, since that could hide a real
-  drop. It's labeled as unusual until the calendar lists it as broken.
-- Does "never pull the trend down" allow the trend to move at all? It's taken to mean that a broken
-  day's count has no effect. The trend is still estimated from fewer days, so in noisy traffic a gap
-  of months moves it by a few percent, up or down. And if a gap hides the only sighting of a term
-  week, as it does in one year of data, "a typical day in term" is that of the other weeks. The
-  findings warn of that.
-- Should a week that only two years have be judged? It is. Where they disagree, the one nearer to a
-  typical week in term is taken for normal, so a spike in a vacation or a slump in a busy week can
-  get the other year labeled. With two years in all, a slump of four or five months can pass as
-  usual and halve the whole trend. The alternative is to call those days "unjudged".
-- Is the weekend after a term part of it? It is if the last week has room, which depends on the
-  weekday that the term began. If that varies by year, the weekend can be labeled in some of them.
+- Should a slump of months be left out of the trend? It isn't, and in noise that strains rule 6. With
+  6% noise, a halving lowers the trend by about 3% if it lasts 10 weeks, 8% if 17 and 30% if 24, when
+  many of its days go unlabeled. With just three years, one of 24 weeks can do so without noise.
+- Which is the step, if traffic changes, goes back for a while and changes again? A fall that's undone
+  for three weeks is taken to have passed, so the later one is the step. A rise stays at the earlier
+  date, unless traffic was back for longer than it had been up.
+- Should a habit survive one year that lacks it? It doesn't. If the first day of term is busy in three
+  years of four, those three are labeled high, and the quiet one isn't labeled.
+- Should a weekday be judged in an exam week that's mostly weekend, like Friday to Sunday? It is, so in
+  a first year a busy weekend can get its Friday labeled low. Not judging it would hide a real drop.
 
 ## Rules that must always hold
 1. The parts that I'm shown for a day add back up to its exact visit count.
@@ -27,8 +22,14 @@
 7. I'm told of every step that the trend takes.
 
 ## Other rules
+- A count of 0 is broken tracking unless `--keep-zeros` is given. A very low count is never guessed to
+  be broken, so it's labeled until the calendar lists it as broken.
+- "Never pulls the trend down" means that a broken day's count has no effect. A gap may still move the
+  estimate either way.
+- A week that only two years have is judged. Where they disagree, the one nearer to a typical week in
+  term is taken for normal.
 - Weeks are blocks of seven days from a term's or an exam period's first day. The last one keeps the
-  weekend after it, if it has room. Exams replace any term days that they fall on.
+  weekend after it only if it has room. Exams replace any term days that they fall on.
 - A vacation's first half is counted from the term or exams before it, and its second half back from
   those after it. So an academic year begins in the middle of a vacation. From two weeks up, the
   second half is rounded down to whole weeks. A break of a week or less is all counted forward.
