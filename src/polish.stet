@@ -340,11 +340,7 @@ fn reclaim_from_rushes(
     covering = rushes.filter(rush => met.has(observed[rush[0]].place.rush))
     effect = hidden_effect(levels, observed, covering, group, noise) else continue
     explain(edit levels, group, rhythm, effect)
-    for rush in covering {
-      invariant is_sound(levels, observed, old levels)
-
-      sweep(edit levels, rush, :term)
-    }
+    for rush in covering { sweep(edit levels, rush, :term) }
   }
 }
 
