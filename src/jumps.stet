@@ -1,6 +1,5 @@
 // Finds where traffic jumps in one year and not on the like days of the others. This doesn't use
 // the weeks' rhythms, which can't be fitted well until the jumps are allowed for.
-import arrays
 import ./medians { Point, median }
 import ./polish { Group, Observation, points_of }
 
@@ -99,7 +98,8 @@ fn rise_at(observed: [Observation], points: [Point], comparisons: [List<Point>],
 
 // Compares the two stretches between three days, unless most of either one is missing.
 fn rise_within(points: [Point], days: [Int; 3]) -> Int? {
-  [first, middle, end] = arrays.map(days, day => points.partition_point(point => point.day < day))
+  cuts = days.map(day => points.partition_point(point => point.day < day))
+  (first, middle, end) = (cuts[0], cuts[1], cuts[2])
   if min(middle - first, end - middle) * 2 < sudden_days { return none }
   medians.middle(points[middle..end]).value - medians.middle(points[first..middle]).value
 }
