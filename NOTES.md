@@ -1,25 +1,22 @@
 # Notes
 
 ## Open questions
-- Should a slump of months be left out of the trend? It isn't, and in noise that strains rule 6. With
-  6% noise, a halving lowers the trend by about 3% if it lasts 10 weeks, 8% if 17 and 30% if 24, when
-  many of its days go unlabeled. With just three years, one of 24 weeks can do so without noise.
-- Which is the step, if traffic changes, goes back for a while and changes again? A fall that's undone
-  for three weeks is taken to have passed, so the later one is the step. A rise stays at the earlier
-  date, unless traffic was back for longer than it had been up.
-- Should a habit survive one year that lacks it? It doesn't. If the first day of term is busy in three
-  years of four, those three are labeled high, and the quiet one isn't labeled.
-- Should a weekday be judged in an exam week that's mostly weekend, like Friday to Sunday? It is, so in
-  a first year a busy weekend can get its Friday labeled low. Not judging it would hide a real drop.
+- What rhythm should a holiday take if no ordinary day shows its whole season, or its weekday? The
+  ticket doesn't say. It takes none, so the holiday's own part holds the difference.
+- Does broken tracking "hide" a week of term whose only tracked days are holidays? It's said to if the
+  week has ordinary days, and every year has a broken day in it, since the trend can then be out.
 
 ## Rules that must always hold
-1. The parts that I'm shown for a day add back up to its exact visit count.
+1. The five parts that I'm shown for a day add back up to its exact visit count.
 2. A day is called unusual only after its term week and weekday are allowed for.
-3. A day with broken tracking stays blank, and a day that was tracked never does.
+3. A day with broken tracking stays blank, holiday or not, and a day that was tracked never does.
 4. A day with broken tracking never pulls the trend down, whatever the counter said.
 5. A vacation, an exam period or a deadline that moved is no surprise.
 6. A real spike or a drop that passes is labeled, and doesn't bend the trend.
 7. I'm told of every step that the trend takes.
+8. A holiday's count never changes ordinary days. Each gets the parts and verdict that it would get if
+   the holidays were listed as broken.
+9. A holiday that moved is no surprise, but a real spike or drop on a judged one is labeled.
 
 ## Other rules
 - A count of 0 is broken tracking unless `--keep-zeros` is given. A very low count is never guessed to
@@ -44,20 +41,27 @@
   tracking hides a week of term in every year.
 - Where the file spans three years (156 weeks, blank days included), a sudden fall of a third or rise
   of a half, with 26 tracked weeks at each level, is a step in the trend. It falls on the first tracked
-  day at the new level. A week counts as tracked if any of its days was. A change that has held for
-  under 26 weeks is never a step, nor is steady growth across a gap.
+  ordinary day at the new level. A week counts as tracked if any of its ordinary days was. A change
+  that has held for under 26 weeks is never a step, nor is steady growth across a gap.
+- If traffic changes, goes back and changes again, a fall that was undone for three weeks has passed,
+  so the later one is the step. A rise stays at the earlier date, unless traffic was back for longer
+  than it had been up.
+- A slump of months isn't left out of the trend, so in noise it can bend it. That's a limit of rule 6,
+  and no reason to loosen its checks.
 - The findings have a sentence for each step, in date order, after the one about the trend. It gives
   the trends of the tracked day before and of that day.
 - Term, exams and vacation each get their own weekday rhythm once they have three weeks of data, and
   share the site's until then. A day that stands out in the same way every year, like the eve of
   term, joins the weekday rhythm. It may keep its weekday, or its distance from the date that its
   week is counted from.
+- A habit has to show in every year. If the first day of term is busy in three years of four, those
+  three are labeled high, and the quiet one isn't labeled.
 - A week's rhythm or a day's habit is found even where an application date covers it in most years,
   so long as a year in which the date moved shows it too.
 - A day is "unjudged", and never unusual, if its academic week has under 3 tracked days, its weekday
   under 6, or no other tracked day shares its rush.
 - So is a Saturday or Sunday that's counted in exams, until that weekday has been tracked three times
-  in exams, anywhere in the file.
+  in exams, anywhere in the file. A weekday is judged even in an exam week that's mostly weekend.
 - A week is measured on its days away from application dates, if it has 3. Where those come from
   under three years, the days of a year that supplies most of them are "unjudged" in place of
   "usual", since a slump of that whole week would pass for rhythm. They can still be unusual, by
@@ -65,13 +69,31 @@
 - Such a year "decides" the week. A day is unjudged, and never unusual, if more than half of the other
   tracked days that share its rush lie in weeks that aren't its own and that a single year decides.
 - On a small site, an unusual day also has to stand out from the luck in a small count.
-- Public holidays aren't known, so one can be labeled as a surprise.
-- Consecutive days that are unusual in the same direction share a label, with their total.
+- The rules above for rhythms and unjudged days, and the cautions about thin data, learn only from
+  ordinary days, which are those in no holiday. A tracked holiday is never reported as broken.
+- Only the holidays that the calendar lists are known. They move no academic week. A day in two belongs
+  to the shorter, or in a tie the first by name.
+- A holiday's day keeps the trend and rhythms that an ordinary day would have there. If no ordinary day
+  shows its academic week, it takes a middling week of its season. If none shows its rush, it takes none.
+- The holiday adds or takes a share of that: the median over the day's like days, itself included, with
+  one vote for each year. The year is the one in the holiday's own row.
+- Like days are the tracked days of the same holiday. Weekdays and weekends are kept apart, and so is
+  each academic week, and each rush, that has under 3 tracked ordinary days.
+- Holidays between a step and the tracked ordinary day before it keep the old level, and each of their
+  days is like only itself.
+- A holiday's day is unjudged, and never unusual, until its like days come from three years. Then it's
+  judged by the same thresholds as any day.
+- If any holiday was tracked, the findings total the holiday parts, just before the unusual days.
+- If the calendar lists a holiday, even outside the visits' dates, the CSV has its two holiday columns
+  and the picture its holiday strip and key. Pointing at a holiday's day gives its name and part.
+- Consecutive days that are unusual in the same direction share a label, with their total. It names
+  the holiday that it starts on.
 - The strips share one scale. A spike far above the rhythms is cut off and marked with an arrowhead.
   Its surprise bar loses as much as its visits bar, so that they still add up. Its label is exact.
+  A holiday's part is never cut off.
 - `NA`, `N/A` and `-` count as blank. Rows may be in any order, and other columns are ignored.
-- Exams or an outage with no end last one day. A term has to have an end.
+- Exams, a holiday or an outage with no end last one day. A term has to have an end.
 - These are refused: a date listed twice, a count that isn't a whole number from 0 to a trillion,
   overlapping terms or overlapping exams, a name used twice for one kind in a year, a tracked, first or
-  last day more than 27 weeks from any term or exams, no tracked day at all, and an `--out` that's
+  last day more than 27 weeks from any term or exams, no tracked ordinary day, and an `--out` that's
   one of the inputs.
