@@ -1,4 +1,4 @@
-// Each year's term, exam and application dates, and the days when tracking was broken.
+// Each year's term, exam, application and holiday dates, and the days when tracking was broken.
 import time { Date }
 import unicode
 import ./sheet { InputError, Row }
@@ -23,11 +23,12 @@ pub type Calendar {
   pub readonly terms: List<Landmark>,
   pub readonly exams: List<Landmark>,
   pub readonly applications: List<Landmark>,
+  pub readonly holidays: List<Landmark>,
   pub readonly outages: List<Outage>,
 } where terms.size > 0
   claim are_apart(@terms) and are_apart(@exams) and are_in_order(@applications)
 
-type Kind = term | exam | application | broken
+type Kind = term | exam | application | holiday | broken
 
 pub fn parse(text: Str) -> Calendar {
   rows = sheet.read_rows(text, ["year", "kind", "name", "start", "end"])
@@ -39,14 +40,16 @@ pub fn parse(text: Str) -> Calendar {
     terms,
     exams: parse_landmarks(rows, :exam, term_names),
     applications: parse_landmarks(rows, :application),
+    holidays: parse_landmarks(rows, :holiday),
     outages: rows.filter(row => parse_kind(row) == :broken).map(row => parse_outage(row)),
   }
 }
 
 fn parse_kind(row: Row) -> Kind {
   cell = row.cell("kind")
-  Kind.from_name(cell.lower_ascii())
-    else fail row.error("kind should be term, exam, application or broken, but is \"{cell}\"")
+  Kind.from_name(cell.lower_ascii()) else fail row.error(
+    "kind should be term, exam, application, holiday or broken, but is \"{cell}\""
+  )
 }
 
 // A row with no end is about a single day.
@@ -64,7 +67,7 @@ fn parse_outage(row: Row) -> Outage {
 
 fn parse_landmarks(rows: [Row], kind: Kind, term_names: Set<Text> = Set()) -> List<Landmark> {
   claim if succeeds {
-    if kind == :application { are_in_order(result) } else { are_apart(result) }
+    if kind is :term | :exam { are_apart(result) } else { are_in_order(result) }
   }
 
   var landmarks = List<Landmark>(), listed = Set<(Text, Text)>(), spellings = Map<Text, Text>()
@@ -93,7 +96,7 @@ fn parse_landmarks(rows: [Row], kind: Kind, term_names: Set<Text> = Set()) -> Li
   // Those of one date go in the same order every year, however they were listed.
   landmarks.sort_by(landmark => (unicode.name_key(landmark.name), landmark.year[..]))
   landmarks.sort_by(landmark => landmark.start)
-  if kind != :application { refuse_overlaps(landmarks) }
+  if kind is :term | :exam { refuse_overlaps(landmarks) }
   landmarks
 }
 

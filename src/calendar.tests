@@ -40,7 +40,7 @@ test "that holds in any case of letters, and can't give two exams of a year one 
 test "a calendar that can't be right is refused" {
   expect refusal("year,kind,name,start,end\n") == "it lists no terms"
   expect refusal(autumn + "2025/26,party,Ball,2025-12-01,")
-    == `line 3: kind should be term, exam, application or broken, but is "party"`
+    == `line 3: kind should be term, exam, application, holiday or broken, but is "party"`
   expect refusal(autumn + ",exam,Finals,2026-05-01,") == "line 3: it needs a year and a name"
   expect refusal(autumn + ",broken,,2026-05-02,2026-05-01") == "line 3: it ends before it starts"
   expect refusal(autumn + "2025/26,term,autumn,2026-09-28,2026-12-11")
@@ -73,4 +73,23 @@ test "the order of the rows changes no landmark" (dates: [u8; 6], seed: u64) {
   rng.shuffle(edit rows)
   shuffled = parse(autumn + rows.join("\n"))
   expect shuffled.terms == listed.terms and shuffled.applications == listed.applications
+}
+
+test "holidays may overlap or share a term's name, and last one day if they have no end" {
+  dates = parse(
+    autumn + """
+      2025/26,holiday,Closure,2025-12-24,2026-01-01
+      2025/26,Holiday,Autumn,2025-12-25,
+      2024/25,holiday,CLOSURE,2024-12-24,2025-01-01
+      """
+  )
+  expect dates.holidays.map(holiday => "{holiday.name} {holiday.end}")
+    == ["Closure 2025-01-01", "Closure 2026-01-01", "Autumn 2025-12-25"]
+}
+
+test "a holiday needs a year, and a name that its year has only once" {
+  expect refusal(autumn + each(",holiday,Snow,2026-02-02,", "2025/26,holiday,,2026-02-02,"))
+    == "line 3: it needs a year and a name"
+  expect refusal(autumn + "2025/26,holiday,Snow,2026-02-02,\n2025/26,holiday,snow,2026-02-09,")
+    == "line 4: Snow is listed twice for 2025/26"
 }

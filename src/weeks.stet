@@ -1,5 +1,6 @@
 // Aligns the years, by naming each day after the landmarks around it and not after its date.
 import time { Date }
+import unicode
 import ./calendar { Calendar, Landmark }
 
 pub table Season | title: Str {
@@ -26,6 +27,9 @@ pub data ApplicationDay { name: Text, offset: Int }
 // expected to be as busy.
 pub type Rush = List<ApplicationDay>
 
+// `year` is the one in the holiday's own row, since an academic year may begin during it.
+pub data Holiday { year: Text, name: Text }
+
 // `day_in_week` is counted as the week is, so it's 0 on the first day of term and on its eve.
 pub data Place {
   year: Text,
@@ -34,6 +38,7 @@ pub data Place {
   weekday: Int,
   application: ApplicationDay?,  // The nearest date, which the day is named after.
   rush: Rush?,
+  holiday: Holiday?,  // A day that has none is called ordinary.
 }
 
 const run_up_days = 7
@@ -89,6 +94,7 @@ pub fn place(dates: Calendar, date: Date) -> Place {
     weekday: date.weekday(),
     application: find_application(dates, date),
     rush: find_rush(dates, date),
+    holiday: find_holiday(dates, date),
   }
 }
 
@@ -123,7 +129,10 @@ pub fn Place.exam_weekend_day(self) -> Int? {
 }
 
 pub fn Place.title(self) -> Text {
-  if @application is some(near) { "{@week.title()}, {near.title()}" } else { @week.title() }
+  var title = @week.title()
+  if @application is some(near) { title += ", {near.title()}" }
+  if @holiday is some(holiday) { title += ", {holiday.name}" }
+  title
 }
 
 pub fn Week.title(self) -> Text {
@@ -242,4 +251,13 @@ fn find_rush(dates: Calendar, date: Date) -> Rush? {
     name: each.name,
     offset: time.days_between(each.start, date),
   })
+}
+
+// A day in two holidays belongs to the shorter, or in a tie to the first by name.
+pub fn find_holiday(dates: Calendar, date: Date) -> Holiday? {
+  covering = dates.holidays.filter(each => each.start <= date <= each.end)
+  chosen = try covering.min_by(
+    each => (time.days_between(each.start, each.end), unicode.name_key(each.name))
+  )
+  Holiday { year: chosen.year, name: chosen.name }
 }

@@ -108,3 +108,26 @@ test "no two days of a year share a week and a weekday" (start: u8, length: u8, 
     expect seen.add((found.week, found.weekday))
   }
 }
+
+const holiday_rows: [Str; 4] = [
+  "2025/26,holiday,Closure,2026-01-05,2026-01-13",
+  "2025/26,holiday,Snow,2026-01-07,2026-01-08",
+  "2025/26,holiday,ice,2026-01-08,2026-01-09",
+  "2025/26,holiday,Wassail,2026-01-13,",
+]
+
+test "a day in two holidays belongs to the shorter, or else to the first by name" {
+  rows = each(copy holiday_rows[..], holiday_rows.reversed())
+  dates = calendar.parse("{one_year}\n{rows.join("\n")}")
+  places = on("2026-01-04").through(on("2026-01-14")).map(date => place(dates, date))
+  expect places.map(found => found.holiday?.name else "-").join(" ")
+    == "- Closure Closure Snow ice ice Closure Closure Closure Wassail -"
+  expect places[9].title() == "1 week before Spring, 1 day before Deadline, Wassail"
+}
+
+test "a holiday moves no academic week and no rush" {
+  dates = calendar.parse("{one_year}\n{holiday_rows.join("\n")}")
+  for date in on("2025-12-01").through(on("2026-02-01")) {
+    expect Place { ..place(dates, date), holiday: none } == place_on("{date}")
+  }
+}
