@@ -16,7 +16,22 @@ import ./weeks { Place, Rush, Week }
 pub data Observation { day: Int, place: Place, visits: Count }
 
 // The parts of a day's level. `term` includes exams, vacations and application dates.
-pub data Levels { trend: Int = 0, term: Int = 0, weekday: Int = 0, residual: Int }
+pub data Levels {
+  trend: Int = 0,
+  term: Int = 0,
+  weekday: Int = 0,
+  residual: Int,
+  sources: Sources = Sources {},
+}
+
+// What a day's rhythms are made of, so that they can be put together for a day that wasn't fitted.
+// The rest of `term` is its academic week's, and the rest of `weekday` is the whole site's.
+pub data Sources {
+  rush: Int = 0,           // This is in `term`, and the others are in `weekday`.
+  season: Int = 0,         // for this weekday in term, exams or vacation
+  habit: Int = 0,          // for this weekday in this week
+  counted_habit: Int = 0,  // for the day that's this far into this week
+}
 
 // `noise` is how far an ordinary day strays from what's expected of it, as a standard deviation.
 pub data Fit { levels: List<Levels>, noise: Int, steps: List<Jump> }
@@ -36,10 +51,17 @@ pub spec fn rhythms_agree(a: Place, of_a: Levels, b: Place, of_b: Levels) -> Boo
         or of_a.weekday == of_b.weekday))
 }
 
+// Each source of a rhythm is the same on all the days that have it.
+pub spec fn sources_agree(a: Place, of_a: Levels, b: Place, of_b: Levels) -> Bool {
+  every rhythm: Rhythm {
+    not must_share(a, b, rhythm) or of_a.effect(rhythm) == of_b.effect(rhythm)
+  }
+}
+
 pub spec fn follows_calendar(levels: [Levels], observed: [Observation]) -> Bool {
   levels.size == observed.size and every a in 0..levels.size {
     every b in 0..levels.size {
-      rhythms_agree(observed[a].place, levels[a], observed[b].place, levels[b])
+      sources_agree(observed[a].place, levels[a], observed[b].place, levels[b])
     }
   }
 }
@@ -60,7 +82,7 @@ pub spec fn leaves_no_habit(found: Fit, observed: [Observation]) -> Bool {
   }
 }
 
-type Rhythm = term | weekday
+type Rhythm = week | rush | weekday | season | habit | counted_habit
 
 // The positions of observations that share an effect.
 pub type Group = List<Int>
@@ -143,8 +165,8 @@ fn fit_with_steps(observed: [Observation], taken: [Jump]) -> Fit {
   var levels = first_guess(observed, like_days, taken)
   spec guess = levels
   prove gather_like_days(like_days, observed)
-  prove every group in academic_weeks { can_share(observed, group, :term) }
-  prove every group in like_days { can_share(observed, group, :weekday) }
+  prove every group in academic_weeks { can_share(observed, group, :week) }
+  prove every group in like_days { can_share(observed, group, :habit) }
   for _ in 0..rounds {
     // Each step only moves a level between a day's parts, and moves it for all the days like it.
     invariant is_sound(levels, observed, guess)
@@ -160,13 +182,13 @@ fn fit_with_steps(observed: [Observation], taken: [Jump]) -> Fit {
     for group in season_weekdays {
       invariant is_sound(levels, observed, guess)
 
-      sweep(edit levels, group, :weekday)
+      sweep(edit levels, group, :season)
     }
 
     for group in rushes {
       invariant is_sound(levels, observed, guess)
 
-      sweep(edit levels, group, :term)
+      sweep(edit levels, group, :rush)
     }
 
     center_rhythms(edit levels, term_weeks, term_weekdays)
@@ -174,17 +196,17 @@ fn fit_with_steps(observed: [Observation], taken: [Jump]) -> Fit {
   }
 
   noise = spread(levels)
-  reclaim_from_rushes(edit levels, observed, rushes, academic_weeks, :term, noise)
+  reclaim_from_rushes(edit levels, observed, rushes, academic_weeks, :week, noise)
 
   // One day's habit can mask what's hidden in the rest of its week.
   for weekday in 1..8 {
     rests =
       groups(observed, 1, place => if place.weekday == weekday { none } else { some(place.week) })
-    reclaim_from_rushes(edit levels, observed, rushes, rests, :weekday, noise)
+    reclaim_from_rushes(edit levels, observed, rushes, rests, :habit, noise)
   }
 
-  reclaim_from_rushes(edit levels, observed, rushes, counted_days, :weekday, noise)
-  reclaim_from_rushes(edit levels, observed, rushes, like_days, :weekday, noise)
+  reclaim_from_rushes(edit levels, observed, rushes, counted_days, :counted_habit, noise)
+  reclaim_from_rushes(edit levels, observed, rushes, like_days, :habit, noise)
   for group in counted_days {
     invariant is_sound(levels, observed, guess)
 
@@ -220,7 +242,8 @@ fn spread(levels: [Levels]) -> Int {
 // is broken at each step.
 fn first_guess(observed: [Observation], like_days: [Group], taken: [Jump]) -> List<Levels> {
   claim result.size == observed.size and every at in 0..result.size {
-    result[at].term == 0 and result[at].weekday == 0 and result[at].add_up_to(observed[at].visits)
+    (every rhythm: Rhythm { result[at].effect(rhythm) == 0 })
+      and result[at].add_up_to(observed[at].visits)
   }
 
   points = jumps.remove(points_of(observed), like_days, taken)
@@ -283,7 +306,7 @@ fn sweep(edit levels: [Levels], group: Group, rhythm: Rhythm) {
 fn sweep_week(edit levels: [Levels], week: Group, electorate: [Group]) {
   so_far = levels[electorate[0][0]].term
   votes = electorate.map(voters => median(voters.map(at => so_far + levels[at].residual)))
-  explain(edit levels, week, :term, median(votes) - so_far)
+  explain(edit levels, week, :week, median(votes) - so_far)
 }
 
 // Returns the days that a week is measured on, as one group, or as a group for each year.
@@ -327,7 +350,7 @@ fn reclaim_from_rushes(
   noise: Int,
 ) {
   proved require follows_calendar(levels, observed)
-  proved require every rush in rushes { can_share(observed, rush, :term) }
+  proved require every rush in rushes { can_share(observed, rush, :rush) }
   proved require every group in candidates { can_share(observed, group, rhythm) }
 
   claim is_sound(levels, observed, old levels)
@@ -340,7 +363,7 @@ fn reclaim_from_rushes(
     covering = rushes.filter(rush => met.has(observed[rush[0]].place.rush))
     effect = hidden_effect(levels, observed, covering, group, noise) else continue
     explain(edit levels, group, rhythm, effect)
-    for rush in covering { sweep(edit levels, rush, :term) }
+    for rush in covering { sweep(edit levels, rush, :rush) }
   }
 }
 
@@ -389,11 +412,11 @@ fn sweep_habit(edit levels: [Levels], like_days: Group, noise: Int) {
   proved require is_ascending(like_days) and noise >= 0
 
   claim is_settled(levels, like_days, noise)
-  claim any effect: Int { has_moved(levels, old levels, like_days, :weekday, effect) }
+  claim any effect: Int { has_moved(levels, old levels, like_days, :habit, effect) }
 
   effect = median_residual(levels, like_days)
   if effect.abs() > 2 * noise and like_days.all(at => levels[at].residual.sign() == effect.sign()) {
-    explain(edit levels, like_days, :weekday, effect)
+    explain(edit levels, like_days, :habit, effect)
   }
 }
 
@@ -403,7 +426,7 @@ fn sweep_habit(edit levels: [Levels], like_days: Group, noise: Int) {
 fn sweep_counted_habit(edit levels: [Levels], counted_days: Group, noise: Int) {
   effect = median_residual(levels, counted_days)
   if counted_days.all(at => levels[at].residual * effect.sign() > 2 * noise) {
-    explain(edit levels, counted_days, :weekday, effect)
+    explain(edit levels, counted_days, :counted_habit, effect)
   }
 }
 
@@ -418,9 +441,13 @@ fn explain(edit levels: [Levels], group: Group, rhythm: Rhythm, effect: Int) {
   for at in group {
     edit day = levels[at]
     day.residual -= effect
+    if rhythm is :week | :rush { day.term += effect } else { day.weekday += effect }
     match rhythm {
-      :term => day.term += effect
-      :weekday => day.weekday += effect
+      :week | :weekday => {}
+      :rush => day.sources.rush += effect
+      :season => day.sources.season += effect
+      :habit => day.sources.habit += effect
+      :counted_habit => day.sources.counted_habit += effect
     }
   }
 }

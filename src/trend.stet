@@ -38,7 +38,7 @@ fn knot(weekly: [Point], at: Int) -> Point {
   Point { day, value: medians.line(window, medians.slope(window)).at(day) }
 }
 
-fn interpolate(knots: [Point], day: Int) -> Int {
+pub fn interpolate(knots: [Point], day: Int) -> Int {
   next = knots.partition_point(point => point.day <= day)
   left = knots.get(next - 1) else return knots[0].value
   right = knots.get(next) else return left.value

@@ -21,9 +21,24 @@ spec fn can_share(observed: [Observation], group: Group, rhythm: Rhythm) -> Bool
 }
 
 spec fn must_share(a: Place, b: Place, rhythm: Rhythm) -> Bool {
-  a.week == b.week and match rhythm {
-    :term => a.rush == b.rush
-    :weekday => a.weekday == b.weekday and a.day_in_week == b.day_in_week
+  match rhythm {
+    :week => a.week == b.week
+    :rush => a.rush == b.rush
+    :weekday => a.weekday == b.weekday
+    :season => a.weekday == b.weekday and a.week.phase.season == b.week.phase.season
+    :habit => a.week == b.week and a.weekday == b.weekday
+    :counted_habit => a.week == b.week and a.day_in_week == b.day_in_week
+  }
+}
+
+spec fn Levels.effect(self, rhythm: Rhythm) -> Int {
+  match rhythm {
+    :week => @term - @sources.rush
+    :rush => @sources.rush
+    :weekday => @weekday - @sources.season - @sources.habit - @sources.counted_habit
+    :season => @sources.season
+    :habit => @sources.habit
+    :counted_habit => @sources.counted_habit
   }
 }
 
@@ -46,8 +61,11 @@ spec fn has_moved(
     shift = if moved.has(at) { effect } else { 0 }
     levels[at].trend == before[at].trend
       and levels[at].residual == before[at].residual - shift
-      and levels[at].term == before[at].term + (if rhythm == :term { shift } else { 0 })
-      and levels[at].weekday == before[at].weekday + (if rhythm == :weekday { shift } else { 0 })
+      and levels[at].total() == before[at].total()
+      and every other: Rhythm {
+        levels[at].effect(other)
+          == before[at].effect(other) + (if other == rhythm { shift } else { 0 })
+      }
   }
 }
 
