@@ -1,6 +1,8 @@
-// Puts the steps together: aligns the days, fits the tracked ones, then splits and judges each.
+// Puts the steps together: aligns the days, fits the tracked ordinary ones, then splits and judges
+// each. Holidays are blank for all of that, and are filled in last.
 import time { Date }
 import ./calendar { Calendar }
+import ./holidays { Shares }
 import ./parts { Parts }
 import ./polish { Fit, Levels, Observation }
 import ./sheet { InputError }
@@ -19,21 +21,25 @@ pub type Day {
   pub readonly is_step: Bool = false,  // This is the first tracked day of a lasting change.
 }
   claim (@verdict == :broken) == (@parts is none) and (@levels is none) == (@parts is none)
-  claim not @is_step or @parts is not none
+  claim not @is_step or (@parts is not none and @place.holiday is none)
+  claim if @parts is some(day) { @place.holiday is not none or day.holiday == 0 }
   claim if @parts is some(day) and @levels is some(fitted) { day.come_from(fitted) }
 
-  // Nobody is alarmed by a day that its trend, term week and weekday explain to within 8 visits.
+  // Nobody is alarmed by a day that its trend, term week, weekday and holiday explain to within 8
+  // visits.
   claim if @parts is some(day) {
-    (@verdict != :high or day.visits > day.trend + day.term + day.weekday + 8)
-      and (@verdict != :low or day.visits < day.trend + day.term + day.weekday - 8)
+    (@verdict != :high or day.visits > day.trend + day.term + day.weekday + day.holiday + 8)
+      and (@verdict != :low or day.visits < day.trend + day.term + day.weekday + day.holiday - 8)
   }
 
-// Some day was tracked, and the calendar reaches the first day, the last and each tracked one.
+// Some ordinary day was tracked, and the calendar reaches the first day, the last and each tracked
+// one.
 pub spec fn can_be_analyzed(readings: [Reading], dates: Calendar) -> Bool {
-  readings.any(reading => reading.visits is not none) and every at in 0..readings.size {
-    (readings[at].visits is none and 0 < at < readings.size - 1)
-      or not weeks.place(dates, readings[at].date).week.is_off_calendar()
-  }
+  readings.any(reading => reading.visits is not none and weeks.is_ordinary(dates, reading.date))
+    and every at in 0..readings.size {
+      (readings[at].visits is none and 0 < at < readings.size - 1)
+        or not weeks.place(dates, readings[at].date).week.is_off_calendar()
+    }
 }
 
 // Each day has the place that the calendar gives it, and shares its rhythms with the days like it.
@@ -47,11 +53,13 @@ pub spec fn have_their_own_rhythms(days: [Day], dates: Calendar) -> Bool {
   }
 }
 
-// What happens every year is no surprise. If a day is called high or low, and its week and weekday
-// were tracked on other dates, then at least one of those isn't called the same.
+// What happens every year is no surprise. If an ordinary day is called high or low, and its week
+// and weekday were tracked on other ordinary days, then at least one of those isn't called the
+// same.
 pub spec fn no_alarm_is_yearly(days: [Day]) -> Bool {
   every day in days {
     if day.verdict.is_unusual()
+        and day.place.holiday is none
         and any other in days { other.date != day.date and is_tracked_like(other, day) } {
       any other in days { is_tracked_like(other, day) and other.verdict != day.verdict }
     }
@@ -59,7 +67,7 @@ pub spec fn no_alarm_is_yearly(days: [Day]) -> Bool {
 }
 
 pub spec fn is_tracked_like(other: Day, day: Day) -> Bool {
-  other.parts is not none and other.place.is_like(day.place)
+  other.parts is not none and other.place.holiday is none and other.place.is_like(day.place)
 }
 
 pub fn analyze(log: VisitLog, dates: Calendar, keep_zeros: Bool) -> List<Day> {
@@ -136,28 +144,54 @@ fn split_days(readings: [Reading], dates: Calendar) -> List<Day> {
   claim if succeeds { no_alarm_is_yearly(result) }
 
   refuse_off_calendar(readings, dates)
-  tracked = readings.filter(reading => reading.visits is not none)
-  if tracked.is_empty() {
+  if readings.all(reading => reading.visits is none) {
     fail InputError { message: "tracking was broken on every day" }
   }
 
-  with_blanks(split_tracked(tracked, readings.size, dates), readings, dates)
+  without_holidays = blank_holidays(readings, dates)
+  if without_holidays.all(reading => reading.visits is none) {
+    fail InputError {
+      message: "only holidays were tracked, so there's no ordinary day to compare them with",
+    }
+  }
+
+  with_holidays(split_ordinary(without_holidays, dates), readings, dates)
 }
 
-fn split_tracked(tracked: [Reading], span: Int, dates: Calendar) -> List<Day> {
-  claim stand_for(result, tracked) and have_their_own_rhythms(result, dates)
+fn blank_holidays(readings: [Reading], dates: Calendar) -> List<Reading> {
+  readings.map(reading => Reading {
+    date: reading.date,
+    visits: if weeks.find_holiday(dates, reading.date) is none { reading.visits } else { none },
+  })
+}
 
-  claim no_alarm_is_yearly(result)
+// The days as they would be if every holiday were broken, and the fit to the tracked ones.
+data Ordinary { days: List<Day>, observed: List<Observation>, fit: Fit }
 
-  observed = tracked.map(reading => Observation {
+fn split_ordinary(readings: [Reading], dates: Calendar) -> Ordinary {
+  tracked = readings.filter(reading => reading.visits is not none)
+  Ordinary { days, observed, fit } = split_tracked(tracked, readings.size, dates)
+  Ordinary { days: with_blanks(days, readings, dates), observed, fit }
+}
+
+fn observe(reading: Reading, dates: Calendar) -> Observation {
+  Observation {
     day: reading.date.day_number(),
     place: weeks.place(dates, reading.date),
     visits: reading.visits else panic("the day was tracked"),
-  })
+  }
+}
 
-  Fit { levels, noise, steps } = polish.fit(observed, span)
+fn split_tracked(tracked: [Reading], span: Int, dates: Calendar) -> Ordinary {
+  claim stand_for(result.days, tracked) and have_their_own_rhythms(result.days, dates)
+
+  claim no_alarm_is_yearly(result.days)
+
+  observed = tracked.map(reading => observe(reading, dates))
+  fit = polish.fit(observed, span)
+  Fit { levels, noise, steps } = fit
   evidence = gather_evidence(observed)
-  List.filled_by(observed.size, at => {
+  days = List.filled_by(observed.size, at => {
     split = parts.split(observed[at].visits, levels[at])
     verdict = surprises.judge(split, levels[at].residual, evidence[at], noise)
     Day {
@@ -169,6 +203,31 @@ fn split_tracked(tracked: [Reading], span: Int, dates: Calendar) -> List<Day> {
       is_step: steps.any(step => step.at == at),
     }
   })
+
+  Ordinary { days, observed, fit }
+}
+
+// Fills in the holidays that were tracked.
+fn with_holidays(take ordinary: Ordinary, readings: [Reading], dates: Calendar) -> List<Day> {
+  var days = take ordinary.days
+  on_holiday = List
+    .filled_by(days.size, at => at)
+    .filter(at => days[at].place.holiday is not none and readings[at].visits is not none)
+  shares =
+    Shares(on_holiday.map(at => observe(readings[at], dates)), ordinary.observed, ordinary.fit)
+  for at in on_holiday {
+    days[at] = split_holiday(readings[at], dates, shares, ordinary.fit.noise)
+  }
+
+  days
+}
+
+fn split_holiday(reading: Reading, dates: Calendar, shares: Shares, noise: Int) -> Day {
+  seen = observe(reading, dates)
+  holidays.Estimate { levels, years } = shares.estimate(seen)
+  split = parts.split(seen.visits, levels)
+  verdict = surprises.judge_holiday(split, levels.residual, years, noise)
+  Day { date: reading.date, place: seen.place, levels, parts: split, verdict }
 }
 
 // Puts the broken days back among the tracked ones.

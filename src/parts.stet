@@ -7,13 +7,15 @@ pub type Parts {
   pub readonly trend: Count,
   pub readonly term: Int,
   pub readonly weekday: Int,
+  pub readonly holiday: Int,
   pub readonly surprise: Int,
 }
-  claim @trend + @term + @weekday + @surprise == @visits
+  claim @trend + @term + @weekday + @holiday + @surprise == @visits
 
   // Nobody is told to expect fewer than no visits.
   claim @trend + @term >= 0 and @trend + @term + @weekday >= 0
   claim @trend + @term <= max_count and @trend + @term + @weekday <= max_count
+  claim 0 <= @trend + @term + @weekday + @holiday <= max_count
 
 // Whether these are the levels that were fitted to this very count, turned into visits.
 pub spec fn Parts.come_from(self, levels: Levels) -> Bool {
@@ -22,6 +24,10 @@ pub spec fn Parts.come_from(self, levels: Levels) -> Bool {
     and is_count_at(@trend, levels.trend)
     and is_count_at(@trend + @term, levels.trend + levels.term)
     and is_count_at(@trend + @term + @weekday, levels.trend + levels.term + levels.weekday)
+    and is_count_at(
+      @trend + @term + @weekday + @holiday,
+      levels.trend + levels.term + levels.weekday + levels.holiday,
+    )
 }
 
 spec fn is_count_at(count: Int, level: Int) -> Bool {
@@ -35,17 +41,19 @@ pub fn split(count: Count, levels: Levels) -> Parts {
 
   trend = count_at(levels.trend)
   with_term = count_at(levels.trend + levels.term)
-  expected = count_at(levels.trend + levels.term + levels.weekday)
+  with_weekday = count_at(levels.trend + levels.term + levels.weekday)
+  expected = count_at(levels.trend + levels.term + levels.weekday + levels.holiday)
   Parts {
     visits: count,
     trend,
     term: with_term - trend,
-    weekday: expected - with_term,
+    weekday: with_weekday - with_term,
+    holiday: expected - with_weekday,
     surprise: count - expected,
   }
 }
 
-pub fn Parts.expected(self) -> Int { @trend + @term + @weekday }
+pub fn Parts.expected(self) -> Int { @trend + @term + @weekday + @holiday }
 
 // Returns the day as it's drawn on an axis that ends at `ceiling`. The surprise loses what the
 // visits do, so that the bars still add up.
@@ -54,6 +62,7 @@ pub fn Parts.cut_off(self, ceiling: Int) -> Parts {
 
   claim result.visits == min(@visits, ceiling)
   claim result.trend == @trend and result.term == @term and result.weekday == @weekday
+  claim result.holiday == @holiday
 
   visits = min(@visits, ceiling)
   Parts { ..self, visits, surprise: visits - @expected() }
@@ -62,5 +71,6 @@ pub fn Parts.cut_off(self, ceiling: Int) -> Parts {
 test "a doubling and a halving become visits" {
   found =
     split(1010, Levels { trend: polish.level_of(999), term: 6931, weekday: -6931, residual: 0 })
-  expect found == Parts { visits: 1010, trend: 999, term: 1000, weekday: -1000, surprise: 11 }
+  expect found
+    == Parts { visits: 1010, trend: 999, term: 1000, weekday: -1000, holiday: 0, surprise: 11 }
 }

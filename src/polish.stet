@@ -20,6 +20,7 @@ pub data Levels {
   trend: Int = 0,
   term: Int = 0,
   weekday: Int = 0,
+  holiday: Int = 0,
   residual: Int,
   sources: Sources = Sources {},
 }
@@ -36,7 +37,7 @@ pub data Sources {
 // `noise` is how far an ordinary day strays from what's expected of it, as a standard deviation.
 pub data Fit { levels: List<Levels>, noise: Int, steps: List<Jump> }
 
-spec fn Levels.total(self) -> Int { @trend + @term + @weekday + @residual }
+spec fn Levels.total(self) -> Int { @trend + @term + @weekday + @holiday + @residual }
 
 pub spec fn Levels.add_up_to(self, count: Count) -> Bool {
   checked_level_of(count) is some(level) and @total() == level

@@ -75,6 +75,29 @@ pub fn Site.add_finals(edit self, days: [Int]) {
   for at in days { @traffic[at] = 1200.0 }
 }
 
+// This has no effect on the traffic.
+pub fn Site.list_holiday(edit self, name: Str, days: [Int]) {
+  @calendar_csv += "Y{days[0] / year},holiday,{name},{date(days[0])},{date(days[days.size - 1])}\n"
+}
+
+// A holiday of one day in each of some years, which keeps a share of the traffic.
+pub fn Site.add_holiday(edit self, name: Str, dates: [Int], share: F64) {
+  for at in dates { @list_holiday(name, [at]) }
+  @scale(dates, share)
+}
+
+// Closure keeps 40% on a weekday, and 80% at the weekend.
+pub fn Site.add_closure(edit self, days: [Int]) {
+  @list_holiday("Closure", days)
+  for at in days {
+    @scale([at], if at % 7 < 5 { 0.4 } else { 0.8 })
+  }
+}
+
+pub fn Site.set_visits(edit self, days: [Int], count: Int) {
+  for at in days { @traffic[at] = F64(count + 1) }
+}
+
 // Every count but 0 loses one visit, since a level is the logarithm of one more than the count.
 pub fn Site.analyzed(self) -> List<Day> {
   var text = "date,visits\n"

@@ -20,9 +20,7 @@ pub data Evidence {
 // A surprise has to be this many standard deviations, which chance reaches once in many years.
 const deviations = 4
 
-// `residual` is the day's surprise as a level, and `noise` is the site's. A surprise has to stand
-// out from that, and also from the luck in any small count, where 2 visits in place of 6 mean
-// nothing.
+// Judges an ordinary day. `residual` is its surprise as a level, and `noise` is the site's.
 pub fn judge(day: Parts, residual: Int, evidence: Evidence, noise: Int) -> Verdict {
   claim result != :broken
 
@@ -37,15 +35,7 @@ pub fn judge(day: Parts, residual: Int, evidence: Evidence, noise: Int) -> Verdi
     result != if evidence.year_decides_week { Verdict.usual } else { Verdict.unjudged }
   }
 
-  spec expected = day.trend + day.term + day.weekday
-  claim if result == :high { day.visits > expected + 8 and residual > 4 * noise }
-  claim if result == :low { day.visits < expected - 8 and residual < -4 * noise }
-
-  // A day that's beyond both the noise and the luck is never passed over.
-  claim if not has_few_like_days and day.surprise * day.surprise > 8 * (day.visits + expected) {
-    (result == :high) == (day.visits > expected and residual > 4 * noise)
-      and (result == :low) == (day.visits < expected and residual < -4 * noise)
-  }
+  claim has_few_like_days or follows_thresholds(result, day, residual, noise)
 
   if evidence.same_week < polish.min_days or evidence.same_weekday < polish.min_weeks {
     return :unjudged
@@ -62,10 +52,37 @@ pub fn judge(day: Parts, residual: Int, evidence: Evidence, noise: Int) -> Verdi
     return :unjudged
   }
 
+  verdict = compare_with_thresholds(day, residual, noise)
+
+  // The day is in line with its week, but the whole week could have slumped unseen.
+  if verdict == :usual and evidence.year_decides_week { :unjudged } else { verdict }
+}
+
+// Judges a holiday's day, whose like days come from this many years.
+pub fn judge_holiday(day: Parts, residual: Int, years: Int, noise: Int) -> Verdict {
+  claim result != :broken and (result == :unjudged) == (years < 3)
+  claim years < 3 or follows_thresholds(result, day, residual, noise)
+
+  if years < polish.years_to_outvote { return :unjudged }
+  compare_with_thresholds(day, residual, noise)
+}
+
+// A surprise has to stand out from the site's noise, and also from the luck in any small count,
+// where 2 visits in place of 6 mean nothing.
+fn compare_with_thresholds(day: Parts, residual: Int, noise: Int) -> Verdict {
   luck = (deviations * deviations * (day.visits + day.expected()) / 2).isqrt()
   if residual > deviations * noise and day.surprise > luck { return :high }
   if residual < -deviations * noise and day.surprise < -luck { return :low }
+  :usual
+}
 
-  // The day is in line with its week, but the whole week could have slumped unseen.
-  if evidence.year_decides_week { :unjudged } else { :usual }
+// A label is earned, and a day that's beyond both the noise and the luck is never passed over.
+pub spec fn follows_thresholds(verdict: Verdict, day: Parts, residual: Int, noise: Int) -> Bool {
+  expected = day.trend + day.term + day.weekday + day.holiday
+  (verdict != :high or (day.visits > expected + 8 and residual > 4 * noise))
+    and (verdict != :low or (day.visits < expected - 8 and residual < -4 * noise))
+    and if day.surprise * day.surprise > 8 * (day.visits + expected) {
+      (verdict == :high) == (day.visits > expected and residual > 4 * noise)
+        and (verdict == :low) == (day.visits < expected and residual < -4 * noise)
+    }
 }

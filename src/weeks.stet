@@ -114,6 +114,10 @@ pub spec fn ApplicationDay.covers(self, date: Date, dates: Calendar) -> Bool {
     )
 }
 
+pub spec fn is_ordinary(dates: Calendar, date: Date) -> Bool {
+  not dates.holidays.any(holiday => holiday.start <= date <= holiday.end)
+}
+
 pub spec fn could_be_in(period: Landmark, date: Date) -> Bool {
   period.start <= date
     and (date <= period.end or (date.weekday() >= 6 and time.days_between(period.end, date) <= 2))

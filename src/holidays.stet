@@ -1,0 +1,84 @@
+// Measures the share that each holiday adds to an ordinary day's traffic, or takes from it.
+import ./baseline { Baseline }
+import ./medians { median }
+import ./polish { Fit, Levels, Observation }
+import ./weeks { Holiday, Rush, Week }
+
+// Days with the same Likeness share an effect. Where few ordinary days show a week or a rush, its
+// rhythm is a guess, so its days are kept apart and their own share makes up for any error.
+data Likeness {
+  name: Text,
+  is_weekend: Bool,
+  thin_week: Week?,
+  thin_rush: Rush?,
+  day_before_step: Int?,  // Nothing shows which side of the step such a day is really on.
+}
+
+// `years` is how many years the day's like days come from.
+pub data Estimate { levels: Levels, years: Int }
+
+pub type Shares {
+  usual: Baseline,
+  days_in_week: Map<Week, Int>,
+  days_in_rush: Map<Rush?, Int>,
+  votes: Map<Likeness, List<Int>>,  // There's one for each year.
+}
+
+// `fit` is that of the `ordinary` days.
+pub fn Shares.new(on_holiday: [Observation], ordinary: [Observation], fit: Fit) -> Shares {
+  var shares = Shares {
+    usual: Baseline(ordinary, fit),
+    days_in_week: Map(),
+    days_in_rush: Map(),
+    votes: Map(),
+  }
+
+  for seen in ordinary {
+    shares.days_in_week.increment(seen.place.week)
+    shares.days_in_rush.increment(seen.place.rush)
+  }
+
+  for likeness, like_days in on_holiday.group_by(seen => shares.likeness(seen)) {
+    years = like_days.group_by(seen => holiday_of(seen).year).values()
+    shares.votes[likeness] =
+      years.map(days => median(days.map(seen => shares.as_ordinary(seen).residual)))
+  }
+
+  shares
+}
+
+// `seen` is one of the days that the shares were measured on.
+pub fn Shares.estimate(self, seen: Observation) -> Estimate {
+  votes = @votes[@likeness(seen)]
+  share = median(votes)
+  levels = @as_ordinary(seen)
+  Estimate {
+    levels: Levels { ..levels, holiday: share, residual: levels.residual - share },
+    years: votes.size,
+  }
+}
+
+fn Shares.as_ordinary(self, seen: Observation) -> Levels {
+  levels = @usual.levels(seen.day, seen.place)
+  Levels {
+    ..levels,
+    residual: polish.level_of(seen.visits) - levels.trend - levels.term - levels.weekday,
+  }
+}
+
+fn Shares.likeness(self, seen: Observation) -> Likeness {
+  place = seen.place
+  Likeness {
+    name: holiday_of(seen).name,
+    is_weekend: place.weekday >= 6,
+    thin_week: if is_thin(@days_in_week.get(place.week)) { place.week } else { none },
+    thin_rush: if is_thin(@days_in_rush.get(place.rush)) { place.rush } else { none },
+    day_before_step: if @usual.is_before_step(seen.day) { seen.day } else { none },
+  }
+}
+
+fn is_thin(ordinary_days: Int?) -> Bool { (ordinary_days else 0) < polish.min_days }
+
+fn holiday_of(seen: Observation) -> Holiday {
+  seen.place.holiday else panic("the day is in a holiday")
+}
