@@ -32,6 +32,9 @@ pub type Day {
       and (@verdict != :low or day.visits < day.trend + day.term + day.weekday + day.holiday - 8)
   }
 
+// Only these days shape the trend and the rhythms.
+pub fn Day.is_fitted(self) -> Bool { @parts is not none and @place.holiday is none }
+
 // Some ordinary day was tracked, and the calendar reaches the first day, the last and each tracked
 // one.
 pub spec fn can_be_analyzed(readings: [Reading], dates: Calendar) -> Bool {

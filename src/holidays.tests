@@ -4,6 +4,7 @@ import ./helpers
 import ./sheet { InputError }
 import ./steady { Site, alarms, called, moved, position, positions, stretch }
 import ./visits { Count }
+import ./summary
 import ./surprises
 
 fn dates(texts: [Str]) -> List<Int> { texts.map(text => position(text)) }
@@ -134,4 +135,119 @@ test "whatever is counted on holidays, other days are as if those were broken, a
     p = day.parts else continue
     expect p.trend + p.term + p.weekday + p.holiday + p.surprise == counts[at]
   }
+}
+
+fn report(site: Site) -> Text {
+  summary.render(site.analyzed()).strip_prefix("Visits from 2 Aug 2021 to 27 Jul 2025.\n")
+    else panic("the findings begin with the site's dates")
+}
+
+test "a yearly holiday is usual, and one that was seen once is unjudged" {
+  var site = Site()
+  site.add_holiday("Founders Day", founders_days(), 0.5)
+  site.add_holiday("Snow day", dates(["2023-02-07"]), 0.3)
+  expect called(site.analyzed(), :unjudged) == dates(["2023-02-07"])
+  expect report(site) == """
+    The trend is level at 999 visits on a typical day in term.
+    Holidays account for −2,700 visits on 5 tracked days.
+    0 days are unusual, and 0 days are blank for broken tracking.
+    1 day has too few like days to be judged.
+
+    """
+}
+
+test "a drop on a holiday that moved into a rush is measured from that rush" {
+  var site = Site(), founders = founders_days()
+  founders[1] = position("2023-01-24")
+  site.add_admissions(moved("2022-01-26", "2025-01-22"))
+  site.add_holiday("Founders Day", founders, 0.5)
+  site.set_visits(founders[1..2], 199)
+  expect report(site) == """
+    The trend is level at 999 visits on a typical day in term.
+    Holidays account for −2,500 visits on 4 tracked days.
+    1 day is unusual, and 0 days are blank for broken tracking.
+
+    date             visits  expected  surprise  when
+    Tue 24 Jan 2023     199       999      −800  Spring week 3, 1 day before Admissions, Founders Day
+
+    """
+}
+
+test "a spike in a closure is labeled, and a holiday inside that has its own like days" {
+  var site = with_closures()
+  christmases = dates(["2021-12-25", "2022-12-25", "2023-12-25", "2024-12-25"])
+  for at in christmases {
+    site.list_holiday("Christmas Day", [at])
+    site.set_visits([at], if at % 7 < 5 { 79 } else { 39 })
+  }
+
+  site.set_visits(dates(["2023-12-28"]), 799)
+  expect called(site.analyzed(), :unjudged)
+    == (christmases + dates(["2022-01-02", "2024-12-23"])).sorted()
+  expect report(site) == """
+    The trend is level at 999 visits on a typical day in term.
+    Holidays account for −6,640 visits on 36 tracked days.
+    1 day is unusual, and 0 days are blank for broken tracking.
+    1 academic week was tracked in under three years, too few to tell an odd week from the rhythm.
+    6 days have too few like days to be judged.
+
+    date             visits  expected  surprise  when
+    Thu 28 Dec 2023     799       159      +640  2 weeks before Spring, Closure
+
+    """
+}
+
+test "a slump is labeled in a closure that fills its week in every year" {
+  var site = Site()
+  for monday in moved("2021-12-20", "2024-12-16") { site.add_closure(stretch(monday, 7)) }
+  site.set_visits(positions("2024-12-16", "2024-12-20"), 19)
+  expect report(site) == """
+    The trend is level at 999 visits on a typical day in term.
+    Holidays account for −5,120 visits on 28 tracked days.
+    5 days are unusual, and 0 days are blank for broken tracking.
+
+    date             visits  expected  surprise  when
+    Mon 16 Dec 2024      19       159      −140  2 weeks after Autumn, Closure
+    Tue 17 Dec 2024      19       159      −140  2 weeks after Autumn, Closure
+    Wed 18 Dec 2024      19       159      −140  2 weeks after Autumn, Closure
+    Thu 19 Dec 2024      19       159      −140  2 weeks after Autumn, Closure
+    Fri 20 Dec 2024      19       159      −140  2 weeks after Autumn, Closure
+
+    """
+}
+
+test "a change during a closure is a step on the first ordinary day after it" {
+  var site = with_closures()
+  site.scale(positions("2023-12-27", "2025-07-27"), 0.5)
+  expect called(site.analyzed(), :unjudged)
+    == positions("2021-12-24", "2021-12-26")
+      + dates(["2022-01-02", "2022-12-24", "2022-12-25"])
+      + positions("2023-12-24", "2024-01-01")
+      + dates(["2024-12-23", "2024-12-30", "2024-12-31", "2025-01-01"])
+  expect report(site) == """
+    The trend fell from 999 to 499 visits on a typical day in term.
+    A lasting change on Tue 2 Jan 2024 took the trend from 999 to 499.
+    Holidays account for −5,840 visits on 36 tracked days.
+    0 days are unusual, and 0 days are blank for broken tracking.
+    1 academic week was tracked in under three years, too few to tell an odd week from the rhythm.
+    19 days have too few like days to be judged.
+
+    """
+}
+
+test "a broken holiday stays blank, and has no vote" {
+  var site = Site()
+  founders = founders_days()
+  site.add_holiday("Founders Day", founders, 0.5)
+  site.add_outage(positions("2022-10-17", "2022-10-23"))
+  site.set_visits(founders[1..2], 5000)
+  site.set_visits(founders[2..3], 0)
+  expect called(site.analyzed(), :unjudged) == [founders[0], founders[3]]
+  expect report(site) == """
+    The trend is level at 999 visits on a typical day in term.
+    Holidays account for −1,000 visits on 2 tracked days.
+    0 days are unusual, and 8 days are blank for broken tracking.
+    2 days have too few like days to be judged.
+
+    """
 }

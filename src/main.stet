@@ -15,7 +15,7 @@ import ./visits
 type Format = svg | csv | text
 
 // Aligns a website's daily visits to the academic calendar, and splits them into trend, term
-// rhythm, weekday rhythm and surprises.
+// rhythm, weekday rhythm, holidays and surprises.
 data Options {
   visits_file: cli.File,  // a CSV file with the columns date and visits
   calendar_file: cli.File,  // a CSV file with the columns year, kind, name, start and end
@@ -40,9 +40,10 @@ fn make_output(options: Options) -> Text {
   dates = calendar.parse(calendar_text) catch e { fail in_file(options.calendar_file, e) }
 
   days = analysis.analyze(log, dates, options.keep_zeros)
+  lists_holidays = not dates.holidays.is_empty()
   match options.format {
     :svg => picture.render(days, options.title)
-    :csv => spreadsheet.render(days)
+    :csv => spreadsheet.render(days, lists_holidays)
     :text => summary.render(days)
   }
 }

@@ -1,5 +1,6 @@
 // These tests run the real main on a simulated machine.
 import server/scenarios { CommandResult, read_file, run_command, write_file }
+import ./helpers { on }
 
 const visits_csv = "date,visits\n2025-09-28,40\n2025-09-29,100\n2025-09-30,0\n2025-10-01,100\n"
 
@@ -76,5 +77,64 @@ test "a damaged input is read or refused, and never crashes" (
     write_file(if is_calendar { "c" } else { "v" }, input)
     exit_code = run_command("v c").exit_code
     expect if input.utf8() is none { exit_code == 2 } else { exit_code is 0 | 1 }
+  })
+}
+
+const holidays_csv = """
+  year,kind,name,start,end
+  2021/22,term,Autumn,2021-09-27,2021-12-10
+  2021/22,term,Spring,2022-01-10,2022-03-25
+  2021/22,holiday,Founders Day,2021-10-11,
+  2021/22,holiday,Snow day,2021-11-16,
+  2021/22,holiday,Closure,2021-12-24,2022-01-01
+  """
+
+test "the CSV names each holiday, and gives its part unless it's broken" with scenarios {
+  var counts = "date,visits\n"
+  var expected = "{expected_csv.lines()[0]},holiday,holiday_effect\n"
+  for at, date in on("2021-09-13").through(on("2021-12-19")) {
+    (week, term) = match at / 7 {
+      0 => ("2 weeks before Autumn", -600)
+      1 => ("1 week before Autumn", -600)
+      13 => ("1 week after Autumn", -600)
+      else => ("Autumn week {at / 7 - 1}", 0)
+    }
+
+    weekday = if at % 7 < 5 { 0 } else { -(1000 + term) / 2 }
+    usual = 999 + term + weekday
+    (count, cells) = match "{date}" {
+      "2021-10-11" => (499, "499,999,0,0,0,unjudged,Founders Day,-500")
+      "2021-11-16" => (0, ",,,,,broken,Snow day,")
+      else => (usual, "{usual},999,{term},{weekday},0,unjudged,,0")
+    }
+
+    counts += "{date},{count}\n"
+    expected += "{date},2021/22,{week},,{cells}\n"
+  }
+
+  with_tool(() => {
+    write_file("v", counts)
+    write_file("c", holidays_csv)
+    expect run_command("v c -f csv") == CommandResult { stdout: expected }
+  })
+}
+
+test "it has those columns even if no holiday falls among the visits" with scenarios {
+  with_tool(() => {
+    write_file("c", calendar_csv + "\n2025/26,holiday,Closure,2025-12-24,")
+    expect run_command("v c -f csv").stdout.lines()[2..4] == [
+      "2025-09-29,2025/26,Autumn week 1,,100,100,0,0,0,unjudged,,0",
+      "2025-09-30,2025/26,Autumn week 1,,,,,,,broken,,",
+    ]
+  })
+}
+
+test "files in which only holidays were tracked are refused" with scenarios {
+  closed = on("2021-12-24").through(on("2021-12-28")).map(date => "{date},159\n")
+  with_tool(() => {
+    write_file("v", "date,visits\n2021-12-23,0\n" + closed.join(""))
+    write_file("c", holidays_csv)
+    expect run_command("v c -f text")
+      == refused(1, "only holidays were tracked, so there's no ordinary day to compare them with")
   })
 }

@@ -7,10 +7,12 @@ const columns: List<Text> = [
   "verdict",
 ]
 
-pub fn render(days: [Day]) -> Text {
+const holiday_columns: List<Text> = ["holiday", "holiday_effect"]
+
+pub fn render(days: [Day], lists_holidays: Bool) -> Text {
   // The only words come from the user's own calendar, so no cell needs marking against formulas.
   var writer = csv.Writer.for_programs(',', line_ending: :lf)
-  writer.write_row(columns)
+  writer.write_row(if lists_holidays { columns + holiday_columns } else { columns })
   for day in days {
     place = day.place
     when: List<Text> = [
@@ -19,7 +21,13 @@ pub fn render(days: [Day]) -> Text {
       place.week.title(),
       place.application?.title() else "",
     ]
-    writer.write_row(when + number_cells(day) + ["{day.verdict.name}"])
+    var cells = when + number_cells(day) + ["{day.verdict.name}"]
+    if lists_holidays {
+      cells.push(place.holiday?.name else "")
+      cells.push(day.parts.map(parts => "{parts.holiday}") else "")
+    }
+
+    writer.write_row(cells)
   }
 
   writer.take_text()

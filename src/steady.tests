@@ -94,6 +94,10 @@ pub fn Site.add_closure(edit self, days: [Int]) {
   }
 }
 
+pub fn Site.add_outage(edit self, days: [Int]) {
+  @calendar_csv += ",broken,,{date(days[0])},{date(days[days.size - 1])}\n"
+}
+
 pub fn Site.set_visits(edit self, days: [Int], count: Int) {
   for at in days { @traffic[at] = F64(count + 1) }
 }

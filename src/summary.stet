@@ -35,11 +35,14 @@ pub fn findings(days: [Day]) -> List<Text> {
     "Visits from {date_name(days[0].date)} to {date_name(days[days.size - 1].date)}.",
     describe_trend(
       days.filter_map(day => day.parts?.trend),
-      days.any(day => day.parts is not none and day.place.week.phase == :in_term),
+      days.any(day => day.is_fitted() and day.place.week.phase == :in_term),
     ),
   ]
 
-  opening + describe_steps(days) + ["{unusual} unusual, and {broken} blank for broken tracking."]
+  opening
+    + describe_steps(days)
+    + describe_holidays(days)
+    + ["{unusual} unusual, and {broken} blank for broken tracking."]
 }
 
 fn describe_trend(trend: [Count], is_term_tracked: Bool) -> Text {
@@ -72,11 +75,19 @@ fn describe_steps(days: [Day]) -> List<Text> {
   sentences
 }
 
+fn describe_holidays(days: [Day]) -> List<Text> {
+  effects = days.filter(day => day.place.holiday is not none).filter_map(day => day.parts?.holiday)
+  if effects.is_empty() { return [] }
+  total = effects.sum()
+  noun = if total.abs() == 1 { "visit" } else { "visits" }
+  ["Holidays account for {signed(total)} {noun} on {effects.size.with_noun("tracked day")}."]
+}
+
 // Says where there's too little data to trust the findings.
 pub fn cautions(days: [Day]) -> List<Text> {
   var years_by_week = Map<Week, Set<Text>>()
   for day in days {
-    if day.parts is not none {
+    if day.is_fitted() {
       years_by_week.get_or_insert(day.place.week, Set()).add(day.place.year)
     }
   }
@@ -89,8 +100,10 @@ pub fn cautions(days: [Day]) -> List<Text> {
   }
 
   // The trend is the level of a middling week in term, among those that were tracked.
-  hidden = Set.of(days.map(day => day.place.week))
-    .count(week => week.phase == :in_term and not years_by_week.has(week))
+  hidden = days
+    .filter(day => day.place.week.phase == :in_term and not years_by_week.has(day.place.week))
+    .group_by(day => day.place.week)
+    .count((_, week) => is_lost_to_tracking(week))
   if hidden > 0 {
     sentences.push(
       "Broken tracking hides {hidden.with_noun("week")} of term in every year, "
@@ -112,6 +125,12 @@ pub fn cautions(days: [Day]) -> List<Text> {
   }
 
   sentences
+}
+
+// Whether broken tracking is why no year shows a week. Holidays can take up a whole week too.
+fn is_lost_to_tracking(week: [Day]) -> Bool {
+  week.any(day => day.place.holiday is none)
+    and week.group_by(day => day.place.year).all((_, year) => year.any(day => day.parts is none))
 }
 
 pub fn signed(number: Int) -> Text {

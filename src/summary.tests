@@ -1,4 +1,5 @@
 import ./campus { analyzed, traffic }
+import ./steady { Site, stretch }
 
 test "the unusual days are listed with what was expected of them" {
   var counts = List.filled(70, 1000)
@@ -73,3 +74,43 @@ test "there's no such warning if other years show the weeks of the gap" {
 
 expect describe_trend([1200, 900], true)
   == "The trend fell from 1,200 to 900 visits on a typical day in term."
+
+fn blames_tracking(site: Site) -> Bool {
+  cautions(site.analyzed()).any(caution => caution.starts_with("Broken tracking hides 1 week"))
+}
+
+test "a week of term that holidays take up isn't said to be hidden by broken tracking" {
+  var site = Site(years: 2)
+  (first, second) = (stretch(70, 7), stretch(70 + steady.year, 7))
+  site.add_closure(first)
+  if each(true, false) { site.add_closure(second) } else { site.add_outage(second) }
+  expect not blames_tracking(site)
+}
+
+test "but a holiday doesn't excuse an outage that hides the rest of its week" {
+  var site = Site(years: 1)
+  site.add_holiday("Founders Day", [70], 0.5)
+  site.add_outage(stretch(71, 6))
+  expect blames_tracking(site)
+}
+
+test "a year of holidays is no second year, and a holiday in term doesn't show the term's level" {
+  var site = Site(years: 2)
+  site.add_closure(stretch(56, 2 * steady.year - 56))
+  days = site.analyzed()
+  expect findings(days)[1] == "The trend is level at 399 visits on a typical day out of term."
+  expect cautions(days)[..2] == [
+    "Growth or decline can't be told from the term rhythm until a second year is tracked.",
+    "8 academic weeks were tracked in under three years, too few to tell an odd week from the rhythm.",
+  ]
+}
+
+test "holidays are totaled only if one was tracked" {
+  var site = Site(years: 1)
+  site.list_holiday("Open day", [70])
+  site.set_visits([70], 1000)
+  expect findings(site.analyzed())[2] == "Holidays account for +1 visit on 1 tracked day."
+  site.set_visits([70], 0)
+  expect findings(site.analyzed())[2..]
+    == ["0 days are unusual, and 1 day is blank for broken tracking."]
+}
