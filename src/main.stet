@@ -42,7 +42,7 @@ fn make_output(options: Options) -> Text {
   days = analysis.analyze(log, dates, options.keep_zeros)
   lists_holidays = not dates.holidays.is_empty()
   match options.format {
-    :svg => picture.render(days, options.title)
+    :svg => picture.render(days, options.title, lists_holidays)
     :csv => spreadsheet.render(days, lists_holidays)
     :text => summary.render(days)
   }

@@ -16,6 +16,8 @@ pub type Canvas { marks: List<Html>, pub bottom: F64 }
 
 pub fn Canvas.new() -> Canvas { Canvas { marks: [], bottom: 16.0 } }
 
+pub fn Canvas.add_style(edit self, take more: Html) { @marks.push(more) }
+
 pub fn px(length: F64) -> Text { length.to_fixed(2) }
 
 // Adds a line of text below everything so far.
@@ -60,6 +62,16 @@ pub fn Canvas.rect(edit self, class: Str, area: Area, tip: Str = "") {
 pub fn Canvas.dot(edit self, class: Str, center: Spot, radius: F64, tip: Str = "") {
   (x, y, r) = (px(center.x), px(center.y), px(radius))
   @marks.push("<circle class='{class}' cx='{x}' cy='{y}' r='{r}'>{tooltip(tip)}</circle>\n")
+}
+
+// A square, which is stretched by `extra_width` to mark several days.
+pub fn Canvas.holiday_mark(edit self, center: Spot, extra_width: F64 = 0.0, tip: Str = "") {
+  (width, height) = (7.0 + extra_width, 7.0)
+  @rect(
+    "holiday",
+    Area { x: center.x - width / 2.0, y: center.y - height / 2.0, width, height },
+    tip,
+  )
 }
 
 fn tooltip(tip: Str) -> Html {

@@ -41,6 +41,8 @@ fn label_for(days: [Day], run: [Day]) -> Label {
   place = run[0].place
   detail = if run.size == 1 {
     place.title()
+  } else if place.holiday is some(holiday) {
+    "{run.size} days, starting {place.week.title()}, {holiday.name}"
   } else {
     "{run.size} days, starting {place.week.title()}"
   }

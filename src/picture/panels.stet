@@ -118,6 +118,14 @@ fn short_title(week: Week) -> Text {
 
 // A line joins only days that follow each other, so it never bridges a broken one.
 fn draw_years(edit page: Canvas, days: [Day], latest_first: [Text], left: F64, axis: Axis) {
+  // These go first, so that they hide no year's line or dot.
+  for day in days {
+    if day.place.holiday is not none and day.parts is some(parts) {
+      spot = Spot { x: weekday_x(left, day.place.weekday), y: axis.y(parts.visits) }
+      page.holiday_mark(spot, tip: stack.describe(day))
+    }
+  }
+
   for at, day in days {
     parts = day.parts else continue
     age = latest_first.find(day.place.year) else panic("every day's year is listed")

@@ -1,4 +1,5 @@
 // The whole SVG picture, from top to bottom.
+import markup
 import ../analysis { Day }
 import ../summary
 import ../weeks { Season }
@@ -6,19 +7,22 @@ import ./canvas { Area, Canvas, Spot, left_edge, text_width }
 import ./panels
 import ./stack
 
-pub fn render(days: [Day], title: Str) -> Text {
+const holiday_style: Html = embed "holiday-style.html"
+
+pub fn render(days: [Day], title: Str, lists_holidays: Bool = false) -> Text {
   var page = Canvas.new()
+  if lists_holidays { page.add_style(holiday_style) }
   page.write_line("title", 32.0, title)
   page.bottom += 6.0
   for finding in summary.findings(days) { page.write_line("lead", 21.0, finding) }
   for caution in summary.cautions(days) { page.write_line("note", 19.0, caution) }
-  draw_key(edit page)
-  stack.draw(edit page, days)
+  draw_key(edit page, lists_holidays)
+  stack.draw(edit page, days, lists_holidays)
   panels.draw(edit page, days)
   page.to_svg(title)
 }
 
-fn draw_key(edit page: Canvas) {
+fn draw_key(edit page: Canvas, lists_holidays: Bool) {
   page.bottom += 28.0
   y = page.bottom
   var x = left_edge
@@ -29,6 +33,11 @@ fn draw_key(edit page: Canvas) {
 
   page.dot("application", Spot { x: x + 8.0, y: y - 4.0 }, 3.5)
   x = name_symbol(edit page, x, "Application date")
+  if lists_holidays {
+    page.holiday_mark(Spot { x: x + 8.0, y: y - 4.0 })
+    x = name_symbol(edit page, x, "Holiday")
+  }
+
   page.dot("high", Spot { x: x + 8.0, y: y - 4.0 }, 3.0)
   x = name_symbol(edit page, x, "Unusually high")
   page.dot("low", Spot { x: x + 8.0, y: y - 4.0 }, 3.0)

@@ -133,3 +133,72 @@ test "a step is drawn on its day, and told after the trend" {
 
   expect bars(svg, "trend").chunks_by(bar => bar.1 > 120.0).map(run => run.size) == [600, 570]
 }
+
+const holiday_rows = """
+  Y0,holiday,Arts & Crafts,2022-10-12,2022-10-13
+  Y1,holiday,Arts & Crafts,2023-10-18,2023-10-19
+  Y2,holiday,Arts & Crafts,2024-10-02,2024-10-03
+  Y1,holiday,Snow day,2024-02-06,
+  """
+
+// The holiday halves the traffic, and its last year has a real drop. The snow day is broken.
+fn with_holidays() -> List<Int> {
+  var counts = List.filled(1170, 999)
+  for at in [72, 73, 443, 444] { counts[at] = 499 }
+  for at in [793, 794] { counts[at] = 99 }
+  counts[554] = 0
+  counts
+}
+
+fn holiday_picture(counts: [Int]) -> Text { render(analyzed(counts, holiday_rows), "", true) }
+
+test "a calendar with no holiday leaves no trace of them" {
+  expect not render(analyzed(with_outage()), "").lower_ascii().contains("holiday")
+}
+
+test "holidays have a strip above the surprises, and a total among the findings" {
+  svg = holiday_picture(with_holidays())
+  expect between(svg, "<text class='heading", "<").map(line => "{line.cut('>').1 else ""}")[3..6]
+    == ["+ Weekday rhythm", "+ Holidays", "+ Surprises"]
+  expect svg.contains(">Holidays account for −3,000 visits on 6 tracked days.<")
+
+  heights = bars(svg, "holiday-effect").filter(bar => bar.1 != 0.0)
+  expect heights.map(bar => bar.0 - left_edge) == [72.0, 73.0, 443.0, 444.0, 793.0, 794.0]
+  expect heights.all(bar => (bar.1 + 100.1).abs() <= 0.02)
+}
+
+test "the five bars add up, whatever a holiday adds or takes" {
+  var counts = with_holidays()
+  for at in [72, 443, 793][..each(1, 3)] {
+    for offset in 0..2 { counts[at + offset] = each(1, 50_000) }
+  }
+
+  svg = holiday_picture(counts)
+  strips = (part_classes[..] + ["holiday-effect"]).map(class => bars(svg, class))
+  expect strips.all(strip => strip.size == counts.size - 1)
+  for at, (_, height) in bars(svg, "visits") {
+    expect (strips.sum(strip => strip[at].1) - height).abs() <= 0.05
+  }
+}
+
+test "the key, the timeline and the panels mark holidays, and a broken one has no dot to mark" {
+  svg = holiday_picture(with_holidays())
+  expect svg.contains(">Holiday</text>")
+  marks = between(svg, "<rect class='holiday' ", "</rect>")
+  expect marks.size == 1 + 4 + 6
+  expect marks[1].starts_with("x='138.50'") and marks[1].contains("width='9.00'")
+  expect marks[1].contains("Arts &amp; Crafts, 12–13 Oct 2022")
+  expect marks[3].contains("Snow day, 6 Feb 2024")
+  expect marks[5..].all(mark => mark.contains("−500 holiday"))
+}
+
+test "pointing at a day gives its holiday and part, and a label names the holiday that it starts on" {
+  svg = holiday_picture(with_holidays())
+  tips = between(svg, "<rect class='day'", "</title>")
+  expect tips[793].ends_with(
+    "Autumn week 2, Arts &amp; Crafts: 99 visits = 999 trend +0 term +0 weekday −500 holiday −400 surprise"
+  )
+  expect tips[554].ends_with("Snow day: broken tracking")
+  expect between(svg, "<text class='label", "<").map(label => "{label.cut('>').1 else ""}")
+    == ["2–3 Oct 2024: −800", "2 days, starting Autumn week 2, Arts &amp; Crafts"]
+}

@@ -19,15 +19,17 @@ pub fn day_middle(days: [Day], at: Int) -> F64 {
   (day_start(days, at) + day_start(days, at + 1)) / 2.0
 }
 
-// Returns the most visits that an axis shows. The trend and the rhythms always fit, but a spike
-// that goes well above them is cut off, so that it can't flatten everything else.
+// Returns the most visits that an axis shows. The trend, the rhythms and the holidays always fit,
+// but a spike that goes well above them is cut off, so that it can't flatten everything else.
 pub fn ceiling(days: [Day]) -> Int {
   claim result >= 1 and every day in days { rhythms_fit(day, result) }
 
   var regular = 1, busiest = 0
   for day in days {
     parts = day.parts else continue
-    regular = max(max(regular, parts.trend), max(parts.trend + parts.term, parts.expected()))
+    with_term = parts.trend + parts.term
+    regular = max(max(regular, parts.trend), max(with_term, with_term + parts.weekday))
+    regular = max(regular, parts.expected())
     busiest = max(busiest, parts.visits)
   }
 
@@ -36,7 +38,10 @@ pub fn ceiling(days: [Day]) -> Int {
 
 pub spec fn rhythms_fit(day: Day, limit: Int) -> Bool {
   p = day.parts else return true
-  p.trend <= limit and p.trend + p.term <= limit and p.trend + p.term + p.weekday <= limit
+  p.trend <= limit
+    and p.trend + p.term <= limit
+    and p.trend + p.term + p.weekday <= limit
+    and p.trend + p.term + p.weekday + p.holiday <= limit
 }
 
 // A vertical axis, on which `ceiling` visits are `height` above `zero`.

@@ -1,4 +1,4 @@
-// The visits and their four parts, one above the other. They share a scale, so the bars add up.
+// The visits and their parts, one above the other. They share a scale, so the bars add up.
 import ../analysis { Day }
 import ../parts { Parts }
 import ../summary { signed }
@@ -12,6 +12,7 @@ table Strip | class: Str       | heading: Str       | note: Str {
   trend     | "trend"          | "= Trend"          | "The long-term level of a typical day"
   term      | "term-rhythm"    | "+ Term rhythm"    | "What the academic week and application dates add or take"
   weekday   | "weekday-rhythm" | "+ Weekday rhythm" | "What the day of the week adds or takes"
+  holiday   | "holiday-effect" | "+ Holidays"       | "What holidays and closures add or take"
   surprise  | "surprise"       | "+ Surprises"      | "What the calendar doesn't explain"
 }
 
@@ -23,6 +24,7 @@ fn Strip.value(self, parts: Parts) -> Int {
     :trend => parts.trend
     :term => parts.term
     :weekday => parts.weekday
+    :holiday => parts.holiday
     :surprise => parts.surprise
   }
 }
@@ -39,21 +41,22 @@ fn Strip.bar(self, day: Day, ceiling: Int) -> Int? {
   @value((try day.parts).cut_off(ceiling))
 }
 
-// A tracked day's four lower bars add up to its top one, which shows as many of its visits as fit.
+// A tracked day's five lower bars add up to its top one, which shows as many of its visits as fit.
 pub proof fn bars_add_up(day: Day, ceiling: Int) {
   require ceiling >= 1 and scale.rhythms_fit(day, ceiling)
 
-  spec part_strips = [Strip.trend, :term, :weekday, :surprise]
+  spec part_strips = [Strip.trend, :term, :weekday, :holiday, :surprise]
   claim if day.parts is some(parts) {
     Strip.visits.bar(day, ceiling) == min(parts.visits, ceiling)
       and part_strips.sum(strip => strip.bar(day, ceiling) else 0) == min(parts.visits, ceiling)
   }
 }
 
-pub fn draw(edit page: Canvas, days: [Day]) {
+pub fn draw(edit page: Canvas, days: [Day], lists_holidays: Bool) {
   timeline.draw_calendar(edit page, days)
   top = page.bottom + 36.0
   for strip in Strip.all {
+    if strip == :holiday and not lists_holidays { continue }
     page.write_heading(strip.heading, strip.note)
     if strip == :surprise {
       draw_surprises(edit page, days)
@@ -72,8 +75,10 @@ pub fn draw(edit page: Canvas, days: [Day]) {
 pub fn describe(day: Day) -> Text {
   when = "{summary.day_name(day.date)}, {day.place.title()}"
   parts = day.parts else return "{when}: broken tracking"
+  holiday = if day.place.holiday is none { "" } else { "{signed(parts.holiday)} holiday " }
   "{when}: {parts.visits.with_commas()} visits = {parts.trend.with_commas()} trend "
-    + "{signed(parts.term)} term {signed(parts.weekday)} weekday {signed(parts.surprise)} surprise"
+    + "{signed(parts.term)} term {signed(parts.weekday)} weekday {holiday}"
+    + "{signed(parts.surprise)} surprise"
 }
 
 fn draw_surprises(edit page: Canvas, days: [Day]) {

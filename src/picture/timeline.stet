@@ -38,6 +38,13 @@ pub fn draw_calendar(edit page: Canvas, days: [Day]) {
     }
   }
 
+  for run in days.chunks_by(day => day.place.holiday) {
+    holiday = run[0].place.holiday else continue
+    band = scale.band(days, run, 0.0, 0.0)
+    center = Spot { x: band.x + band.width / 2.0, y: top + 32.0 }
+    page.holiday_mark(center, band.width, "{holiday.name}, {date_range(run)}")
+  }
+
   page.bottom = top + 22.0
 }
 
