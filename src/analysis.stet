@@ -1,8 +1,9 @@
 // Puts the steps together: aligns the days, fits the tracked ordinary ones, then splits and judges
 // each. Holidays are blank for all of that, and are filled in last.
 import time { Date }
+import ./baseline { Baseline }
 import ./calendar { Calendar }
-import ./holidays { Shares }
+import ./holidays { Estimate, Shares }
 import ./parts { Parts }
 import ./polish { Fit, Levels, Observation }
 import ./sheet { InputError }
@@ -125,6 +126,33 @@ pub proof fn broken_counts_change_nothing(
   prove every at in 0..of_a.size { of_a[at].visits == of_b[at].visits }
 }
 
+// What was counted on holidays changes no ordinary day. It doesn't even matter whether they were
+// tracked, so each ordinary day is just as it would be if they were all broken.
+pub proof fn holiday_counts_change_no_ordinary_day(
+  a: VisitLog,
+  b: VisitLog,
+  dates: Calendar,
+  keep_zeros: Bool,
+) {
+  require a.first == b.first and a.last == b.last
+  require every date: Date {
+    a.counts.get(date) == b.counts.get(date) or not weeks.is_ordinary(dates, date)
+  }
+
+  claim if outcome(a, dates, keep_zeros) returns :answered(for_a) {
+    if outcome(b, dates, keep_zeros) returns :answered(for_b) {
+      for_a.size == for_b.size and every at in 0..for_a.size {
+        for_a[at] == for_b[at] or not weeks.is_ordinary(dates, for_a[at].date)
+      }
+    }
+  }
+
+  spec of_a = as_if_broken(tracking.readings(a, dates.outages, keep_zeros), dates)
+  spec of_b = as_if_broken(tracking.readings(b, dates.outages, keep_zeros), dates)
+  prove every at in 0..of_a.size { of_a[at].visits == of_b[at].visits }
+  prove of_a == of_b
+}
+
 type Outcome = answered(List<Day>) | refused(InputError)
 
 fn outcome(log: VisitLog, dates: Calendar, keep_zeros: Bool) -> Outcome {
@@ -145,6 +173,12 @@ fn split_days(readings: [Reading], dates: Calendar) -> List<Day> {
   }
 
   claim if succeeds { no_alarm_is_yearly(result) }
+  claim if succeeds {
+    every at in 0..result.size {
+      result[at] == split_ordinary(as_if_broken(readings, dates), dates).days[at]
+        or not weeks.is_ordinary(dates, readings[at].date)
+    }
+  }
 
   refuse_off_calendar(readings, dates)
   if readings.all(reading => reading.visits is none) {
@@ -161,36 +195,64 @@ fn split_days(readings: [Reading], dates: Calendar) -> List<Day> {
   with_holidays(split_ordinary(without_holidays, dates), readings, dates)
 }
 
+spec fn as_if_broken(readings: [Reading], dates: Calendar) -> [Reading] {
+  readings.map(reading => Reading {
+    date: reading.date,
+    visits: if weeks.is_ordinary(dates, reading.date) { reading.visits } else { none },
+  })
+}
+
 fn blank_holidays(readings: [Reading], dates: Calendar) -> List<Reading> {
+  claim result == as_if_broken(readings, dates)
+
   readings.map(reading => Reading {
     date: reading.date,
     visits: if weeks.find_holiday(dates, reading.date) is none { reading.visits } else { none },
   })
 }
 
-// The days as they would be if every holiday were broken, and the fit to the tracked ones.
-data Ordinary { days: List<Day>, observed: List<Observation>, fit: Fit }
+// The days as they would be if every holiday were broken, and what the tracked ones show.
+data Ordinary { days: List<Day>, usual: Baseline }
 
-fn split_ordinary(readings: [Reading], dates: Calendar) -> Ordinary {
-  tracked = readings.filter(reading => reading.visits is not none)
-  Ordinary { days, observed, fit } = split_tracked(tracked, readings.size, dates)
-  Ordinary { days: with_blanks(days, readings, dates), observed, fit }
-}
-
-fn observe(reading: Reading, dates: Calendar) -> Observation {
-  Observation {
-    day: reading.date.day_number(),
-    place: weeks.place(dates, reading.date),
-    visits: reading.visits else panic("the day was tracked"),
+spec fn have_no_tracked_holiday(readings: [Reading], dates: Calendar) -> Bool {
+  every reading in readings {
+    reading.visits is none or weeks.is_ordinary(dates, reading.date)
   }
 }
 
+spec fn follows_baseline(day: Day, usual: Baseline, dates: Calendar) -> Bool {
+  is_placed(day, dates) and if day.levels is some(levels) { usual.gives(day.place, levels) }
+}
+
+spec fn is_placed(day: Day, dates: Calendar) -> Bool {
+  day.place == weeks.place(dates, day.date)
+    and (day.place.holiday is none) == weeks.is_ordinary(dates, day.date)
+}
+
+fn split_ordinary(readings: [Reading], dates: Calendar) -> Ordinary {
+  proved require have_no_tracked_holiday(readings, dates)
+
+  claim stand_for(result.days, readings) and no_alarm_is_yearly(result.days)
+  claim every day in result.days { follows_baseline(day, result.usual, dates) }
+
+  tracked = readings.filter(reading => reading.visits is not none)
+  Ordinary { days, usual } = take split_tracked(tracked, readings.size, dates)
+  Ordinary { days: with_blanks(days, readings, dates), usual }
+}
+
 fn split_tracked(tracked: [Reading], span: Int, dates: Calendar) -> Ordinary {
-  claim stand_for(result.days, tracked) and have_their_own_rhythms(result.days, dates)
+  proved require have_no_tracked_holiday(tracked, dates)
 
-  claim no_alarm_is_yearly(result.days)
+  claim stand_for(result.days, tracked) and no_alarm_is_yearly(result.days)
+  claim every day in result.days { follows_baseline(day, result.usual, dates) }
 
-  observed = tracked.map(reading => observe(reading, dates))
+  observed = tracked.map(reading => Observation {
+    day: reading.date.day_number(),
+    place: weeks.place(dates, reading.date),
+    visits: reading.visits else panic("the day was tracked"),
+  })
+
+  prove every seen in observed { seen.place.holiday is none }
   fit = polish.fit(observed, span)
   Fit { levels, noise, steps } = fit
   evidence = gather_evidence(observed)
@@ -207,30 +269,67 @@ fn split_tracked(tracked: [Reading], span: Int, dates: Calendar) -> Ordinary {
     }
   })
 
-  Ordinary { days, observed, fit }
+  prove every at in 0..days.size {
+    days[at].place == observed[at].place
+      and days[at].is_fitted()
+      and (days[at].verdict != :high or levels[at].residual > 2 * noise)
+      and (days[at].verdict != :low or levels[at].residual < -2 * noise)
+  }
+
+  prove no_alarm_is_yearly(days)
+  Ordinary { days, usual: Baseline(observed, fit) }
 }
 
 // Fills in the holidays that were tracked.
-fn with_holidays(take ordinary: Ordinary, readings: [Reading], dates: Calendar) -> List<Day> {
-  var days = take ordinary.days
-  on_holiday = List
-    .filled_by(days.size, at => at)
-    .filter(at => days[at].place.holiday is not none and readings[at].visits is not none)
-  shares =
-    Shares(on_holiday.map(at => observe(readings[at], dates)), ordinary.observed, ordinary.fit)
-  for at in on_holiday {
-    days[at] = split_holiday(readings[at], dates, shares, ordinary.fit.noise)
+fn with_holidays(ordinary: Ordinary, readings: [Reading], dates: Calendar) -> List<Day> {
+  proved require stand_for(ordinary.days, as_if_broken(readings, dates))
+  proved require every day in ordinary.days { follows_baseline(day, ordinary.usual, dates) }
+  proved require no_alarm_is_yearly(ordinary.days)
+
+  claim stand_for(result, readings) and no_alarm_is_yearly(result)
+  claim have_their_own_rhythms(result, dates)
+  claim every at in 0..result.size {
+    result[at] == ordinary.days[at] or not weeks.is_ordinary(dates, readings[at].date)
   }
 
-  days
+  Ordinary { days, usual } = ordinary
+  prove every at in 0..days.size {
+    days[at].date == readings[at].date
+      and (days[at].place.holiday is none) == weeks.is_ordinary(dates, readings[at].date)
+  }
+
+  on_holiday = List.filled_by(days.size, at => {
+    visits = try readings[at].visits
+    if days[at].place.holiday is none { return none }
+    some(Observation { day: days[at].date.day_number(), place: days[at].place, visits })
+  })
+
+  shares = Shares(on_holiday.filter_map(seen => seen), usual)
+  filled = List.filled_by(days.size, at => {
+    seen = on_holiday[at] else return days[at]
+    split_holiday(days[at].date, seen, shares, usual)
+  })
+
+  prove every at in 0..days.size { filled[at].parts?.visits == readings[at].visits }
+  prove every at in 0..days.size {
+    filled[at] == days[at] or (filled[at].place.holiday is not none and days[at].parts is none)
+  }
+
+  prove every day in filled { follows_baseline(day, usual, dates) }
+  proof baseline.gives_like_days_the_same(usual)
+  filled
 }
 
-fn split_holiday(reading: Reading, dates: Calendar, shares: Shares, noise: Int) -> Day {
-  seen = observe(reading, dates)
-  holidays.Estimate { levels, years } = shares.estimate(seen)
+fn split_holiday(date: Date, seen: Observation, shares: Shares, usual: Baseline) -> Day {
+  proved require seen.place.holiday is not none
+
+  claim result.date == date and result.place == seen.place and result.parts?.visits == seen.visits
+  claim result.levels is some(levels) and usual.gives(seen.place, levels)
+
+  Estimate { levels, years } = shares.estimate(seen, usual)
   split = parts.split(seen.visits, levels)
-  verdict = surprises.judge_holiday(split, levels.residual, years, noise)
-  Day { date: reading.date, place: seen.place, levels, parts: split, verdict }
+  verdict = surprises.judge_holiday(split, levels.residual, years, usual.noise)
+  Day { date, place: seen.place, levels, parts: split, verdict }
 }
 
 // Puts the broken days back among the tracked ones.
@@ -240,7 +339,7 @@ fn with_blanks(tracked: [Day], readings: [Reading], dates: Calendar) -> List<Day
   claim stand_for(result, readings)
   claim every day in tracked { result.has(day) }
   claim every day in result {
-    tracked.has(day) or (day.parts is none and day.place == weeks.place(dates, day.date))
+    tracked.has(day) or (day.parts is none and is_placed(day, dates))
   }
 
   var days = List<Day>(), next = 0

@@ -1,10 +1,13 @@
-// The trend and rhythms that an ordinary day would have on a date that was left out of the fit.
+// What the tracked ordinary days show: the trend and rhythms that one would have on any date.
 import ./medians { Point, median }
 import ./polish { Fit, Levels, Observation, Sources }
 import ./trend
 import ./weeks { Place, Rush, Season, Week }
 
 pub type Baseline {
+  pub readonly noise: Int,
+  pub readonly days_in_week: Map<Week, Int>,
+  pub readonly days_in_rush: Map<Rush?, Int>,
   trend_by_day: List<Point>,
   step_days: List<Int>,
   by_week: Map<Week, Int>,
@@ -13,51 +16,129 @@ pub type Baseline {
   by_season_weekday: Map<(Season, Int), Int>,
   habits: Map<(Week, Int), Int>,
   counted_habits: Map<(Week, Int), Int>,
+  middling_weeks: Map<Season, Int>,
+
+  // What the fit took back from a rush for most of a week is held as a habit of each of those days.
+  middling_habits: Map<Week, Int>,
+}
+
+// Whether these are the rhythms that belong to this place.
+pub spec fn Baseline.gives(self, place: Place, levels: Levels) -> Bool {
+  opaque
+  (week, weekday) = (place.week, place.weekday)
+  levels.term
+      == (@by_week.get(week) else @middling_weeks.get(week.phase.season) else 0)
+        + (@by_rush.get(place.rush) else 0)
+    and levels.weekday
+      == (@by_weekday.get(weekday) else 0)
+        + (@by_season_weekday.get((week.phase.season, weekday)) else 0)
+        + (@habits.get((week, weekday)) else @middling_habits.get(week) else 0)
+        + (@counted_habits.get((week, place.day_in_week)) else 0)
+}
+
+pub proof fn gives_like_days_the_same(usual: Baseline) {
+  claim every a: Place, of_a: Levels, b: Place, of_b: Levels {
+    if usual.gives(a, of_a) and usual.gives(b, of_b) { polish.rhythms_agree(a, of_a, b, of_b) }
+  }
 }
 
 pub fn Baseline.new(observed: [Observation], fit: Fit) -> Baseline {
-  var found = Baseline {
+  proved require polish.follows_calendar(fit.levels, observed)
+
+  claim every at in 0..observed.size { result.gives(observed[at].place, fit.levels[at]) }
+
+  var days_in_week = Map<Week, Int>(), days_in_rush = Map<Rush?, Int>()
+  for seen in observed {
+    days_in_week.increment(seen.place.week)
+    days_in_rush.increment(seen.place.rush)
+  }
+
+  by_week = tabulate(observed, fit, place => place.week, day => day.term - day.sources.rush)
+  habits = tabulate(observed, fit, place => (place.week, place.weekday), day => day.sources.habit)
+  Baseline {
+    noise: fit.noise,
+    days_in_week,
+    days_in_rush,
     trend_by_day: List.filled_by(observed.size, at => Point {
       day: observed[at].day,
       value: fit.levels[at].trend,
     }),
     step_days: fit.steps.map(step => observed[step.at].day),
-    by_week: Map(),
-    by_rush: Map(),
-    by_weekday: Map(),
-    by_season_weekday: Map(),
-    habits: Map(),
-    counted_habits: Map(),
+    by_week,
+    by_rush: tabulate(observed, fit, place => place.rush, day => day.sources.rush),
+    by_weekday: tabulate(
+      observed,
+      fit,
+      place => place.weekday,
+      day => {
+        day.weekday - day.sources.season - day.sources.habit - day.sources.counted_habit
+      },
+    ),
+    by_season_weekday: tabulate(
+      observed,
+      fit,
+      place => (place.week.phase.season, place.weekday),
+      day => day.sources.season,
+    ),
+    habits,
+    counted_habits: tabulate(
+      observed,
+      fit,
+      place => (place.week, place.day_in_week),
+      day => day.sources.counted_habit,
+    ),
+    middling_weeks: median_by_key(by_week.map((week, effect) => (week.phase.season, effect))),
+    middling_habits: median_by_key(habits.map((day, effect) => (day.0, effect))),
   }
-
-  for at, seen in observed {
-    Place { week, weekday, day_in_week, rush, .. } = seen.place
-    levels = fit.levels[at]
-    from = levels.sources
-    found.by_week[week] = levels.term - from.rush
-    found.by_rush[rush] = from.rush
-    found.by_weekday[weekday] = levels.weekday - from.season - from.habit - from.counted_habit
-    found.by_season_weekday[(week.phase.season, weekday)] = from.season
-    found.habits[(week, weekday)] = from.habit
-    found.counted_habits[(week, day_in_week)] = from.counted_habit
-  }
-
-  found
 }
 
-// A rush, a weekday or a habit that no ordinary day shows adds nothing.
+// Lists an effect that's the same on all the days with the same key.
+inline fn tabulate<K: Key + Copy + Owned>(
+  observed: [Observation],
+  fit: Fit,
+  key: fn(Place) -> K,
+  effect: fn(Levels) -> Int,
+) -> Map<K, Int> {
+  to_map(observed.map(seen => key(seen.place)), fit.levels.map(day => effect(day)))
+}
+
+fn to_map<K: Key + Copy + Owned>(keys: [K], effects: [Int]) -> Map<K, Int> {
+  proved require keys.size == effects.size and every a in 0..keys.size {
+    every b in 0..keys.size { keys[a] != keys[b] or effects[a] == effects[b] }
+  }
+
+  claim every at in 0..keys.size { result.get(keys[at]) == effects[at] }
+
+  var by_key = Map<K, Int>()
+  for at, key in keys {
+    invariant every earlier in 0..at { by_key.get(keys[earlier]) == effects[earlier] }
+
+    by_key[key] = effects[at]
+  }
+
+  by_key
+}
+
+fn median_by_key<K: Key + Copy + Owned>(effects: [(K, Int)]) -> Map<K, Int> {
+  groups = effects.group_by(effect => effect.0)
+  Map.of_pairs(groups.map((key, group) => (key, median(group.map(effect => effect.1)))))
+}
+
+// A season, a rush or a weekday that no ordinary day shows adds nothing.
 pub fn Baseline.levels(self, day: Int, place: Place) -> Levels {
+  claim @gives(place, result) and result.holiday == 0
+
   Place { week, weekday, day_in_week, rush, .. } = place
   sources = Sources {
     rush: @by_rush.get(rush) else 0,
     season: @by_season_weekday.get((week.phase.season, weekday)) else 0,
-    habit: @habits.get((week, weekday)) else @middling_habit(week),
+    habit: @habits.get((week, weekday)) else @middling_habits.get(week) else 0,
     counted_habit: @counted_habits.get((week, day_in_week)) else 0,
   }
 
   Levels {
     trend: @trend_on(day),
-    term: (@by_week.get(week) else @middling_week(week.phase.season)) + sources.rush,
+    term: (@by_week.get(week) else @middling_weeks.get(week.phase.season) else 0) + sources.rush,
     weekday: (@by_weekday.get(weekday) else 0)
       + sources.season
       + sources.habit
@@ -65,23 +146,6 @@ pub fn Baseline.levels(self, day: Int, place: Place) -> Levels {
     residual: 0,
     sources,
   }
-}
-
-fn Baseline.middling_week(self, season: Season) -> Int {
-  middling(@by_week.filter_map((week, effect) => if week.phase.season == season {
-    some(effect)
-  } else {
-    none
-  }))
-}
-
-// What the fit took back from a rush for most of a week is held as a habit of each of those days.
-fn Baseline.middling_habit(self, week: Week) -> Int {
-  middling([1, 2, 3, 4, 5, 6, 7].filter_map(weekday => @habits.get((week, weekday))))
-}
-
-fn middling(effects: [Int]) -> Int {
-  if effects.is_empty() { 0 } else { median(effects) }
 }
 
 // Whether the next fitted day is a step.

@@ -1,7 +1,7 @@
 // Measures the share that each holiday adds to an ordinary day's traffic, or takes from it.
 import ./baseline { Baseline }
 import ./medians { median }
-import ./polish { Fit, Levels, Observation }
+import ./polish { Levels, Observation }
 import ./weeks { Holiday, Rush, Week }
 
 // Days with the same Likeness share an effect. Where few ordinary days show a week or a rush, its
@@ -17,63 +17,48 @@ data Likeness {
 // `years` is how many years the day's like days come from.
 pub data Estimate { levels: Levels, years: Int }
 
-pub type Shares {
-  usual: Baseline,
-  days_in_week: Map<Week, Int>,
-  days_in_rush: Map<Rush?, Int>,
-  votes: Map<Likeness, List<Int>>,  // There's one for each year.
-}
+// Each year has one vote on the share of each kind of day.
+pub type Shares { votes: Map<Likeness, List<Int>> }
 
-// `fit` is that of the `ordinary` days.
-pub fn Shares.new(on_holiday: [Observation], ordinary: [Observation], fit: Fit) -> Shares {
-  var shares = Shares {
-    usual: Baseline(ordinary, fit),
-    days_in_week: Map(),
-    days_in_rush: Map(),
-    votes: Map(),
-  }
-
-  for seen in ordinary {
-    shares.days_in_week.increment(seen.place.week)
-    shares.days_in_rush.increment(seen.place.rush)
-  }
-
-  for likeness, like_days in on_holiday.group_by(seen => shares.likeness(seen)) {
+pub fn Shares.new(on_holiday: [Observation], usual: Baseline) -> Shares {
+  var votes = Map<Likeness, List<Int>>()
+  for likeness, like_days in on_holiday.group_by(seen => likeness_of(seen, usual)) {
     years = like_days.group_by(seen => holiday_of(seen).year).values()
-    shares.votes[likeness] =
-      years.map(days => median(days.map(seen => shares.as_ordinary(seen).residual)))
+    votes[likeness] = years.map(days => median(days.map(seen => as_ordinary(seen, usual).residual)))
   }
 
-  shares
+  Shares { votes }
 }
 
 // `seen` is one of the days that the shares were measured on.
-pub fn Shares.estimate(self, seen: Observation) -> Estimate {
-  votes = @votes[@likeness(seen)]
+pub fn Shares.estimate(self, seen: Observation, usual: Baseline) -> Estimate {
+  claim usual.gives(seen.place, result.levels) and result.levels.add_up_to(seen.visits)
+
+  votes = @votes[likeness_of(seen, usual)]
   share = median(votes)
-  levels = @as_ordinary(seen)
+  levels = as_ordinary(seen, usual)
   Estimate {
     levels: Levels { ..levels, holiday: share, residual: levels.residual - share },
     years: votes.size,
   }
 }
 
-fn Shares.as_ordinary(self, seen: Observation) -> Levels {
-  levels = @usual.levels(seen.day, seen.place)
+fn as_ordinary(seen: Observation, usual: Baseline) -> Levels {
+  levels = usual.levels(seen.day, seen.place)
   Levels {
     ..levels,
     residual: polish.level_of(seen.visits) - levels.trend - levels.term - levels.weekday,
   }
 }
 
-fn Shares.likeness(self, seen: Observation) -> Likeness {
+fn likeness_of(seen: Observation, usual: Baseline) -> Likeness {
   place = seen.place
   Likeness {
     name: holiday_of(seen).name,
     is_weekend: place.weekday >= 6,
-    thin_week: if is_thin(@days_in_week.get(place.week)) { place.week } else { none },
-    thin_rush: if is_thin(@days_in_rush.get(place.rush)) { place.rush } else { none },
-    day_before_step: if @usual.is_before_step(seen.day) { seen.day } else { none },
+    thin_week: if is_thin(usual.days_in_week.get(place.week)) { place.week } else { none },
+    thin_rush: if is_thin(usual.days_in_rush.get(place.rush)) { place.rush } else { none },
+    day_before_step: if usual.is_before_step(seen.day) { seen.day } else { none },
   }
 }
 

@@ -36,7 +36,7 @@ spec fn is_count_at(count: Int, level: Int) -> Bool {
 
 // The running totals are rounded, and not the parts, so that rounding can't lose a visit.
 pub fn split(count: Count, levels: Levels) -> Parts {
-  claim result.visits == count
+  claim result.visits == count and (levels.holiday != 0 or result.holiday == 0)
   claim if levels.add_up_to(count) { result.come_from(levels) }
 
   trend = count_at(levels.trend)

@@ -60,6 +60,7 @@ pub spec fn sources_agree(a: Place, of_a: Levels, b: Place, of_b: Levels) -> Boo
 }
 
 pub spec fn follows_calendar(levels: [Levels], observed: [Observation]) -> Bool {
+  opaque
   levels.size == observed.size and every a in 0..levels.size {
     every b in 0..levels.size {
       sources_agree(observed[a].place, levels[a], observed[b].place, levels[b])
@@ -126,7 +127,10 @@ pub fn fit(observed: [Observation], span: Int) -> Fit {
   require observed.size > 0
 
   claim follows_calendar(result.levels, observed)
-  claim every at in 0..observed.size { result.levels[at].add_up_to(observed[at].visits) }
+  claim every at in 0..observed.size {
+    result.levels[at].add_up_to(observed[at].visits) and result.levels[at].holiday == 0
+  }
+
   claim result.noise >= 0 and leaves_no_habit(result, observed)
 
   fit_with_steps(observed, if span >= min_span_for_steps { find_steps(observed) } else { [] })
@@ -148,7 +152,10 @@ fn fit_with_steps(observed: [Observation], taken: [Jump]) -> Fit {
   require observed.size > 0
 
   claim follows_calendar(result.levels, observed)
-  claim every at in 0..observed.size { result.levels[at].add_up_to(observed[at].visits) }
+  claim every at in 0..observed.size {
+    result.levels[at].add_up_to(observed[at].visits) and result.levels[at].holiday == 0
+  }
+
   claim result.noise >= 0 and leaves_no_habit(result, observed)
 
   academic_weeks = groups(observed, 1, place => some(place.week))
@@ -167,6 +174,10 @@ fn fit_with_steps(observed: [Observation], taken: [Jump]) -> Fit {
   spec guess = levels
   prove gather_like_days(like_days, observed)
   prove every group in academic_weeks { can_share(observed, group, :week) }
+  prove every group in weekdays { can_share(observed, group, :weekday) }
+  prove every group in season_weekdays { can_share(observed, group, :season) }
+  prove every group in rushes { can_share(observed, group, :rush) }
+  prove every group in counted_days { can_share(observed, group, :counted_habit) }
   prove every group in like_days { can_share(observed, group, :habit) }
   for _ in 0..rounds {
     // Each step only moves a level between a day's parts, and moves it for all the days like it.
@@ -178,7 +189,11 @@ fn fit_with_steps(observed: [Observation], taken: [Jump]) -> Fit {
       sweep_week(edit levels, week, electorates[at])
     }
 
-    for group in weekdays { sweep(edit levels, group, :weekday) }
+    for group in weekdays {
+      invariant is_sound(levels, observed, guess)
+
+      sweep(edit levels, group, :weekday)
+    }
 
     for group in season_weekdays {
       invariant is_sound(levels, observed, guess)
@@ -201,6 +216,8 @@ fn fit_with_steps(observed: [Observation], taken: [Jump]) -> Fit {
 
   // One day's habit can mask what's hidden in the rest of its week.
   for weekday in 1..8 {
+    invariant is_sound(levels, observed, guess)
+
     rests =
       groups(observed, 1, place => if place.weekday == weekday { none } else { some(place.week) })
     reclaim_from_rushes(edit levels, observed, rushes, rests, :habit, noise)
@@ -215,6 +232,7 @@ fn fit_with_steps(observed: [Observation], taken: [Jump]) -> Fit {
   }
 
   for done, group in like_days {
+    invariant is_sound(levels, observed, guess)
     invariant every earlier in like_days[..done] { is_settled(levels, earlier, noise) }
 
     sweep_habit(edit levels, group, noise)
@@ -244,6 +262,7 @@ fn spread(levels: [Levels]) -> Int {
 fn first_guess(observed: [Observation], like_days: [Group], taken: [Jump]) -> List<Levels> {
   claim result.size == observed.size and every at in 0..result.size {
     (every rhythm: Rhythm { result[at].effect(rhythm) == 0 })
+      and result[at].holiday == 0
       and result[at].add_up_to(observed[at].visits)
   }
 
@@ -299,12 +318,16 @@ fn positions_by_key<K: Key + Copy + Owned>(keys: [K?], min_size: Int) -> List<Gr
 }
 
 fn sweep(edit levels: [Levels], group: Group, rhythm: Rhythm) {
+  claim stays_sound(levels, old levels, group, rhythm)
+
   explain(edit levels, group, rhythm, median_residual(levels, group))
 }
 
 // Measures the week's whole rhythm again, and not just what's left of it. Where two years disagree,
 // anything between them is a median, so an error from an early round would otherwise stay.
 fn sweep_week(edit levels: [Levels], week: Group, electorate: [Group]) {
+  claim stays_sound(levels, old levels, week, :week)
+
   so_far = levels[electorate[0][0]].term
   votes = electorate.map(voters => median(voters.map(at => so_far + levels[at].residual)))
   explain(edit levels, week, :week, median(votes) - so_far)
@@ -364,7 +387,11 @@ fn reclaim_from_rushes(
     covering = rushes.filter(rush => met.has(observed[rush[0]].place.rush))
     effect = hidden_effect(levels, observed, covering, group, noise) else continue
     explain(edit levels, group, rhythm, effect)
-    for rush in covering { sweep(edit levels, rush, :rush) }
+    for rush in covering {
+      invariant is_sound(levels, observed, old levels)
+
+      sweep(edit levels, rush, :rush)
+    }
   }
 }
 
@@ -413,6 +440,7 @@ fn sweep_habit(edit levels: [Levels], like_days: Group, noise: Int) {
   proved require is_ascending(like_days) and noise >= 0
 
   claim is_settled(levels, like_days, noise)
+  claim stays_sound(levels, old levels, like_days, :habit)
   claim any effect: Int { has_moved(levels, old levels, like_days, :habit, effect) }
 
   effect = median_residual(levels, like_days)
@@ -425,6 +453,8 @@ fn sweep_habit(edit levels: [Levels], like_days: Group, noise: Int) {
 // another weekday each year. Every year has to show it clearly, since the group may hold all but
 // one of the days of a weekday's habit.
 fn sweep_counted_habit(edit levels: [Levels], counted_days: Group, noise: Int) {
+  claim stays_sound(levels, old levels, counted_days, :counted_habit)
+
   effect = median_residual(levels, counted_days)
   if counted_days.all(at => levels[at].residual * effect.sign() > 2 * noise) {
     explain(edit levels, counted_days, :counted_habit, effect)
@@ -438,6 +468,7 @@ fn median_residual(levels: [Levels], group: Group) -> Int {
 // Moves `effect` from the residual of each day in the group to one of its rhythms.
 fn explain(edit levels: [Levels], group: Group, rhythm: Rhythm, effect: Int) {
   claim if is_ascending(group) { has_moved(levels, old levels, group, rhythm, effect) }
+  claim stays_sound(levels, old levels, group, rhythm)
 
   for at in group {
     edit day = levels[at]

@@ -86,6 +86,9 @@ pub fn place(dates: Calendar, date: Date) -> Place {
     every near in rush { near.covers(date, dates) }
   }
 
+  claim (result.holiday is none) == is_ordinary(dates, date)
+  claim result.holiday == find_holiday(dates, date)
+
   (year, week, day_in_week) = find_week(dates, date)
   Place {
     year,
@@ -259,6 +262,20 @@ fn find_rush(dates: Calendar, date: Date) -> Rush? {
 
 // A day in two holidays belongs to the shorter, or in a tie to the first by name.
 pub fn find_holiday(dates: Calendar, date: Date) -> Holiday? {
+  claim (result is none) == is_ordinary(dates, date)
+  claim if result is some(found) {
+    any chosen in dates.holidays {
+      chosen.year == found.year
+        and chosen.name == found.name
+        and chosen.start <= date <= chosen.end
+        and every other in dates.holidays {
+          if other.start <= date <= other.end {
+            time.days_between(chosen.start, chosen.end) <= time.days_between(other.start, other.end)
+          }
+        }
+    }
+  }
+
   covering = dates.holidays.filter(each => each.start <= date <= each.end)
   chosen = try covering.min_by(
     each => (time.days_between(each.start, each.end), unicode.name_key(each.name))

@@ -7,15 +7,26 @@ spec fn is_sound(levels: [Levels], observed: [Observation], guess: [Levels]) -> 
 }
 
 spec fn has_same_totals(levels: [Levels], before: [Levels]) -> Bool {
-  levels.size == before.size
-    and every at in 0..levels.size { levels[at].total() == before[at].total() }
+  levels.size == before.size and every at in 0..levels.size {
+    levels[at].total() == before[at].total() and levels[at].holiday == before[at].holiday
+  }
 }
 
 // A rhythm may be measured on a group only if that doesn't part days which have to share it.
 spec fn can_share(observed: [Observation], group: Group, rhythm: Rhythm) -> Bool {
+  opaque
   is_ascending(group) and every a in group {
     0 <= a < observed.size and every b in 0..observed.size {
       group.has(b) or not must_share(observed[a].place, observed[b].place, rhythm)
+    }
+  }
+}
+
+// What sweeping a group keeps, whichever days the levels belong to.
+spec fn stays_sound(levels: [Levels], before: [Levels], group: Group, rhythm: Rhythm) -> Bool {
+  every observed: [Observation] {
+    if follows_calendar(before, observed) and can_share(observed, group, rhythm) {
+      is_sound(levels, observed, before)
     }
   }
 }
@@ -61,6 +72,7 @@ spec fn has_moved(
     shift = if moved.has(at) { effect } else { 0 }
     levels[at].trend == before[at].trend
       and levels[at].residual == before[at].residual - shift
+      and levels[at].holiday == before[at].holiday
       and levels[at].total() == before[at].total()
       and every other: Rhythm {
         levels[at].effect(other)
