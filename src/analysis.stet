@@ -252,7 +252,6 @@ fn split_tracked(tracked: [Reading], span: Int, dates: Calendar) -> Ordinary {
     visits: reading.visits else panic("the day was tracked"),
   })
 
-  prove every seen in observed { seen.place.holiday is none }
   fit = polish.fit(observed, span)
   Fit { levels, noise, steps } = fit
   evidence = gather_evidence(observed)

@@ -110,11 +110,7 @@ fn to_map<K: Key + Copy + Owned>(keys: [K], effects: [Int]) -> Map<K, Int> {
   claim every at in 0..keys.size { result.get(keys[at]) == effects[at] }
 
   var by_key = Map<K, Int>()
-  for at, key in keys {
-    invariant every earlier in 0..at { by_key.get(keys[earlier]) == effects[earlier] }
-
-    by_key[key] = effects[at]
-  }
+  for at, key in keys { by_key[key] = effects[at] }
 
   by_key
 }

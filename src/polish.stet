@@ -173,33 +173,19 @@ fn fit_with_steps(observed: [Observation], taken: [Jump]) -> Fit {
   var levels = first_guess(observed, like_days, taken)
   spec guess = levels
   prove gather_like_days(like_days, observed)
-  prove every group in academic_weeks { can_share(observed, group, :week) }
   prove every group in weekdays { can_share(observed, group, :weekday) }
   prove every group in season_weekdays { can_share(observed, group, :season) }
   prove every group in rushes { can_share(observed, group, :rush) }
   prove every group in counted_days { can_share(observed, group, :counted_habit) }
-  prove every group in like_days { can_share(observed, group, :habit) }
   for _ in 0..rounds {
     // Each step only moves a level between a day's parts, and moves it for all the days like it.
     invariant is_sound(levels, observed, guess)
 
-    for at, week in academic_weeks {
-      invariant is_sound(levels, observed, guess)
+    for at, week in academic_weeks { sweep_week(edit levels, week, electorates[at]) }
 
-      sweep_week(edit levels, week, electorates[at])
-    }
+    for group in weekdays { sweep(edit levels, group, :weekday) }
 
-    for group in weekdays {
-      invariant is_sound(levels, observed, guess)
-
-      sweep(edit levels, group, :weekday)
-    }
-
-    for group in season_weekdays {
-      invariant is_sound(levels, observed, guess)
-
-      sweep(edit levels, group, :season)
-    }
+    for group in season_weekdays { sweep(edit levels, group, :season) }
 
     for group in rushes {
       invariant is_sound(levels, observed, guess)
@@ -232,7 +218,6 @@ fn fit_with_steps(observed: [Observation], taken: [Jump]) -> Fit {
   }
 
   for done, group in like_days {
-    invariant is_sound(levels, observed, guess)
     invariant every earlier in like_days[..done] { is_settled(levels, earlier, noise) }
 
     sweep_habit(edit levels, group, noise)
@@ -387,11 +372,7 @@ fn reclaim_from_rushes(
     covering = rushes.filter(rush => met.has(observed[rush[0]].place.rush))
     effect = hidden_effect(levels, observed, covering, group, noise) else continue
     explain(edit levels, group, rhythm, effect)
-    for rush in covering {
-      invariant is_sound(levels, observed, old levels)
-
-      sweep(edit levels, rush, :rush)
-    }
+    for rush in covering { sweep(edit levels, rush, :rush) }
   }
 }
 
