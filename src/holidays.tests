@@ -1,3 +1,4 @@
+import random
 import ./analysis { Day }
 import ./campus { uneven }
 import ./helpers
@@ -135,6 +136,81 @@ test "whatever is counted on holidays, other days are as if those were broken, a
     p = day.parts else continue
     expect p.trend + p.term + p.weekday + p.holiday + p.surprise == counts[at]
   }
+}
+
+// A slow model of like days, in the ticket's words. Returns what each year that has one votes for.
+fn model_votes(days: [Day], at: Int) -> List<Int> {
+  ordinary = days.filter(day => day.parts is not none and day.place.holiday is none)
+  place = days[at].place
+  var by_year = Map<Text, List<Int>>()
+  for other, day in days {
+    (some(holiday), some(levels)) = (day.place.holiday, day.levels) else continue
+    if holiday.name != place.holiday?.name or (day.place.weekday > 5) != (place.weekday > 5) {
+      continue
+    }
+
+    if other != at and [at, other].any(one => comes_before_step(days, one)) { continue }
+    is_apart = [place, day.place].any(one => {
+      (place.week != day.place.week and ordinary.count(each => each.place.week == one.week) < 3)
+        or (place.rush != day.place.rush
+          and one.rush is not none
+          and ordinary.count(each => each.place.rush == one.rush) < 3)
+    })
+
+    if not is_apart {
+      by_year.get_or_insert(holiday.year, []).push(levels.holiday + levels.residual)
+    }
+  }
+
+  by_year.values().map(excesses => median(excesses))
+}
+
+fn comes_before_step(days: [Day], at: Int) -> Bool {
+  days[at..].first_where(day => day.parts is not none and day.place.holiday is none)?.is_step
+    == true
+}
+
+// Each holiday moves by a few days a year. They overlap each other, the deadline and a step.
+test "every share, and whether it's judged, is as a slow model has it" {
+  set_time_limit(120s)
+  seed: u64 = each(1, 2, 3, 4, 5, 6, 7, 8)
+  var rng = random.new(seed), rows = ""
+  var counts = campus.traffic(noise: 0.15, seed: seed, campus: uneven)
+  for edit count in counts[550..] { count *= 2 }
+  for name, start in [140, 176, 180] {
+    for year in 0..4 {
+      (first, length) = (start + 364 * year + rng.below(6), 1 + rng.below(14))
+      rows += campus_row("H{year},holiday,Break {name}", first, length)
+      for at in first..first + length { counts[at] = counts[at] * rng.below(8) / 8 }
+    }
+  }
+
+  days = campus.analyzed(counts, rows, campus: uneven)
+  expect days.any(day => day.is_step)
+  for at, day in days {
+    if day.place.holiday is none or day.parts is none { continue }
+    votes = model_votes(days, at)
+    expect day.levels?.holiday == median(votes) and (day.verdict == :unjudged) == (votes.size < 3)
+  }
+}
+
+// Luck alone can put a day four deviations from its few like days, so this counts over many sites.
+test "in noisy traffic, holidays that move raise at most one false alarm in ten years" {
+  set_time_limit(120s)
+  var false_alarms = 0
+  for seed in 0..10 {
+    var counts = campus.traffic(noise: 0.15, seed: u64(seed), campus: uneven), rows = ""
+    for year, may_day in [273, 644, 1008, 1372] {
+      christmas_eve = 145 + 365 * year
+      rows += campus_row("Y{year},holiday,Closure", christmas_eve, 9)
+      rows += campus_row("Y{year},holiday,May Day", may_day, 1)
+      for at in stretch(christmas_eve, 9) + [may_day] { counts[at] = counts[at] * 4 / 10 }
+    }
+
+    false_alarms += alarms(campus.analyzed(counts, rows, campus: uneven)).size
+  }
+
+  expect false_alarms <= 4
 }
 
 fn report(site: Site) -> Text {

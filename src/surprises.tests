@@ -457,3 +457,11 @@ test "a drop isn't taken for a habit just because a deadline covers its days in 
   site.scale(drop, 0.3)
   expect alarms(site.analyzed()) == drop
 }
+
+// The busy weekend is taken for the week's rhythm, and the Friday is measured from that.
+test "a weekday is judged even in an exam week that's mostly weekend" {
+  var site = Site(years: 1)
+  exams = positions("2022-05-13", "2022-05-15")
+  site.add_finals(exams)
+  expect called(site.analyzed(), :low) == exams[..1]
+}

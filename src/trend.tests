@@ -205,3 +205,10 @@ test "noise is no step, however wild" {
   counts = List.filled_by(campus.four_years, _ => 3.pow(rng.below(20)))
   expect not campus.analyzed(counts).any(day => day.is_step)
 }
+
+test "if a change goes back and returns, a fall is a step the second time, and a rise the first" {
+  (share, step) = each((0.5, 700), (2.0, 600))
+  var site = changed(4, [(600, share)])
+  site.scale(stretch(670, 30), 1.0 / share)
+  expect steps_told(site.analyzed()) == [step]
+}

@@ -51,3 +51,39 @@ dots = [dot.get("class") for dot in ElementTree.parse("out.svg").iter(SVG + "cir
 for verdict in ["high", "low"]:
     unusual = sum(row["verdict"] == verdict for row in rows)
     assert unusual > 100 and dots.count(verdict) == 2 * unusual + 1
+
+# With holidays, the other days are just as they would be if those were broken.
+with open("calendar.csv") as file:
+    terms = file.read()
+for name, kind in [("holidays", "holiday"), ("outages", "broken")]:
+    with open(f"{name}.csv", "w") as file:
+        file.write(terms)
+        for year in range(1950, 2050):
+            print(f"{year},{kind},<Winter> & New Year,{year}-12-20,{year + 1}-01-06", file=file)
+            for month in range(1, 13):
+                print(f"{year},{kind},Feast {month},{year}-{month:02}-{year % 25 + 1:02},", file=file)
+
+
+def run(calendar, kind):
+    command = [os.environ["PROGRAM"], "visits.csv", calendar, "-f", kind]
+    return subprocess.run(command, check=True, capture_output=True, encoding="utf-8").stdout
+
+
+rows = list(csv.DictReader(run("holidays.csv", "csv").splitlines()))
+blanked = list(csv.DictReader(run("outages.csv", "csv").splitlines()))
+assert len(rows) == len(blanked) == len(counts)
+effects = []
+for row, as_if_broken in zip(rows, blanked):
+    if counts[row["date"]] in ["", 0]:
+        assert all(row[column] == "" for column in ["visits", "holiday_effect", *PARTS]), row
+        continue
+    assert sum(int(row[part]) for part in ["holiday_effect", *PARTS]) == counts[row["date"]], row
+    if row["holiday"]:
+        effects.append(int(row["holiday_effect"]))
+    else:
+        assert row == {**as_if_broken, "holiday": "", "holiday_effect": "0"}, row
+
+total = f"{sum(effects):+,}".replace("-", "−")
+sentence = f"Holidays account for {total} visits on {len(effects):,} tracked days."
+assert sentence in run("holidays.csv", "text")
+assert sentence in ElementTree.fromstring(run("holidays.csv", "svg")).itertext()
