@@ -137,15 +137,15 @@ date,visits
 2022-12-21,322
 2022-12-22,329
 2022-12-23,264
-2022-12-24,189
-2022-12-25,206
-2022-12-26,374
-2022-12-27,344
-2022-12-28,343
-2022-12-29,368
-2022-12-30,284
-2022-12-31,214
-2023-01-01,204
+2022-12-24,132
+2022-12-25,144
+2022-12-26,150
+2022-12-27,138
+2022-12-28,137
+2022-12-29,147
+2022-12-30,114
+2022-12-31,150
+2023-01-01,143
 2023-01-02,347
 2023-01-03,399
 2023-01-04,508
@@ -265,7 +265,7 @@ date,visits
 2023-04-28,1121
 2023-04-29,545
 2023-04-30,830
-2023-05-01,1420
+2023-05-01,710
 2023-05-02,1387
 2023-05-03,1211
 2023-05-04,1250
@@ -502,15 +502,15 @@ date,visits
 2023-12-21,328
 2023-12-22,338
 2023-12-23,217
-2023-12-24,239
-2023-12-25,386
-2023-12-26,391
-2023-12-27,368
-2023-12-28,362
-2023-12-29,370
-2023-12-30,232
-2023-12-31,281
-2024-01-01,435
+2023-12-24,167
+2023-12-25,154
+2023-12-26,156
+2023-12-27,147
+2023-12-28,145
+2023-12-29,148
+2023-12-30,162
+2023-12-31,197
+2024-01-01,174
 2024-01-02,465
 2024-01-03,393
 2024-01-04,465
@@ -636,7 +636,7 @@ date,visits
 2024-05-03,934
 2024-05-04,475
 2024-05-05,595
-2024-05-06,1123
+2024-05-06,562
 2024-05-07,1131
 2024-05-08,988
 2024-05-09,1040
@@ -868,15 +868,15 @@ date,visits
 2024-12-21,181
 2024-12-22,253
 2024-12-23,345
-2024-12-24,388
-2024-12-25,410
-2024-12-26,390
-2024-12-27,343
-2024-12-28,232
-2024-12-29,241
-2024-12-30,401
-2024-12-31,354
-2025-01-01,379
+2024-12-24,155
+2024-12-25,164
+2024-12-26,156
+2024-12-27,137
+2024-12-28,162
+2024-12-29,169
+2024-12-30,160
+2024-12-31,142
+2025-01-01,152
 2025-01-02,394
 2025-01-03,330
 2025-01-04,265
@@ -1000,7 +1000,7 @@ date,visits
 2025-05-02,1371
 2025-05-03,684
 2025-05-04,894
-2025-05-05,1316
+2025-05-05,658
 2025-05-06,1432
 2025-05-07,1296
 2025-05-08,1208
@@ -1233,15 +1233,15 @@ date,visits
 2025-12-21,246
 2025-12-22,512
 2025-12-23,450
-2025-12-24,479
-2025-12-25,403
-2025-12-26,432
-2025-12-27,282
-2025-12-28,341
-2025-12-29,585
-2025-12-30,726
-2025-12-31,655
-2026-01-01,740
+2025-12-24,192
+2025-12-25,161
+2025-12-26,173
+2025-12-27,197
+2025-12-28,239
+2025-12-29,234
+2025-12-30,290
+2025-12-31,262
+2026-01-01,296
 2026-01-02,614
 2026-01-03,458
 2026-01-04,498
@@ -1364,7 +1364,7 @@ date,visits
 2026-05-01,1041
 2026-05-02,576
 2026-05-03,717
-2026-05-04,1378
+2026-05-04,689
 2026-05-05,1526
 2026-05-06,1323
 2026-05-07,1235
