@@ -74,7 +74,8 @@
 - Only the holidays that the calendar lists are known. They move no academic week. A day in two belongs
   to the shorter, or in a tie the first by name.
 - A holiday's day keeps the trend and rhythms that an ordinary day would have there. If no ordinary day
-  shows its academic week, it takes a middling week of its season. If none shows its rush, it takes none.
+  shows its academic week, it takes a middling week of its season. If none shows its rush, it takes
+  none.
 - The holiday adds or takes a share of that: the median over the day's like days, itself included, with
   one vote for each year. The year is the one in the holiday's own row.
 - Like days are the tracked days of the same holiday. Weekdays and weekends are kept apart, and so is
