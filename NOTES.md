@@ -1,10 +1,10 @@
 # Notes
 
 ## Open questions
-- What rhythm should a holiday take if no ordinary day shows its whole season, or its weekday? The
-  ticket doesn't say. It takes none, so the holiday's own part holds the difference.
-- Does broken tracking "hide" a week of term whose only tracked days are holidays? It's said to if the
-  week has ordinary days, and every year has a broken day in it, since the trend can then be out.
+- Should a report on a range tell of a step outside it? It doesn't, since it covers just its own days.
+  Rule 7 is read as being about the trend on those days, as rule 6 is about their spikes.
+- Should it warn of a week of term that broken tracking hides, if that week is outside the range? It
+  does, since the trend on the range's days can be out because of it.
 
 ## Rules that must always hold
 1. The five parts that I'm shown for a day add back up to its exact visit count.
@@ -17,6 +17,9 @@
 8. A holiday's count never changes ordinary days. Each gets the parts and verdict that it would get if
    the holidays were listed as broken.
 9. A holiday that moved is no surprise, but a real spike or drop on a judged one is labeled.
+10. With no range, or one that takes in all the visits, I get the same full report.
+11. No day outside my range gets a row, a bar or a label. The CSV has each day of it once, in order.
+12. A range only chooses the days that I'm shown. It changes no day's parts or verdict.
 
 ## Other rules
 - A count of 0 is broken tracking unless `--keep-zeros` is given. A very low count is never guessed to
@@ -38,7 +41,8 @@
 - Names are matched without regard to case. Exams that share a term's name get "exams" added.
 - The trend is a typical day in term, so vacations have a negative term rhythm. If no day in term
   was tracked, it's a typical day out of term, and the findings say so. They also warn if broken
-  tracking hides a week of term in every year.
+  tracking hides a week of term in every year. A week whose only tracked days are holidays counts as
+  hidden if it has ordinary days, and every year has a broken day in it.
 - Where the file spans three years (156 weeks, blank days included), a sudden fall of a third or rise
   of a half, with 26 tracked weeks at each level, is a step in the trend. It falls on the first tracked
   ordinary day at the new level. A week counts as tracked if any of its ordinary days was. A change
@@ -74,8 +78,8 @@
 - Only the holidays that the calendar lists are known. They move no academic week. A day in two belongs
   to the shorter, or in a tie the first by name.
 - A holiday's day keeps the trend and rhythms that an ordinary day would have there. If no ordinary day
-  shows its academic week, it takes a middling week of its season. If none shows its rush, it takes
-  none.
+  shows its academic week, it takes a middling week of its season. If none shows its rush, its whole
+  season or its weekday, it takes no rhythm for that, and the holiday's own part holds the difference.
 - The holiday adds or takes a share of that: the median over the day's like days, itself included, with
   one vote for each year. The year is the one in the holiday's own row.
 - Like days are the tracked days of the same holiday. Weekdays and weekends are kept apart, and so is
@@ -92,6 +96,13 @@
 - The strips share one scale. A spike far above the rhythms is cut off and marked with an arrowhead.
   Its surprise bar loses as much as its visits bar, so that they still add up. Its label is exact.
   A holiday's part is never cut off.
+- A step on a range's first tracked day is told, with the trend of the tracked day before the range.
+- Whether the trend is a day in term, and the cautions about the trend, go by all the visits. The
+  caution about weeks tracked in under three years counts those that have a day in the range, and goes
+  by their years in all the visits.
+- A range's panels draw only its own days. A label that the range cuts starts or ends where it does.
+- A range that's wholly before or after the visits has no tracked day. A tracked holiday is enough for
+  one. Files that are refused with no range are refused with any.
 - `NA`, `N/A` and `-` count as blank. Rows may be in any order, and other columns are ignored.
 - Exams, a holiday or an outage with no end last one day. A term has to have an end.
 - These are refused: a date listed twice, a count that isn't a whole number from 0 to a trillion,
