@@ -4,6 +4,7 @@ import time { Date }
 import ./analysis { Day }
 import ./calendar
 import ./helpers { on }
+import ./ranges { DateRange }
 import ./surprises { Verdict }
 import ./visits
 
@@ -21,6 +22,8 @@ pub fn stretch(first: Int, days: Int) -> List<Int> {
 pub fn positions(first: Str, last: Str) -> List<Int> {
   stretch(position(first), position(last) - position(first) + 1)
 }
+
+pub fn span(first: Int, last: Int) -> DateRange { DateRange { from: date(first), to: date(last) } }
 
 pub const autumn = 56
 pub const spring = 161

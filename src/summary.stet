@@ -1,16 +1,20 @@
 // The findings in words, for the terminal and for the picture's captions.
+//
+// They speak of a range's days. What was learned about those days comes from all that were
+// analyzed, which are passed as `history`.
 import time { Date }
 import unicode
 import ./analysis { Day }
 import ./polish
+import ./ranges { DateRange, all_dates }
 import ./visits { Count }
 import ./weeks { Week }
 
 // Returns a few sentences, and a table of the unusual days.
-pub fn render(days: [Day]) -> Text {
-  text = (findings(days) + cautions(days)).join("\n") + "\n"
+pub fn render(history: [Day], range: DateRange = all_dates) -> Text {
+  text = (findings(history, range) + cautions(history, range)).join("\n") + "\n"
   var rows: List<List<Text>> = [["date", "visits", "expected", "surprise", "when"]]
-  for day in days {
+  for day in range.select(history) {
     if not day.verdict.is_unusual() { continue }
     parts = day.parts else panic("an unusual day was tracked")
     rows.push([
@@ -26,21 +30,22 @@ pub fn render(days: [Day]) -> Text {
   text + "\n" + unicode.format_table(rows, [:left, :right, :right, :right])
 }
 
-pub fn findings(days: [Day]) -> List<Text> {
-  require days.size > 0
+pub fn findings(history: [Day], range: DateRange = all_dates) -> List<Text> {
+  require range.select(history).size > 0
 
+  days = range.select(history)
   unusual = days.count(day => day.verdict.is_unusual()).with_noun("day is", "days are")
   broken = days.count(day => day.verdict == :broken).with_noun("day is", "days are")
   opening: List<Text> = [
     "Visits from {date_name(days[0].date)} to {date_name(days[days.size - 1].date)}.",
     describe_trend(
       days.filter_map(day => day.parts?.trend),
-      days.any(day => day.is_fitted() and day.place.week.phase == :in_term),
+      history.any(day => day.is_fitted() and day.place.week.phase == :in_term),
     ),
   ]
 
   opening
-    + describe_steps(days)
+    + describe_steps(history, range)
     + describe_holidays(days)
     + ["{unusual} unusual, and {broken} blank for broken tracking."]
 }
@@ -57,11 +62,12 @@ fn describe_trend(trend: [Count], is_term_tracked: Bool) -> Text {
   "The trend {change} {last.with_noun("visit")} on a typical day {season}."
 }
 
-fn describe_steps(days: [Day]) -> List<Text> {
+// The day that a step is measured from may be before the range.
+fn describe_steps(history: [Day], range: DateRange) -> List<Text> {
   var sentences = List<Text>(), previous: Count? = none
-  for day in days {
+  for day in history {
     trend = day.parts?.trend else continue
-    if day.is_step {
+    if day.is_step and range.has(day.date) {
       from = previous else panic("a step has tracked days before it")
       sentences.push(
         "A lasting change on {day_name(day.date)} took the trend "
@@ -84,9 +90,9 @@ fn describe_holidays(days: [Day]) -> List<Text> {
 }
 
 // Says where there's too little data to trust the findings.
-pub fn cautions(days: [Day]) -> List<Text> {
+pub fn cautions(history: [Day], range: DateRange = all_dates) -> List<Text> {
   var years_by_week = Map<Week, Set<Text>>()
-  for day in days {
+  for day in history {
     if day.is_fitted() {
       years_by_week.get_or_insert(day.place.week, Set()).add(day.place.year)
     }
@@ -99,8 +105,9 @@ pub fn cautions(days: [Day]) -> List<Text> {
     )
   }
 
-  // The trend is the level of a middling week in term, among those that were tracked.
-  hidden = days
+  // The trend is the level of a middling week in term, among those that were tracked. So a week
+  // that's hidden outside the range matters as much as one in it.
+  hidden = history
     .filter(day => day.place.week.phase == :in_term and not years_by_week.has(day.place.week))
     .group_by(day => day.place.week)
     .count((_, week) => is_lost_to_tracking(week))
@@ -111,7 +118,10 @@ pub fn cautions(days: [Day]) -> List<Text> {
     )
   }
 
-  thin = years_by_week.count((_, years) => years.size < polish.years_to_outvote)
+  days = range.select(history)
+  shown = Set.of(days.map(day => day.place.week))
+  thin =
+    years_by_week.count((week, years) => shown.has(week) and years.size < polish.years_to_outvote)
   if thin > 0 {
     sentences.push(
       "{thin.with_noun("academic week was", "academic weeks were")} tracked in under three years, "

@@ -1,5 +1,6 @@
 import ./campus { analyzed, traffic }
-import ./steady { Site, stretch }
+import ./helpers { on }
+import ./steady { Site, position, positions, span, stretch }
 
 test "the unusual days are listed with what was expected of them" {
   var counts = List.filled(70, 1000)
@@ -113,4 +114,116 @@ test "holidays are totaled only if one was tracked" {
   site.set_visits([70], 0)
   expect findings(site.analyzed())[2..]
     == ["0 days are unusual, and 1 day is blank for broken tracking."]
+}
+
+test "a range leaves out the spikes, holidays and broken days before it" {
+  var site = Site()
+  founders_days = ["2021-10-11", "2022-10-19", "2023-11-03", "2024-10-22"]
+  site.add_holiday("Founders Day", founders_days.map(text => position(text)), 0.5)
+  site.add_outage(positions("2021-11-08", "2021-11-10"))
+  site.set_visits(positions("2022-07-31", "2022-08-01"), 1999)
+  site.set_visits([position("2024-02-14")], 299)
+  expect render(site.analyzed(), DateRange { from: on("2022-08-01") }) == """
+    Visits from 1 Aug 2022 to 27 Jul 2025.
+    The trend is level at 999 visits on a typical day in term.
+    Holidays account for −1,500 visits on 3 tracked days.
+    2 days are unusual, and 0 days are blank for broken tracking.
+
+    date             visits  expected  surprise  when
+    Mon 1 Aug 2022    1,999       399    +1,600  8 weeks before Autumn
+    Wed 14 Feb 2024     299       999      −700  Spring week 6
+
+    """
+}
+
+test "and those after it, even if it ends in an outage" {
+  var site = Site()
+  site.add_outage(positions("2024-11-13", "2024-11-19"))
+  site.set_visits([position("2023-03-01"), position("2025-02-05")], 2999)
+  expect render(site.analyzed(), DateRange { to: on("2024-11-15") }) == """
+    Visits from 2 Aug 2021 to 15 Nov 2024.
+    The trend is level at 999 visits on a typical day in term.
+    1 day is unusual, and 3 days are blank for broken tracking.
+
+    date            visits  expected  surprise  when
+    Wed 1 Mar 2023   2,999       999    +2,000  Spring week 8
+
+    """
+}
+
+test "a range that reaches past the visits stops where they do" {
+  var site = Site()
+  site.set_visits([position("2023-03-01")], 2999)
+  expect render(site.analyzed(), DateRange { from: on("2000-01-01"), to: on("2040-12-31") }) == """
+    Visits from 2 Aug 2021 to 27 Jul 2025.
+    The trend is level at 999 visits on a typical day in term.
+    1 day is unusual, and 0 days are blank for broken tracking.
+
+    date            visits  expected  surprise  when
+    Wed 1 Mar 2023   2,999       999    +2,000  Spring week 8
+
+    """
+}
+
+fn halved() -> Site {
+  var site = Site()
+  site.scale(positions("2023-02-08", "2025-07-27"), 0.5)
+  site
+}
+
+test "a range tells of a step in it" {
+  range = DateRange { from: on("2021-10-04"), to: on("2025-03-21") }
+  expect render(halved().analyzed(), range) == """
+    Visits from 4 Oct 2021 to 21 Mar 2025.
+    The trend fell from 999 to 499 visits on a typical day in term.
+    A lasting change on Wed 8 Feb 2023 took the trend from 999 to 499.
+    0 days are unusual, and 0 days are blank for broken tracking.
+
+    """
+}
+
+test "even on its first tracked day or its last, but not of one just outside it" {
+  var site = halved()
+  step = position("2023-02-08")
+  site.add_outage(stretch(step - 3, 3))
+  days = site.analyzed()
+  sentence = "A lasting change on Wed 8 Feb 2023 took the trend from 999 to 499."
+  for (first, last, change, is_told) in [
+    (0, 30, "is level at 499", true),
+    (-2, 30, "is level at 499", true),
+    (-30, 0, "fell from 999 to 499", true),
+    (1, 30, "is level at 499", false),
+    (-30, -1, "is level at 999", false),
+  ] {
+    found = findings(days, span(step + first, step + last))
+    expect found[1] == "The trend {change} visits on a typical day in term."
+    expect found[2..found.size - 1].join("") == if is_told { sentence } else { "" }
+  }
+}
+
+test "a short range of a long history has no cautions, and its trend is still a day in term" {
+  days = Site().analyzed()
+  for first in [0, steady.autumn, 3 * steady.year + steady.spring] {
+    expect render(days, span(first, first + 20)).lines()[1..] == [
+      "The trend is level at 999 visits on a typical day in term.",
+      "0 days are unusual, and 0 days are blank for broken tracking.",
+    ]
+  }
+}
+
+test "an outage in a range hides no week that another year shows" {
+  var site = Site()
+  site.add_outage(stretch(70, 7))
+  expect cautions(site.analyzed(), span(56, 130)) == []
+}
+
+test "a range counts its own thin weeks and days, and keeps the cautions about its trend" {
+  var site = Site(years: 1)
+  site.add_outage(stretch(70, 7))
+  expect cautions(site.analyzed(), span(steady.spring + 6, steady.spring + 14)) == [
+    "Growth or decline can't be told from the term rhythm until a second year is tracked.",
+    "Broken tracking hides 1 week of term in every year, so the trend may be too low or too high.",
+    "3 academic weeks were tracked in under three years, too few to tell an odd week from the rhythm.",
+    "9 days have too few like days to be judged.",
+  ]
 }
