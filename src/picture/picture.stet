@@ -1,6 +1,7 @@
 // The whole SVG picture, from top to bottom.
 import markup
 import ../analysis { Day }
+import ../ranges { DateRange, all_dates }
 import ../summary
 import ../weeks { Season }
 import ./canvas { Area, Canvas, Spot, left_edge, text_width }
@@ -9,14 +10,21 @@ import ./stack
 
 const holiday_style: Html = embed "holiday-style.html"
 
-pub fn render(days: [Day], title: Str, lists_holidays: Bool = false) -> Text {
+pub fn render(
+  history: [Day],
+  title: Str,
+  lists_holidays: Bool = false,
+  range: DateRange = all_dates,
+) -> Text {
   var page = Canvas.new()
   if lists_holidays { page.add_style(holiday_style) }
   page.write_line("title", 32.0, title)
   page.bottom += 6.0
-  for finding in summary.findings(days) { page.write_line("lead", 21.0, finding) }
-  for caution in summary.cautions(days) { page.write_line("note", 19.0, caution) }
+  for finding in summary.findings(history, range) { page.write_line("lead", 21.0, finding) }
+  for caution in summary.cautions(history, range) { page.write_line("note", 19.0, caution) }
   draw_key(edit page, lists_holidays)
+
+  days = range.select(history)
   stack.draw(edit page, days, lists_holidays)
   panels.draw(edit page, days)
   page.to_svg(title)

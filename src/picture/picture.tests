@@ -1,5 +1,6 @@
 // These tests read the finished SVG, since the rules are about what's displayed.
 import ../campus { analyzed, traffic }
+import ../steady { Site, span, stretch }
 
 // Returns each piece of `text` that's between an `opening` and the next `closing`.
 fn between(text: Str, opening: Str, closing: Str) -> List<Text> {
@@ -201,4 +202,55 @@ test "pointing at a day gives its holiday and part, and a label names the holida
   expect tips[554].ends_with("Snow day: broken tracking")
   expect between(svg, "<text class='label", "<").map(label => "{label.cut('>').1 else ""}")
     == ["2–3 Oct 2024: −800", "2 days, starting Autumn week 2, Arts &amp; Crafts"]
+}
+
+fn texts(svg: Str, class: Str) -> List<Text> {
+  between(svg, "<text class='{class}", "<").map(text => "{text.cut('>').1 else ""}")
+}
+
+// Monday 23 September 2024
+const last_autumn = 3 * steady.year + steady.autumn
+
+test "a range's days fill the width, with the parts that they have in the whole picture" {
+  var site = Site()
+  site.add_outage(stretch(last_autumn - 5, 7))
+  days = site.analyzed()
+  svg = render(days, "", range: span(last_autumn, last_autumn + 29))
+  for class in part_classes[..] + ["visits"] {
+    expect bars(svg, class).map(bar => bar.0)
+      == stretch(2, 28).map(at => left_edge + 39.0 * F64(at))
+  }
+
+  [tips, all_tips] = [svg, render(days, "")].map(picture => {
+    between(picture, "<rect class='day'", "</title>").map(tip => between(tip, "<title>", "<")[0])
+  }) else panic("there are two pictures")
+
+  expect tips == all_tips[last_autumn..last_autumn + 30]
+  expect texts(svg, "lead")[0] == "Visits from 23 Sep 2024 to 22 Oct 2024."
+  expect not svg.contains("second year") and not svg.contains("under three years")
+}
+
+test "a range's scale fits its own days, however busy the others were" {
+  var site = Site()
+  site.add_holiday("Open day", [last_autumn - 1], 500.0)
+  svg = render(site.analyzed(), "", true, span(last_autumn, last_autumn + each(0, 74)))
+  expect (bars(svg, "visits")[0].1 - 200.0).abs() <= 0.01
+  expect not svg.contains("Open day")
+}
+
+test "a range has panels for its own weeks, with dots for its own days" {
+  svg = render(Site().analyzed(), "", range: span(last_autumn - 1, last_autumn + 7))
+  expect texts(svg, "panel-title") == ["1 week before Autumn", "Autumn week 1", "Autumn week 2"]
+  expect svg.count("<circle class='year") == 9
+}
+
+test "a label totals only the days in the range" {
+  var site = Site()
+  site.set_visits(stretch(last_autumn + 8, 3), 2999)
+  days = site.analyzed()
+  expect texts(render(days, "", range: span(last_autumn + 9, last_autumn + 74)), "label")
+    == ["2–3 Oct 2024: +4,000", "2 days, starting Autumn week 2"]
+  expect texts(render(days, "", range: span(last_autumn, last_autumn + 8)), "label")
+    == ["1 Oct 2024: +2,000", "Autumn week 2"]
+  expect texts(render(days, "", range: span(last_autumn, last_autumn + 7)), "label") == []
 }
