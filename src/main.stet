@@ -4,9 +4,11 @@
 import cli
 import io
 import system
+import time { Date }
 import ./analysis
 import ./calendar
 import ./picture/picture
+import ./ranges { DateRange }
 import ./sheet { InputError }
 import ./spreadsheet
 import ./summary
@@ -23,10 +25,17 @@ data Options {
   format: Format = :svg,  // what to make
   title: Text = "Web traffic by academic week",  // the picture's heading
   keep_zeros: Bool,  // take 0 as a real count, and not as broken tracking
-}
+  from: Date?,  // the first day to report on, written like 2025-09-22
+  to: Date?,  // the last day to report on
+} where if from is some(first) and to is some(last) { first <= last }, "--from is later than --to"
 
 Options is cli.Cli {
-  visits_file as "VISITS", calendar_file as "CALENDAR", out as "-o --out", format as "-f --format"
+  visits_file as "VISITS",
+  calendar_file as "CALENDAR",
+  out as "-o --out",
+  format as "-f --format",
+  from as "--from DATE",
+  to as "--to DATE"
 }
 
 fn in_file(file: cli.File, problem: InputError) -> InputError {
@@ -40,11 +49,14 @@ fn make_output(options: Options) -> Text {
   dates = calendar.parse(calendar_text) catch e { fail in_file(options.calendar_file, e) }
 
   days = analysis.analyze(log, dates, options.keep_zeros)
+  range = DateRange { from: options.from, to: options.to }
+  range.refuse_if_untracked(days)
+
   lists_holidays = not dates.holidays.is_empty()
   match options.format {
-    :svg => picture.render(days, options.title, lists_holidays)
-    :csv => spreadsheet.render(days, lists_holidays)
-    :text => summary.render(days)
+    :svg => picture.render(days, options.title, lists_holidays, range)
+    :csv => spreadsheet.render(range.select(days), lists_holidays)
+    :text => summary.render(days, range)
   }
 }
 

@@ -138,3 +138,73 @@ test "files in which only holidays were tracked are refused" with scenarios {
       == refused(1, "only holidays were tracked, so there's no ordinary day to compare them with")
   })
 }
+
+test "the CSV has a row for each day of a range, from one that's missing" with scenarios {
+  var counts = "date,visits\n"
+  var expected = "{expected_csv.lines()[0]},holiday,holiday_effect\n"
+    + "2021-09-19,2021/22,2 weeks before Autumn,,,,,,,broken,,\n"
+  for at, date in on("2021-09-13").through(on("2021-12-19")) {
+    term = if 2 <= at / 7 < 13 { 0 } else { -600 }
+    weekday = if at % 7 < 5 { 0 } else { -(1000 + term) / 2 }
+    (name, holiday) = if date == on("2021-10-11") { ("Founders Day", -500) } else { ("", 0) }
+    count = 999 + term + weekday + holiday
+    if date != on("2021-09-19") { counts += "{date},{count}\n" }
+    if at / 7 is 0 | 13 { continue }
+    week = if at / 7 == 1 { "1 week before Autumn" } else { "Autumn week {at / 7 - 1}" }
+    expected += "{date},2021/22,{week},,{count},999,{term},{weekday},0,unjudged,{name},{holiday}\n"
+  }
+
+  with_tool(() => {
+    write_file("v", counts)
+    write_file("c", holidays_csv.replace("2021/22,holiday,Snow day,2021-11-16,\n", ""))
+    expect run_command("v c -f csv --from 2021-09-19 --to 2021-12-12")
+      == CommandResult { stdout: expected }
+    expect run_command("v c -f csv --from 2021-09-19 --to 2021-09-20").stdout.lines()
+      == expected.lines()[..3]
+  })
+}
+
+test "a range can be one day, in each format" with scenarios {
+  week = on("2021-10-04").through(on("2021-10-08")).map(date => "{date},999\n")
+  command = "v c --from 2021-10-06 --to 2021-10-06"
+  with_tool(() => {
+    write_file("v", "date,visits\n" + week.join(""))
+    write_file("c", holidays_csv.lines()[..3].join("\n"))
+    expect run_command("{command} -f csv").stdout.lines()
+      == [expected_csv.lines()[0], "2021-10-06,2021/22,Autumn week 2,,999,999,0,0,0,unjudged"]
+    for format in ["text", "svg"] {
+      expect run_command("{command} -f {format}").stdout
+        .contains("Visits from 6 Oct 2021 to 6 Oct 2021.")
+    }
+  })
+}
+
+test "a range that takes in all the visits changes nothing" with scenarios {
+  format = each(Format.all).name
+  range = each("--from 2025-09-28", "--to 2025-10-01", "--from 0001-01-01 --to 9999-12-31")
+  with_tool(() => {
+    expect run_command("v c -f {format} {range}") == run_command("v c -f {format}")
+  })
+}
+
+test "a wrong range, or one with no tracked day, prints and saves nothing" with scenarios {
+  not_a_date = "must be a date, such as 2026-01-02 (see --help)"
+  untracked = refused(1, "the range has no tracked day")
+  (range, expected) = each(
+    ("--from 2025-02-29", refused(2, "--from {not_a_date}")),
+    ("--from 2025-09-29 --to 1/10/2025", refused(2, "--to {not_a_date}")),
+    ("--from 2025-09-29 --to 2025-09-28", refused(2, "--from is later than --to (see --help)")),
+    ("--from 2025-11-01 --to 2025-11-02", untracked),
+    ("--from 2025-09-30 --to 2025-09-30", untracked),
+    ("--from 2025-11-04", untracked),
+    ("--to 2025-09-27", untracked),
+  )
+
+  with_tool(() => {
+    write_file("v", visits_csv + "2025-11-01,50\n2025-11-02,50\n2025-11-03,100\n")
+    write_file("saved", "an earlier report")
+    expect run_command("v c -f csv {range}") == expected
+    expect run_command("v c -o saved {range}") == expected
+    expect read_file("saved") == "an earlier report"
+  })
+}
