@@ -64,8 +64,8 @@ for name, kind in [("holidays", "holiday"), ("outages", "broken")]:
                 print(f"{year},{kind},Feast {month},{year}-{month:02}-{year % 25 + 1:02},", file=file)
 
 
-def run(calendar, kind):
-    command = [os.environ["PROGRAM"], "visits.csv", calendar, "-f", kind]
+def run(calendar, kind, *options):
+    command = [os.environ["PROGRAM"], "visits.csv", calendar, "-f", kind, *options]
     return subprocess.run(command, check=True, capture_output=True, encoding="utf-8").stdout
 
 
@@ -87,3 +87,16 @@ total = f"{sum(effects):+,}".replace("-", "−")
 sentence = f"Holidays account for {total} visits on {len(effects):,} tracked days."
 assert sentence in run("holidays.csv", "text")
 assert sentence in ElementTree.fromstring(run("holidays.csv", "svg")).itertext()
+
+# A range has the same rows as the whole, and its picture has just their bars and unusual days.
+for start, end in [("1950-01-02", "2049-12-30"), ("2049-09-01", "2049-12-15")]:
+    options = ["--from", start, "--to", end]
+    inside = [row for row in rows if start <= row["date"] <= end]
+    assert list(csv.DictReader(run("holidays.csv", "csv", *options).splitlines())) == inside
+
+    picture = ElementTree.fromstring(run("holidays.csv", "svg", *options))
+    bars = picture.find(SVG + "path[@class='visits']").get("d").count("M")
+    assert bars == sum(row["verdict"] != "broken" for row in inside)
+    dots = [dot.get("class") for dot in picture.iter(SVG + "circle")]
+    for verdict in ["high", "low"]:
+        assert dots.count(verdict) == 2 * sum(row["verdict"] == verdict for row in inside) + 1
