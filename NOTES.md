@@ -103,6 +103,7 @@
 - A range's panels draw only its own days. A label that the range cuts starts or ends where it does.
 - A range that's wholly before or after the visits has no tracked day. A tracked holiday is enough for
   one. Files that are refused with no range are refused with any.
+- If neither `--from` nor `--to` is a real date, the message names the first that it finds.
 - `NA`, `N/A` and `-` count as blank. Rows may be in any order, and other columns are ignored.
 - Exams, a holiday or an outage with no end last one day. A term has to have an end.
 - These are refused: a date listed twice, a count that isn't a whole number from 0 to a trillion,
