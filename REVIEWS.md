@@ -59,3 +59,85 @@ README.md or NOTES.md allows each of these, but they could hurt a user. Each was
    and a term from Sun 11 Jan, that Sunday is in week 1 of the exams.
 8. **If both `--from` and `--to` aren't real dates, just `--from` is named.** The ticket says to name
    the options at fault.
+
+## 8 January 2027, second review, at 49f7d61
+
+The code is as it was for the review above, so its two bugs are still open.
+
+**Tried,** all on the built program, and away from what that review tried:
+- About 3,000 made-up sites, most on six other calendars: US semesters, quarters, eight-week terms
+  from a Sunday, a year from February, and two with fixed dates. They had spikes, slumps, gaps, or steps
+  with and without an outage before them. One picture was looked at in a browser.
+- Files of just over a year, the example cut to many lengths, and gaps of up to a year.
+- Sites with 2 to 1,000 visits a day and random counts, and sites with empty weekends, vacations or
+  holidays, with and without `--keep-zeros`.
+- A calendar that's out of date, lacks a term or a year, or renames its terms.
+- Inputs from pipes, in other encodings, or with a column twice or thousands separators. Control
+  characters in a term's name, a full disk, and an `--out` that's a hard link to an input. No fault
+  was found in reading or writing files.
+
+### Bugs
+**3. With a little over a year of visits, a large fall is called level, and the caution is left out.**
+- Input: examples/calendar.csv, and the rows of examples/visits.csv from 2022-12-01 to 2023-12-31.
+  Multiply each count by 0.6^(d/365) and round it, where d is the days since 2022-12-01. The first
+  week of December then has 5,417 visits in 2022, and 3,575 in 2023.
+- Right answer: a trend that falls by about a third, or else the caution "Growth or decline can't be
+  told from the term rhythm". README.md says that the picture and the text say when the data is that
+  thin. The file gets that caution if it ends on 2023-11-30, and "fell from 925 to 608" if it ends on
+  2024-01-14.
+- What it did: "The trend is level at 766 visits", with no caution about growth or decline. It has just
+  the two about weeks and days that can't be judged. It also labels 1 and 2 Dec 2022 high, and 12 and
+  15 Dec 2023 low, which the longer file doesn't.
+- It isn't rare. Of 315 files of 366 to 410 days, with no noise and a fall of 40% a year, 72 had no
+  such caution and a change in trend that was out by over 10%. The untouched example does it too: from
+  2024-09-11 to 2025-09-21 it's "level at 1,001", and with two more days it "rose from 984 to 1,129".
+
+**4. A deadline just after a closure gets normal days labeled, in traffic with no surprise at all.**
+- Input: the calendar below, and visits from 2018-09-01 to 2022-04-30. A day has 1,000 in term and 400
+  out of term. Halve that on Saturdays and Sundays, and multiply it by 0.4 in the Closure.
+
+      year,kind,name,start,end
+      2018/19,term,Fall,2018-08-27,2018-12-16
+      2018/19,term,Spring,2019-01-22,2019-05-12
+      2019/20,term,Fall,2019-08-26,2019-12-15
+      2019/20,term,Spring,2020-01-21,2020-05-10
+      2020/21,term,Fall,2020-08-24,2020-12-13
+      2020/21,term,Spring,2021-01-19,2021-05-09
+      2021/22,term,Fall,2021-08-23,2021-12-12
+      2021/22,term,Spring,2022-01-18,2022-05-08
+      2018/19,holiday,Closure,2018-12-24,2019-01-01
+      2019/20,holiday,Closure,2019-12-24,2020-01-01
+      2020/21,holiday,Closure,2020-12-24,2021-01-01
+      2021/22,holiday,Closure,2021-12-24,2022-01-01
+      2018/19,application,Deadline,2019-01-05,
+      2019/20,application,Deadline,2020-01-05,
+      2020/21,application,Deadline,2021-01-05,
+      2021/22,application,Deadline,2022-01-05,
+
+- Right answer: no unusual day, by rules 2, 5 and 9 in NOTES.md. Each day has just what its season,
+  weekday and holiday give it, in all four years. Without the Deadline's rows, no day is labeled.
+- What it did: nine days are unusual, with no caution about thin weeks. Mon 3 Jan 2022 is `low`, with
+  the usual 400 visits and 799 expected. 4 to 6 Jan 2019, 4 and 5 Jan 2020, 28 Dec 2020, and 27 and
+  28 Dec 2021 are `high`, at twice what's expected.
+- A real rush doesn't cure it: with 2 to 5 Jan multiplied by 1.25, 1.5, 2 or 3, there are 9, 5, 0 and 9
+  labels. With 6% noise, two sites of ten had such labels. With the Closure listed as `broken`, six remain.
+- It depends on the dates. A US calendar with this deadline, a real rush and no noise had false labels
+  in 16 of 36 spans of three to five years. The example's calendar had none, with a deadline on any of
+  118 dates.
+
+### For the owner to decide
+README.md or NOTES.md allows each of these, but they could hurt a user. Each was seen.
+
+9. **A calendar that's a term out of date is accepted, and the term is taken for vacation.** End the
+   example's visits on 2025-12-09, drop the calendar's rows from 2025/26 on, and report
+   `--from 2025-09-22`. The trend "fell from 1,058 to 1,049", where with those rows it "rose from 1,185
+   to 1,220". The cautions speak of thin data, and don't say that the calendar has run out.
+10. **A `broken` row with no end blanks one day,** though someone may mean that it's still broken. Cut
+    the example to 1% from 2026-06-01, and list that date with no end. Then 65 days are unusual, and
+    the last trend is 1,262 in place of 1,383.
+11. **A long gap near either end moves the trend by a tenth, with no caution about the trend.** Blank
+    2025-07-23 to 2026-07-23 in the example, and the last trend is 1,212 in place of 1,383. Blank
+    2022-09-07 to 2023-05-05, and the first is 1,016 in place of 926.
+12. **A habit that grows is labeled.** The example's first day of Autumn is busy every year. Double it
+    in the first two years and multiply it by 4 in the last two, and those two are labeled high.
+13. **`-o days.csv` saves an SVG under that name,** unless `--format csv` is given too.
