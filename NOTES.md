@@ -1,10 +1,7 @@
 # Notes
 
 ## Open questions
-- Should a report on a range tell of a step outside it? It doesn't, since it covers just its own days.
-  Rule 7 is read as being about the trend on those days, as rule 6 is about their spikes.
-- Should it warn of a week of term that broken tracking hides, if that week is outside the range? It
-  does, since the trend on the range's days can be out because of it.
+None.
 
 ## Rules that must always hold
 1. The five parts that I'm shown for a day add back up to its exact visit count.
@@ -13,7 +10,7 @@
 4. A day with broken tracking never pulls the trend down, whatever the counter said.
 5. A vacation, an exam period or a deadline that moved is no surprise.
 6. A real spike or a drop that passes is labeled, and doesn't bend the trend.
-7. I'm told of every step that the trend takes.
+7. I'm told of every step that the trend takes on the days that I'm shown.
 8. A holiday's count never changes ordinary days. Each gets the parts and verdict that it would get if
    the holidays were listed as broken.
 9. A holiday that moved is no surprise, but a real spike or drop on a judged one is labeled.
@@ -97,9 +94,11 @@
   Its surprise bar loses as much as its visits bar, so that they still add up. Its label is exact.
   A holiday's part is never cut off.
 - A step on a range's first tracked day is told, with the trend of the tracked day before the range.
-- Whether the trend is a day in term, and the cautions about the trend, go by all the visits. The
-  caution about weeks tracked in under three years counts those that have a day in the range, and goes
-  by their years in all the visits.
+  A step outside the range isn't.
+- Whether the trend is a day in term, and the cautions about the trend, go by all the visits. So a
+  week of term that broken tracking hides is warned of even if it's outside the range. The caution
+  about weeks tracked in under three years counts those that have a day in the range, and goes by
+  their years in all the visits.
 - A range's panels draw only its own days. A label that the range cuts starts or ends where it does.
 - A range that's wholly before or after the visits has no tracked day. A tracked holiday is enough for
   one. Files that are refused with no range are refused with any.
