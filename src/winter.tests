@@ -1,11 +1,13 @@
 // A made-up site with no growth and no noise, on real dates. Its winter closure keeps its dates, so
 // it falls on other weekdays and in other academic weeks each year.
+import random
 import time { Date }
 import ./analysis { Day }
 import ./calendar { Landmark }
 import ./helpers { on }
 import ./surprises { Verdict }
 import ./visits
+import ./weeks { Week }
 
 const header = "year,kind,name,start,end\n"
 
@@ -27,6 +29,31 @@ pub fn semesters(first_year: Int, years: Int) -> Text {
   }
 
   text
+}
+
+// The terms, exams and Closure of examples/calendar.csv.
+pub fn three_terms() -> Text {
+  rows = """
+    2022,term,Autumn,2022-09-26,2022-12-09
+    2022,term,Spring,2023-01-16,2023-03-24
+    2022,term,Summer,2023-04-24,2023-05-19
+    2022,exam,Finals,2023-05-22,2023-06-09
+    2023,term,Autumn,2023-10-02,2023-12-15
+    2023,term,Spring,2024-01-08,2024-03-15
+    2023,term,Summer,2024-04-15,2024-05-10
+    2023,exam,Finals,2024-05-13,2024-05-31
+    2024,term,Autumn,2024-09-30,2024-12-13
+    2024,term,Spring,2025-01-20,2025-03-28
+    2024,term,Summer,2025-04-28,2025-05-23
+    2024,exam,Finals,2025-05-26,2025-06-13
+    2025,term,Autumn,2025-09-22,2025-12-05
+    2025,term,Spring,2026-01-05,2026-03-13
+    2025,term,Summer,2026-04-13,2026-05-08
+    2025,exam,Finals,2026-05-11,2026-05-29
+    2026,term,Autumn,2026-09-28,2026-12-11
+
+    """
+  "{header}{rows}" + List.filled_by(4, number => closure_row(2022 + number)).join("")
 }
 
 pub type Site { traffic: Map<Date, F64>, calendar_csv: Text }
@@ -57,6 +84,15 @@ pub fn Site.scale(edit self, first: Date, last: Date, share: F64) {
 pub fn Site.add_deadline(edit self, year: Int, date: Date, rush: F64) {
   @calendar_csv += "{year},application,Deadline,{date},\n"
   @scale(later(date, -3), date, rush)
+}
+
+// Gives each academic week a rhythm of its own, which is the same in every year.
+pub fn Site.vary_weeks(edit self, edit rng: random.Rng) {
+  dates = calendar.parse(@calendar_csv)
+  var shares = Map<Week, F64>()
+  for date, edit amount in @traffic {
+    amount *= shares.get_or_insert(weeks.place(dates, date).week, 0.6 + 0.8 * rng.float())
+  }
 }
 
 pub fn Site.list_closure_as_broken(edit self) {
