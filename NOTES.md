@@ -17,6 +17,7 @@ None.
 10. With no range, or one that takes in all the visits, I get the same full report.
 11. No day outside my range gets a row, a bar or a label. The CSV has each day of it once, in order.
 12. A range only chooses the days that I'm shown. It changes no day's parts or verdict.
+13. A normal day isn't labeled because a deadline is near a closure.
 
 ## Other rules
 - A count of 0 is broken tracking unless `--keep-zeros` is given. A very low count is never guessed to
@@ -69,6 +70,9 @@ None.
   standing out from the rest of the week. So with one year of data, no day is "usual".
 - Such a year "decides" the week. A day is unjudged, and never unusual, if more than half of the other
   tracked days that share its rush lie in weeks that aren't its own and that a single year decides.
+- A week with under 3 days away from application dates is told from its rushes by the other weeks that
+  have them. If none does, it's taken for a middling week of its season, or for as quiet as its
+  quietest rush if that's lower.
 - On a small site, an unusual day also has to stand out from the luck in a small count.
 - The rules above for rhythms and unjudged days, and the cautions about thin data, learn only from
   ordinary days, which are those in no holiday. A tracked holiday is never reported as broken.

@@ -53,7 +53,7 @@ pub fn Baseline.new(observed: [Observation], fit: Fit) -> Baseline {
     days_in_rush.increment(seen.place.rush)
   }
 
-  by_week = tabulate(observed, fit, place => place.week, day => day.term - day.sources.rush)
+  by_week = tabulate(observed, fit, place => place.week, day => day.week())
   habits = tabulate(observed, fit, place => (place.week, place.weekday), day => day.sources.habit)
   Baseline {
     noise: fit.noise,

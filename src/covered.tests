@@ -52,3 +52,42 @@ test "traffic that's made of just weeks, weekdays, rushes and a closure leaves n
   // Counts are rounded, and a rush multiplies what that does to a week.
   expect days.filter(day => (day.parts?.surprise else 0).abs() > 8).map(day => day.date) == []
 }
+
+test "a real spike or drop beside the closure is labeled, and blamed on no other day" {
+  set_time_limit(120s)
+  var site = with_january_deadline(2018, 3.0)
+  odd_day = later(on("{each(2019..2023)}-01-02"), each(0..5))
+  site.scale(odd_day, odd_day, each(0.3, 3.0))
+  expect alarms(site.analyzed()) == [odd_day]
+}
+
+// The deadline covers all of Spring week 3 but its Tuesday.
+test "in a single year, the one day that a deadline leaves of a week is judged by the others" {
+  var site = Site(semesters(2018, 1), "2018-09-01", "2019-04-30")
+  site.add_deadline(2018, on("2019-02-13"), each(1.0, 3.0))
+  expect alarms(site.analyzed()) == []
+  tuesday = on("2019-02-05")
+  site.scale(tuesday, tuesday, each(0.3, 3.0))
+  expect alarms(site.analyzed()) == [tuesday]
+}
+
+// With fixed dates, 2 to 5 January are the only ordinary days of their week, and no other week has
+// their rushes. The Closure's 30 and 31 December are in that week, and in no rush.
+test "a week that can't be told from its rush is a middling one, unless its days are quieter" {
+  var calendar_csv = "year,kind,name,start,end\n"
+  for year in 2018..2022 {
+    calendar_csv += "{year},term,Fall,{year}-09-02,{year}-12-15\n"
+    calendar_csv += "{year},term,Spring,{year + 1}-01-20,{year + 1}-05-04\n"
+    calendar_csv += "{year},holiday,Closure,{year}-12-24,{year + 1}-01-01\n"
+  }
+
+  var site = Site(calendar_csv, "2018-09-02", "2022-04-30")
+  (week, first_busy_day) = each((1.0, "01-02"), (0.5, "01-03"))
+  for year in 2018..2022 {
+    site.add_deadline(year, on("{year + 1}-01-08"), 1.0)
+    site.scale(on("{year}-12-30"), on("{year + 1}-01-05"), week)
+    site.scale(on("{year + 1}-{first_busy_day}"), on("{year + 1}-01-08"), 3.0)
+  }
+
+  expect alarms(site.analyzed()) == []
+}

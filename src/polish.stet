@@ -5,6 +5,7 @@
 // are levels, or logarithms of counts, for which shares add up.
 part proofs/polish
 
+import ./covered
 import ./jumps { Jump }
 import ./medians { Point, median }
 import ./steps
@@ -33,6 +34,8 @@ pub data Sources {
   habit: Int = 0,          // for this weekday in this week
   counted_habit: Int = 0,  // for the day that's this far into this week
 }
+
+pub fn Levels.week(self) -> Int { @term - @sources.rush }
 
 // `noise` is how far an ordinary day strays from what's expected of it, as a standard deviation.
 pub data Fit { levels: List<Levels>, noise: Int, steps: List<Jump> }
@@ -90,6 +93,9 @@ type Rhythm = week | rush | weekday | season | habit | counted_habit
 pub type Group = List<Int>
 
 const rounds = 10
+
+// By then the weekdays have settled, and so have the weeks that don't depend on a rush.
+const rounds_for_weekdays = 2
 
 // With fewer days than this, a median can't outvote a surprise.
 pub const min_days = 3
@@ -177,7 +183,7 @@ fn fit_with_steps(observed: [Observation], taken: [Jump]) -> Fit {
   prove every group in season_weekdays { can_share(observed, group, :season) }
   prove every group in rushes { can_share(observed, group, :rush) }
   prove every group in counted_days { can_share(observed, group, :counted_habit) }
-  for _ in 0..rounds {
+  for round in 0..rounds {
     // Each step only moves a level between a day's parts, and moves it for all the days like it.
     invariant is_sound(levels, observed, guess)
 
@@ -186,6 +192,8 @@ fn fit_with_steps(observed: [Observation], taken: [Jump]) -> Fit {
     for group in weekdays { sweep(edit levels, group, :weekday) }
 
     for group in season_weekdays { sweep(edit levels, group, :season) }
+
+    if round == rounds_for_weekdays { restart_covered_weeks(edit levels, observed, academic_weeks) }
 
     for group in rushes {
       invariant is_sound(levels, observed, guess)
@@ -316,6 +324,21 @@ fn sweep_week(edit levels: [Levels], week: Group, electorate: [Group]) {
   so_far = levels[electorate[0][0]].term
   votes = electorate.map(voters => median(voters.map(at => so_far + levels[at].residual)))
   explain(edit levels, week, :week, median(votes) - so_far)
+}
+
+// Gives the weeks that application dates cover a start from which the polish can find them.
+fn restart_covered_weeks(edit levels: [Levels], observed: [Observation], academic_weeks: [Group]) {
+  proved require follows_calendar(levels, observed)
+  proved require every week in academic_weeks { can_share(observed, week, :week) }
+
+  claim is_sound(levels, observed, old levels)
+
+  rhythms = covered.rhythms(observed, levels, academic_weeks, spread(levels))
+  for at, week in academic_weeks {
+    invariant is_sound(levels, observed, old levels)
+
+    explain(edit levels, week, :week, rhythms[at] - levels[week[0]].week())
+  }
 }
 
 // Returns the days that a week is measured on, as one group, or as a group for each year.

@@ -72,8 +72,10 @@ pub fn Site.new(take calendar_csv: Text, first: Str, last: Str) -> Site {
   Site { traffic, calendar_csv }
 }
 
+// A period that ends on a Friday keeps that weekend, unless its last week is full.
 fn is_in_or_weekend_after(period: Landmark, date: Date) -> Bool {
-  period.start <= date <= later(period.end, if date.weekday() >= 6 { 2 } else { 0 })
+  keeps_weekend = period.end.weekday() == 5 and period.start.weekday() <= 5
+  period.start <= date <= later(period.end, if keeps_weekend { 2 } else { 0 })
 }
 
 pub fn Site.scale(edit self, first: Date, last: Date, share: F64) {
