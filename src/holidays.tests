@@ -1,12 +1,14 @@
 import random
+import time { Date }
 import ./analysis { Day }
 import ./campus { uneven }
-import ./helpers
+import ./helpers { on }
 import ./sheet { InputError }
 import ./steady { Site, alarms, called, moved, position, positions, stretch }
 import ./visits { Count }
 import ./summary
 import ./surprises
+import ./winter
 
 fn dates(texts: [Str]) -> List<Int> { texts.map(text => position(text)) }
 
@@ -326,4 +328,62 @@ test "a broken holiday stays blank, and has no vote" {
     2 days have too few like days to be judged.
 
     """
+}
+
+// Only 2024/25 has ordinary days in "3 weeks after Autumn": 2 to 5 January.
+fn three_term_site() -> winter.Site {
+  winter.Site(winter.three_terms(), "2022-08-08", "2026-07-26")
+}
+
+// These are that week's days in the Closure.
+fn third_week_closed() -> List<Date> {
+  on("2022-12-26").through(on("2023-01-01")) + on("2024-12-30").through(on("2025-01-01"))
+}
+
+fn unjudged_holidays(days: [Day]) -> List<Date> {
+  winter.called(days.filter(day => day.place.holiday is not none), :unjudged)
+}
+
+test "a drop at the end of a closure isn't blamed on another year's" {
+  var site = three_term_site()
+  site.scale(on("2024-12-30"), on("2025-01-05"), 0.25)
+  days = site.analyzed()
+  expect summary.render(days) == """
+    Visits from 8 Aug 2022 to 26 Jul 2026.
+    The trend is level at 999 visits on a typical day in term.
+    Holidays account for −5,100 visits on 36 tracked days.
+    0 days are unusual, and 0 days are blank for broken tracking.
+    3 academic weeks were tracked in under three years, too few to tell an odd week from the rhythm.
+    21 days have too few like days to be judged.
+
+    """
+  expect unjudged_holidays(days) == third_week_closed()
+}
+
+test "nor is a drop just after it, and a spike in another of its weeks is still labeled" {
+  var site = three_term_site()
+  site.scale(on("2025-01-02"), on("2025-01-05"), 0.25)
+  site.scale(on("2023-12-28"), on("2023-12-28"), 5.0)
+  expect summary.render(site.analyzed()) == """
+    Visits from 8 Aug 2022 to 26 Jul 2026.
+    The trend is level at 999 visits on a typical day in term.
+    Holidays account for −4,620 visits on 36 tracked days.
+    1 day is unusual, and 0 days are blank for broken tracking.
+    3 academic weeks were tracked in under three years, too few to tell an odd week from the rhythm.
+    21 days have too few like days to be judged.
+
+    date             visits  expected  surprise  when
+    Thu 28 Dec 2023     799       159      +640  2 weeks after Autumn, Closure
+
+    """
+}
+
+// The week takes the rise for its rhythm, so the step is dated late. README.md gives that limit.
+test "nor is a lasting rise just after it" {
+  var site = three_term_site()
+  site.scale(on("2025-01-02"), on("2026-07-26"), 2.0)
+  days = site.analyzed()
+  expect winter.alarms(days) == []
+  expect unjudged_holidays(days) == third_week_closed()
+  expect days.filter(day => day.is_step).map(day => day.date) == [on("2025-01-06")]
 }
