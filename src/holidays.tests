@@ -387,3 +387,14 @@ test "nor is a lasting rise just after it" {
   expect unjudged_holidays(days) == third_week_closed()
   expect days.filter(day => day.is_step).map(day => day.date) == [on("2025-01-06")]
 }
+
+test "whichever days in or beside one year's closure are odd, no other holiday's day is labeled" {
+  set_time_limit(120s)
+  (calendar_csv, first_year) = each((winter.three_terms(), 2022), (winter.semesters(2018, 4), 2018))
+  var site = winter.Site(calendar_csv, "{first_year}-09-01", "{first_year + 4}-04-30")
+  first = winter.later(on("{first_year + each(0..4)}-12-24"), each(-4, 0, 3, 6, 9))
+  last = winter.later(first, 6)
+  site.scale(first, last, each(0.25, 4.0))
+  closed = site.analyzed().filter(day => day.place.holiday is not none)
+  expect winter.alarms(closed).filter(date => not (first <= date <= last)) == []
+}
