@@ -17,7 +17,8 @@ None.
 10. With no range, or one that takes in all the visits, I get the same full report.
 11. No day outside my range gets a row, a bar or a label. The CSV has each day of it once, in order.
 12. A range only chooses the days that I'm shown. It changes no day's parts or verdict.
-13. A normal day isn't labeled because a deadline is near a closure.
+13. A normal day isn't labeled because a deadline is near a closure, or because another year's closure
+    was odd.
 
 ## Other rules
 - A count of 0 is broken tracking unless `--keep-zeros` is given. A very low count is never guessed to
@@ -84,7 +85,8 @@ None.
 - The holiday adds or takes a share of that: the median over the day's like days, itself included, with
   one vote for each year. The year is the one in the holiday's own row.
 - Like days are the tracked days of the same holiday. Weekdays and weekends are kept apart, and so is
-  each academic week, and each rush, that has under 3 tracked ordinary days.
+  each academic week, and each rush, that has under 3 tracked ordinary days, and each academic week
+  that a single year decides.
 - Holidays between a step and the tracked ordinary day before it keep the old level, and each of their
   days is like only itself.
 - A holiday's day is unjudged, and never unusual, until its like days come from three years. Then it's

@@ -8,6 +8,7 @@ pub type Baseline {
   pub readonly noise: Int,
   pub readonly days_in_week: Map<Week, Int>,
   pub readonly days_in_rush: Map<Rush?, Int>,
+  pub readonly deciding_years: Map<Week, Text>,
   trend_by_day: List<Point>,
   step_days: List<Int>,
   by_week: Map<Week, Int>,
@@ -59,6 +60,7 @@ pub fn Baseline.new(observed: [Observation], fit: Fit) -> Baseline {
     noise: fit.noise,
     days_in_week,
     days_in_rush,
+    deciding_years: polish.deciding_years(observed),
     trend_by_day: List.filled_by(observed.size, at => Point {
       day: observed[at].day,
       value: fit.levels[at].trend,

@@ -4,8 +4,9 @@ import ./medians { median }
 import ./polish { Levels, Observation }
 import ./weeks { Holiday, Rush, Week }
 
-// Days with the same Likeness share an effect. Where few ordinary days show a week or a rush, its
-// rhythm is a guess, so its days are kept apart and their own share makes up for any error.
+// Days with the same Likeness share an effect. Where few ordinary days show a week or a rush, or a
+// single year decides the week, its rhythm is a guess. So its days are kept apart, and their own
+// share makes up for any error.
 data Likeness {
   name: Text,
   is_weekend: Bool,
@@ -53,10 +54,11 @@ fn as_ordinary(seen: Observation, usual: Baseline) -> Levels {
 
 fn likeness_of(seen: Observation, usual: Baseline) -> Likeness {
   place = seen.place
+  is_week_thin = is_thin(usual.days_in_week.get(place.week)) or usual.deciding_years.has(place.week)
   Likeness {
     name: holiday_of(seen).name,
     is_weekend: place.weekday >= 6,
-    thin_week: if is_thin(usual.days_in_week.get(place.week)) { place.week } else { none },
+    thin_week: if is_week_thin { place.week } else { none },
     thin_rush: if is_thin(usual.days_in_rush.get(place.rush)) { place.rush } else { none },
     day_before_step: if usual.is_before_step(seen.day) { seen.day } else { none },
   }

@@ -140,9 +140,18 @@ test "whatever is counted on holidays, other days are as if those were broken, a
   }
 }
 
+// A week is measured on its days away from application dates, if it has 3. A year decides it if
+// those come from under three years, and it supplies most of them.
+fn is_decided_by_one_year(week: [Day]) -> Bool {
+  calm = week.filter(day => day.place.rush is none)
+  years = (if calm.size >= 3 { calm[..] } else { week }).map(day => day.place.year)
+  Set.of(years).size < 3 and years.any(year => 2 * years.count(each => each == year) > years.size)
+}
+
 // A slow model of like days, in the ticket's words. Returns what each year that has one votes for.
 fn model_votes(days: [Day], at: Int) -> List<Int> {
   ordinary = days.filter(day => day.parts is not none and day.place.holiday is none)
+  by_week = ordinary.group_by(day => day.place.week)
   place = days[at].place
   var by_year = Map<Text, List<Int>>()
   for other, day in days {
@@ -153,7 +162,8 @@ fn model_votes(days: [Day], at: Int) -> List<Int> {
 
     if other != at and [at, other].any(one => comes_before_step(days, one)) { continue }
     is_apart = [place, day.place].any(one => {
-      (place.week != day.place.week and ordinary.count(each => each.place.week == one.week) < 3)
+      week: List<Day> = by_week.get(one.week) else []
+      (place.week != day.place.week and (week.size < 3 or is_decided_by_one_year(week)))
         or (place.rush != day.place.rush
           and one.rush is not none
           and ordinary.count(each => each.place.rush == one.rush) < 3)
