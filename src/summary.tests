@@ -1,6 +1,7 @@
 import ./campus { analyzed, traffic }
 import ./helpers { on }
 import ./steady { Site, position, positions, span, stretch }
+import ./winter { three_terms, two_terms }
 
 test "the unusual days are listed with what was expected of them" {
   var counts = List.filled(70, 1000)
@@ -226,4 +227,36 @@ test "a range counts its own thin weeks and days, and keeps the cautions about i
     "3 academic weeks were tracked in under three years, too few to tell an odd week from the rhythm.",
     "9 days have too few like days to be judged.",
   ]
+}
+
+const growth_unknown =
+  "Growth or decline can't be told from the term rhythm until a second year is tracked."
+
+test "a large fall in just over a year isn't called level without a caution" {
+  var site = winter.Site(three_terms(), "2022-12-01", "2023-12-31")
+  site.grow(0.6)
+  expect cautions(site.analyzed()).has(growth_unknown)
+}
+
+test "growth can't be told while 20 pairs of a week and a weekday were tracked twice" {
+  expect render(winter.Site(two_terms(5), "2021-12-01", "2022-12-19").analyzed()) == """
+    Visits from 1 Dec 2021 to 19 Dec 2022.
+    The trend is level at 999 visits on a typical day in term.
+    0 days are unusual, and 0 days are blank for broken tracking.
+    Growth or decline can't be told from the term rhythm until a second year is tracked.
+    52 academic weeks were tracked in under three years, too few to tell an odd week from the rhythm.
+    350 days have too few like days to be judged.
+
+    """
+}
+
+test "but it can with 21" {
+  expect render(winter.Site(two_terms(5), "2021-12-01", "2022-12-20").analyzed()) == """
+    Visits from 1 Dec 2021 to 20 Dec 2022.
+    The trend is level at 999 visits on a typical day in term.
+    0 days are unusual, and 0 days are blank for broken tracking.
+    52 academic weeks were tracked in under three years, too few to tell an odd week from the rhythm.
+    350 days have too few like days to be judged.
+
+    """
 }

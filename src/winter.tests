@@ -31,6 +31,19 @@ pub fn semesters(first_year: Int, years: Int) -> Text {
   text
 }
 
+// Two terms of 11 weeks in each year from 2021/22, with no closure.
+pub fn two_terms(years: Int) -> Text {
+  var text: Text = header
+  for number in 0..years {
+    for (name, first_start) in [("Autumn", "2021-09-27"), ("Spring", "2022-01-10")] {
+      start = later(on(first_start), 364 * number)
+      text += "{2021 + number},term,{name},{start},{later(start, 74)}\n"
+    }
+  }
+
+  text
+}
+
 // The terms, exams and Closure of examples/calendar.csv.
 pub fn three_terms() -> Text {
   rows = """
@@ -80,6 +93,15 @@ fn is_in_or_weekend_after(period: Landmark, date: Date) -> Bool {
 
 pub fn Site.scale(edit self, first: Date, last: Date, share: F64) {
   for date in first.through(last) { @traffic[date] *= share }
+}
+
+// Each day keeps `yearly` of the traffic that it would have had a year earlier.
+pub fn Site.grow(edit self, yearly: F64) {
+  var share = 1.0
+  for _, edit amount in @traffic {
+    amount *= share
+    share *= yearly.pow(1.0 / 365.0)
+  }
 }
 
 // The deadline multiplies its own day and the three before by `rush`.
