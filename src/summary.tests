@@ -260,3 +260,25 @@ test "but it can with 21" {
 
     """
 }
+
+// A gap of some weekdays leaves the years fewer days in common, and as many weeks.
+test "however little the years overlap, the trend shows the true growth or says that it can't" {
+  set_time_limit(120s)
+  first = on(each("2022-09-14", "2022-12-01", "2023-03-06", "2023-07-20"))
+  last = winter.later(first, each(360, 372, 379, 383, 386, 393, 400, 420))
+  yearly = each(0.6, 1.5)
+  var site = winter.Site(three_terms(), "{first}", "{last}")
+  site.grow(yearly)
+  if each(false, true) {
+    for date in first.through(winter.later(first, 60)) {
+      if date.weekday() is 2..=5 { site.scale(date, date, 0.0) }
+    }
+  }
+
+  days = site.analyzed()
+  tracked = days.filter(day => day.parts is not none)
+  (start, end) = (tracked[0], tracked[tracked.size - 1])
+  found = F64(end.parts?.trend else 0) / F64(start.parts?.trend else 0)
+  truth = yearly.pow(F64(time.days_between(start.date, end.date)) / 365.0)
+  expect ((found / truth - 1.0).abs() <= 0.02) != cautions(days).has(growth_unknown)
+}

@@ -123,11 +123,12 @@ pub fn Site.list_closure_as_broken(edit self) {
   @calendar_csv = @calendar_csv.replace("holiday,Closure", "broken,Closure")
 }
 
-// Every count loses one visit, since a level is the logarithm of one more than the count.
+// Every count but 0 loses one visit, since a level is the logarithm of one more than the count.
 pub fn Site.analyzed(self) -> List<Day> {
   var text = "date,visits\n"
   for date, amount in @traffic {
-    text += "{date},{(amount.round().to_int() else panic("the traffic is finite")) - 1}\n"
+    count = amount.round().to_int() else panic("the traffic is finite")
+    text += "{date},{max(count - 1, 0)}\n"
   }
 
   analysis.analyze(visits.parse(text), calendar.parse(@calendar_csv), false)
