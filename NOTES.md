@@ -19,6 +19,7 @@ None.
 12. A range only chooses the days that I'm shown. It changes no day's parts or verdict.
 13. A normal day isn't labeled because a deadline is near a closure, or because another year's closure
     was odd.
+14. Whenever growth couldn't be measured, I'm told so.
 
 ## Other rules
 - A count of 0 is broken tracking unless `--keep-zeros` is given. A very low count is never guessed to

@@ -91,15 +91,16 @@ fn describe_holidays(days: [Day]) -> List<Text> {
 
 // Says where there's too little data to trust the findings.
 pub fn cautions(history: [Day], range: DateRange = all_dates) -> List<Text> {
+  fitted = history.filter(day => day.is_fitted())
   var years_by_week = Map<Week, Set<Text>>()
-  for day in history {
-    if day.is_fitted() {
-      years_by_week.get_or_insert(day.place.week, Set()).add(day.place.year)
-    }
+  for day in fitted {
+    years_by_week.get_or_insert(day.place.week, Set()).add(day.place.year)
   }
 
+  // These are the days that the fit compares to measure growth.
+  like_days = fitted.group_by(day => (day.place.week, day.place.weekday))
   var sentences = List<Text>()
-  if years_by_week.count((_, years) => years.size > 1) * 7 < polish.min_like_days {
+  if like_days.count((_, alike) => alike.size > 1) < polish.min_like_days {
     sentences.push(
       "Growth or decline can't be told from the term rhythm until a second year is tracked."
     )
