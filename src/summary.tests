@@ -282,3 +282,15 @@ test "however little the years overlap, the trend shows the true growth or says 
   truth = yearly.pow(F64(time.days_between(start.date, end.date)) / 365.0)
   expect ((found / truth - 1.0).abs() <= 0.02) != cautions(days).has(growth_unknown)
 }
+
+test "a calendar that has run out is mentioned" {
+  expect render(winter.Site(two_terms(4), "2021-08-02", "2025-07-27").analyzed()) == """
+    Visits from 2 Aug 2021 to 27 Jul 2025.
+    The trend is level at 999 visits on a typical day in term.
+    0 days are unusual, and 0 days are blank for broken tracking.
+    The calendar has no term or exams after 21 Mar 2025, so later days are taken for vacation.
+    5 academic weeks were tracked in under three years, too few to tell an odd week from the rhythm.
+    35 days have too few like days to be judged.
+
+    """
+}
