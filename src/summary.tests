@@ -294,3 +294,30 @@ test "a calendar that has run out is mentioned" {
 
     """
 }
+
+// The term ends on Friday 10 December. `last_counted` is the last day that's counted with a period.
+test "that caution comes first, just if a tracked day is past every term and exam and their weekend" {
+  (more_dates, end, last_counted) = each(
+    ("", "10 Dec 2021", "2021-12-12"),
+    ("2021,exam,Tests,2021-11-01,2021-11-05", "10 Dec 2021", "2021-12-12"),
+    ("2021,exam,Finals,2021-12-06,2021-12-14", "14 Dec 2021", "2021-12-14"),
+    ("2021,exam,Finals,2021-12-11,2021-12-17", "17 Dec 2021", "2021-12-17"),
+    ("2021,exam,Finals,2021-12-15,2021-12-18", "18 Dec 2021", "2021-12-19"),
+    ("2021,holiday,Closure,2021-12-11,2021-12-31", "10 Dec 2021", "2021-12-12"),
+    ("2021,application,Deadline,2022-01-05,", "10 Dec 2021", "2021-12-12"),
+  )
+
+  calendar_csv = "year,kind,name,start,end\n2021,term,Autumn,2021-09-27,2021-12-10\n{more_dates}\n"
+  var site = winter.Site(calendar_csv, "2021-09-01", "2021-12-31")
+  last_tracked = winter.later(on("2021-12-09"), each(0..13))
+  site.scale(winter.later(last_tracked, 1), on("2021-12-31"), 0.0)
+  days = site.analyzed()
+  for range in [all_dates, DateRange { to: on("2021-10-01") }] {
+    expect cautions(days, range)[0]
+      == if last_tracked > on(last_counted) {
+        "The calendar has no term or exams after {end}, so later days are taken for vacation."
+      } else {
+        growth_unknown
+      }
+  }
+}
