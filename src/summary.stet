@@ -91,6 +91,14 @@ fn describe_holidays(days: [Day]) -> List<Text> {
 
 // Says where there's too little data to trust the findings.
 pub fn cautions(history: [Day], range: DateRange = all_dates) -> List<Text> {
+  var sentences = List<Text>()
+  if history.last_where(day => day.parts is not none)?.place.calendar_ended is some(end) {
+    sentences.push(
+      "The calendar has no term or exams after {date_name(end)}, "
+        + "so later days are taken for vacation."
+    )
+  }
+
   fitted = history.filter(day => day.is_fitted())
   var years_by_week = Map<Week, Set<Text>>()
   for day in fitted {
@@ -99,7 +107,6 @@ pub fn cautions(history: [Day], range: DateRange = all_dates) -> List<Text> {
 
   // These are the days that the fit compares to measure growth.
   like_days = fitted.group_by(day => (day.place.week, day.place.weekday))
-  var sentences = List<Text>()
   if like_days.count((_, alike) => alike.size > 1) < polish.min_like_days {
     sentences.push(
       "Growth or decline can't be told from the term rhythm until a second year is tracked."
