@@ -321,3 +321,24 @@ test "that caution comes first, just if a tracked day is past every term and exa
       }
   }
 }
+
+// Empties the first `count` vacation days of each academic year.
+fn with_empty_days(count: Int) -> winter.Site {
+  var site = winter.Site(two_terms(5), "2021-08-02", "2025-07-27")
+  vacation = site.analyzed().filter(day => day.place.week.phase.season == :vacation)
+  for _, year in vacation.group_by(day => day.place.year) {
+    for day in year.first_items(count) { site.scale(day.date, day.date, 0.0) }
+  }
+
+  site
+}
+
+test "empty vacations are said to hide growth" {
+  expect render(with_empty_days(366).analyzed(keep_zeros: true)) == """
+    Visits from 2 Aug 2021 to 27 Jul 2025.
+    The trend is level at 999 visits on a typical day in term.
+    0 days are unusual, and 0 days are blank for broken tracking.
+    So many days have no visits that growth or decline may be hidden.
+
+    """
+}

@@ -124,14 +124,14 @@ pub fn Site.list_closure_as_broken(edit self) {
 }
 
 // Every count but 0 loses one visit, since a level is the logarithm of one more than the count.
-pub fn Site.analyzed(self) -> List<Day> {
+pub fn Site.analyzed(self, keep_zeros: Bool = false) -> List<Day> {
   var text = "date,visits\n"
   for date, amount in @traffic {
     count = amount.round().to_int() else panic("the traffic is finite")
     text += "{date},{max(count - 1, 0)}\n"
   }
 
-  analysis.analyze(visits.parse(text), calendar.parse(@calendar_csv), false)
+  analysis.analyze(visits.parse(text), calendar.parse(@calendar_csv), keep_zeros)
 }
 
 pub fn called(days: [Day], verdict: Verdict) -> List<Date> {
