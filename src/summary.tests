@@ -342,3 +342,29 @@ test "empty vacations are said to hide growth" {
 
     """
 }
+
+const growth_hidden = "So many days have no visits that growth or decline may be hidden."
+
+test "however many days are empty, the trend shows the true growth or says that it may not" {
+  var site = with_empty_days(each(0, 20, 36, 80, 150, 366))
+  site.grow(1.1)
+  days = site.analyzed(keep_zeros: true)
+  found = F64(days[days.size - 1].parts?.trend else 0) / F64(days[0].parts?.trend else 0)
+  expect (found / 1.1.pow(F64(days.size) / 365.0) - 1.0).abs() <= 0.02
+    or cautions(days).has(growth_hidden)
+}
+
+// There are 100 tracked ordinary days. The holiday and the outage are empty too, and don't count.
+test "that caution takes over a tenth of the tracked ordinary days, whatever the range" {
+  more_dates = "2021,holiday,Break,2021-08-02,2021-08-21\n,broken,,2021-11-15,2021-11-24\n"
+  var site = winter.Site(two_terms(1) + more_dates, "2021-08-02", "2021-12-09")
+  (empty, keep_zeros) = (each(10, 11), each(true, false))
+  site.scale(on("2021-08-02"), winter.later(on("2021-08-21"), empty), 0.0)
+  site.scale(on("2021-11-15"), on("2021-11-24"), 0.0)
+  days = site.analyzed(keep_zeros)
+  for range in [all_dates, DateRange { from: on("2021-10-01") }] {
+    found = cautions(days, range)
+    expect found.find(growth_hidden) == if keep_zeros and empty > 10 { some(1) } else { none }
+    expect found[0] == growth_unknown and found.any(caution => caution.starts_with("Broken"))
+  }
+}
