@@ -113,6 +113,11 @@ pub fn cautions(history: [Day], range: DateRange = all_dates) -> List<Text> {
     )
   }
 
+  // An empty day is the same in every year, so it votes for no growth.
+  if fitted.count(day => day.parts?.visits == 0) * 10 > fitted.size {
+    sentences.push("So many days have no visits that growth or decline may be hidden.")
+  }
+
   // The trend is the level of a middling week in term, among those that were tracked. So a week
   // that's hidden outside the range matters as much as one in it.
   hidden = history
