@@ -254,3 +254,13 @@ test "a label totals only the days in the range" {
     == ["1 Oct 2024: +2,000", "Autumn week 2"]
   expect texts(render(days, "", range: span(last_autumn, last_autumn + 7)), "label") == []
 }
+
+// The names of terms have this class too, but no year.
+fn axis_dates(svg: Str) -> List<Text> {
+  texts(svg, "tick middle").filter(text => text.contains(" 202"))
+}
+
+test "a Tuesday to a Saturday has its first day on the time axis" {
+  svg = render(Site().analyzed(), "", range: span(last_autumn + 22, last_autumn + 26))
+  expect axis_dates(svg) == ["15 Oct 2024"]
+}
