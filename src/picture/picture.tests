@@ -264,3 +264,13 @@ test "a Tuesday to a Saturday has its first day on the time axis" {
   svg = render(Site().analyzed(), "", range: span(last_autumn + 22, last_autumn + 26))
   expect axis_dates(svg) == ["15 Oct 2024"]
 }
+
+test "every picture has a date on its time axis, wherever it starts and however long it is" {
+  set_time_limit(120s)
+  days = Site().analyzed()
+  for first in 28..35 {
+    for length in stretch(1, 8) + [89, 90, 570, 1110] {
+      expect axis_dates(render(days, "", range: span(first, first + length - 1))) != []
+    }
+  }
+}
