@@ -260,9 +260,10 @@ fn axis_dates(svg: Str) -> List<Text> {
   texts(svg, "tick middle").filter(text => text.contains(" 202"))
 }
 
+// There's an axis under the visits, and another under the surprises.
 test "a Tuesday to a Saturday has its first day on the time axis" {
   svg = render(Site().analyzed(), "", range: span(last_autumn + 22, last_autumn + 26))
-  expect axis_dates(svg) == ["15 Oct 2024"]
+  expect axis_dates(svg) == ["15 Oct 2024", "15 Oct 2024"]
 }
 
 test "every picture has a date on its time axis, wherever it starts and however long it is" {

@@ -60,15 +60,17 @@ pub fn date_range(run: [Day]) -> Text {
   "{date_name(first)} – {date_name(last)}"
 }
 
-// Marks Mondays on a short timeline, and otherwise as many months as there's room for.
+// Marks Mondays on a short timeline, and otherwise as many months as there's room for. A few
+// days with no Monday have their first one marked.
 pub fn draw_dates(edit page: Canvas, days: [Day]) {
   months = days.size / 30
   months_apart = [1, 2, 3, 6].first_where(step => step * 18 >= months)
     else (12 * scale.round_step(months / 12, 18))
+  has_monday = days.any(day => day.date.weekday() == 1)
   for at, day in days {
     date = day.date
     is_marked = if months < 3 {
-      date.weekday() == 1
+      date.weekday() == 1 or (at == 0 and not has_monday)
     } else {
       date.day == 1 and (date.year * 12 + date.month - 1) % months_apart == 0
     }
