@@ -44,7 +44,7 @@ spec fn must_share(a: Place, b: Place, rhythm: Rhythm) -> Bool {
 
 spec fn Levels.effect(self, rhythm: Rhythm) -> Int {
   match rhythm {
-    :week => @week()
+    :week => @term - @sources.rush
     :rush => @sources.rush
     :weekday => @weekday - @sources.season - @sources.habit - @sources.counted_habit
     :season => @sources.season
