@@ -1,7 +1,9 @@
 # Notes
 
 ## Open questions
-None.
+- Does rule 13 cover the ordinary days beside an odd closure? Where just two years show a week or a
+  rush, and one was odd, a few days of the other can be labeled. They're still judged, since leaving
+  them unjudged would hide real spikes, against rule 6. Only holidays are kept apart.
 
 ## Rules that must always hold
 1. The five parts that I'm shown for a day add back up to its exact visit count.
@@ -102,10 +104,14 @@ None.
   A holiday's part is never cut off.
 - A step on a range's first tracked day is told, with the trend of the tracked day before the range.
   A step outside the range isn't.
-- Whether the trend is a day in term, and the cautions about the trend, go by all the visits. So a
-  week of term that broken tracking hides is warned of even if it's outside the range. The caution
-  about weeks tracked in under three years counts those that have a day in the range, and goes by
-  their years in all the visits.
+- Whether the trend is a day in term, and the cautions about the trend and the calendar, go by all the
+  visits. So a week of term that broken tracking hides is warned of even if it's outside the range.
+  The caution about weeks tracked in under three years counts those that have a day in the range, and
+  goes by their years in all the visits.
+- The cautions come in this order: the calendar has run out, growth can't be told, empty days, hidden
+  weeks of term, thin weeks, unjudged days. The first gives the latest end that's listed for a term or
+  exams, and a tracked holiday is enough for it.
+- A time axis of under 90 days marks its Mondays, or its first day if it has none.
 - A range's panels draw only its own days. A label that the range cuts starts or ends where it does.
 - A range that's wholly before or after the visits has no tracked day. A tracked holiday is enough for
   one. Files that are refused with no range are refused with any.
