@@ -179,6 +179,7 @@ fn fit_with_steps(observed: [Observation], taken: [Jump]) -> Fit {
   var levels = first_guess(observed, like_days, taken)
   spec guess = levels
   prove gather_like_days(like_days, observed)
+  prove every group in academic_weeks { can_share(observed, group, :week) }
   prove every group in weekdays { can_share(observed, group, :weekday) }
   prove every group in season_weekdays { can_share(observed, group, :season) }
   prove every group in rushes { can_share(observed, group, :rush) }
