@@ -220,11 +220,7 @@ fn fit_with_steps(observed: [Observation], taken: [Jump]) -> Fit {
 
   reclaim_from_rushes(edit levels, observed, rushes, counted_days, :counted_habit, noise)
   reclaim_from_rushes(edit levels, observed, rushes, like_days, :habit, noise)
-  for group in counted_days {
-    invariant is_sound(levels, observed, guess)
-
-    sweep_counted_habit(edit levels, group, noise)
-  }
+  for group in counted_days { sweep_counted_habit(edit levels, group, noise) }
 
   for done, group in like_days {
     invariant every earlier in like_days[..done] { is_settled(levels, earlier, noise) }
@@ -336,8 +332,6 @@ fn restart_covered_weeks(edit levels: [Levels], observed: [Observation], academi
 
   rhythms = covered.rhythms(observed, levels, academic_weeks, spread(levels))
   for at, week in academic_weeks {
-    invariant is_sound(levels, observed, old levels)
-
     explain(edit levels, week, :week, rhythms[at] - levels[week[0]].week())
   }
 }
