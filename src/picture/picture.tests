@@ -1,6 +1,7 @@
 // These tests read the finished SVG, since the rules are about what's displayed.
 import ../campus { analyzed, traffic }
 import ../steady { Site, span, stretch }
+import ../winter
 
 // Returns each piece of `text` that's between an `opening` and the next `closing`.
 fn between(text: Str, opening: Str, closing: Str) -> List<Text> {
@@ -274,4 +275,15 @@ test "every picture has a date on its time axis, wherever it starts and however 
       expect axis_dates(render(days, "", range: span(first, first + length - 1))) != []
     }
   }
+}
+
+test "the cautions about the calendar and about growth are drawn in order, whatever the range" {
+  var site = winter.Site(winter.two_terms(1), "2021-08-02", "2022-04-30")
+  site.scale(steady.date(0), steady.date(40), 0.0)
+  svg = render(site.analyzed(keep_zeros: true), "", range: each(all_dates, span(60, 70)))
+  expect texts(svg, "note")[..3] == [
+    "The calendar has no term or exams after 25 Mar 2022, so later days are taken for vacation.",
+    "Growth or decline can&#39;t be told from the term rhythm until a second year is tracked.",
+    "So many days have no visits that growth or decline may be hidden.",
+  ]
 }
