@@ -1,10 +1,5 @@
 # Notes
 
-## Open questions
-- Does rule 13 cover the ordinary days beside an odd closure? Where just two years show a week or a
-  rush, and one was odd, a few days of the other can be labeled. They're still judged, since leaving
-  them unjudged would hide real spikes, against rule 6. Only holidays are kept apart.
-
 ## Rules that must always hold
 1. The five parts that I'm shown for a day add back up to its exact visit count.
 2. A day is called unusual only after its term week and weekday are allowed for.
@@ -20,7 +15,8 @@
 11. No day outside my range gets a row, a bar or a label. The CSV has each day of it once, in order.
 12. A range only chooses the days that I'm shown. It changes no day's parts or verdict.
 13. A normal day isn't labeled because a deadline is near a closure, or because another year's closure
-    was odd.
+    was odd, except where too little shows its week or its rush: just two years, or a day or less to
+    tell one from the other. An ordinary day there stays judged, so that a real spike isn't hidden.
 14. Whenever growth couldn't be measured, I'm told so.
 
 ## Other rules
