@@ -29,6 +29,11 @@ fn refused(exit_code: u8, message: Str) -> CommandResult {
   CommandResult { exit_code, stderr: "termweeks: {message}\n" }
 }
 
+// Returns rows of visits that have the same count on each day.
+fn level_rows(first: Str, last: Str, count: Int) -> Text {
+  on(first).through(on(last)).map(date => "{date},{count}\n").join("")
+}
+
 test "the numbers are printed or saved" with scenarios {
   with_tool(() => {
     expect run_command("v c -f csv") == CommandResult { stdout: expected_csv }
@@ -130,9 +135,8 @@ test "it has those columns even if no holiday falls among the visits" with scena
 }
 
 test "files in which only holidays were tracked are refused" with scenarios {
-  closed = on("2021-12-24").through(on("2021-12-28")).map(date => "{date},159\n")
   with_tool(() => {
-    write_file("v", "date,visits\n2021-12-23,0\n" + closed.join(""))
+    write_file("v", "date,visits\n2021-12-23,0\n" + level_rows("2021-12-24", "2021-12-28", 159))
     write_file("c", holidays_csv)
     expect run_command("v c -f text")
       == refused(1, "only holidays were tracked, so there's no ordinary day to compare them with")
@@ -165,10 +169,9 @@ test "the CSV has a row for each day of a range, from one that's missing" with s
 }
 
 test "a range can be one day, in each format" with scenarios {
-  week = on("2021-10-04").through(on("2021-10-08")).map(date => "{date},999\n")
   command = "v c --from 2021-10-06 --to 2021-10-06"
   with_tool(() => {
-    write_file("v", "date,visits\n" + week.join(""))
+    write_file("v", "date,visits\n" + level_rows("2021-10-04", "2021-10-08", 999))
     write_file("c", holidays_csv.lines()[..3].join("\n"))
     expect run_command("{command} -f csv").stdout.lines()
       == [expected_csv.lines()[0], "2021-10-06,2021/22,Autumn week 2,,999,999,0,0,0,unjudged"]
@@ -206,5 +209,145 @@ test "a wrong range, or one with no tracked day, prints and saves nothing" with 
     expect run_command("v c -f csv {range}") == expected
     expect run_command("v c -o saved {range}") == expected
     expect read_file("saved") == "an earlier report"
+  })
+}
+
+const autumn_csv = "year,kind,name,start,end\n2025/26,term,Autumn,2025-09-29,2025-12-12\n"
+
+test "the CSV names exams after their term, both halves of a vacation, and the nearer of two dates"
+    with scenarios {
+  more_dates = """
+    2025/26,exam,Autumn,2025-12-08,2025-12-19
+    2025/26,term,Winter,2026-01-01,2026-03-13
+    2025/26,application,Bursary,2026-01-05,
+    2025/26,application,Admissions,2026-01-09,
+    """
+  weeks = [
+    ("Autumn week 10", 7),
+    ("Autumn exams week 1", 7),
+    ("Autumn exams week 2", 7),
+    ("1 week after Autumn exams", 5),
+    ("1 week before Winter", 5),
+    ("Winter week 1", 7),
+    ("Winter week 2", 7),
+  ].flat_map(((title, days)) => List.filled(days, "{title}"))
+  applications = Map.of_pairs([
+    ("2025-12-29", "7 days before Bursary"),
+    ("2025-12-30", "6 days before Bursary"),
+    ("2025-12-31", "5 days before Bursary"),
+    ("2026-01-01", "4 days before Bursary"),
+    ("2026-01-02", "3 days before Bursary"),
+    ("2026-01-03", "2 days before Bursary"),
+    ("2026-01-04", "1 day before Bursary"),
+    ("2026-01-05", "Bursary"),
+    ("2026-01-06", "1 day after Bursary"),
+    ("2026-01-07", "2 days before Admissions"),
+    ("2026-01-08", "1 day before Admissions"),
+    ("2026-01-09", "Admissions"),
+    ("2026-01-10", "1 day after Admissions"),
+    ("2026-01-11", "2 days after Admissions"),
+  ])
+
+  var expected = "{expected_csv.lines()[0]}\n"
+  for at, date in on("2025-12-01").through(on("2026-01-14")) {
+    application = applications.get("{date}") else ""
+    expected += "{date},2025/26,{weeks[at]},{application},500,500,0,0,0,unjudged\n"
+  }
+
+  with_tool(() => {
+    write_file("v", "date,visits\n" + level_rows("2025-12-01", "2026-01-14", 500))
+    write_file("c", autumn_csv + more_dates)
+    expect run_command("v c -f csv") == CommandResult { stdout: expected }
+  })
+}
+
+test "an export is read latest day first, with each kind of blank, and an outage with no end"
+    with scenarios {
+  export = """
+    \u{feff}Pages;Date; VISITS
+    7;2025-10-15;500
+    7;2025-10-14;500
+    7;2025-10-13;9000
+    7;2025-10-12;0
+    7;2025-10-11;500
+    7;2025-10-10;-
+    7;2025-10-09;n/a
+    7;2025-10-08;500
+    7;2025-10-07;NA
+    """
+  expected = """
+    date,year,week,application,visits,trend,term,weekday,surprise,verdict
+    2025-10-06,2025/26,Autumn week 2,,500,500,0,0,0,unjudged
+    2025-10-07,2025/26,Autumn week 2,,,,,,,broken
+    2025-10-08,2025/26,Autumn week 2,,500,500,0,0,0,unjudged
+    2025-10-09,2025/26,Autumn week 2,,,,,,,broken
+    2025-10-10,2025/26,Autumn week 2,,,,,,,broken
+    2025-10-11,2025/26,Autumn week 2,,500,500,0,0,0,unjudged
+    2025-10-12,2025/26,Autumn week 2,,,,,,,broken
+    2025-10-13,2025/26,Autumn week 3,,,,,,,broken
+    2025-10-14,2025/26,Autumn week 3,,500,500,0,0,0,unjudged
+    2025-10-15,2025/26,Autumn week 3,,500,500,0,0,0,unjudged
+
+    """
+  with_tool(() => {
+    write_file("v", "{export}\n7;2025-10-06; 500 \n".replace("\n", "\r\n"))
+    write_file("c", autumn_csv + ",broken,,2025-10-13,\n")
+    expect run_command("v c -f csv") == CommandResult { stdout: expected }
+  })
+}
+
+test "all six cautions are printed in order" with scenarios {
+  rows = level_rows("2025-09-15", "2025-09-28", 0)
+    + level_rows("2025-09-29", "2025-12-14", 999)
+    + level_rows("2025-12-15", "2025-12-28", 0)
+  expected = """
+    Visits from 15 Sep 2025 to 28 Dec 2025.
+    The trend is level at 999 visits on a typical day in term.
+    0 days are unusual, and 14 days are blank for broken tracking.
+    The calendar has no term or exams after 12 Dec 2025, so later days are taken for vacation.
+    Growth or decline can't be told from the term rhythm until a second year is tracked.
+    So many days have no visits that growth or decline may be hidden.
+    Broken tracking hides 2 weeks of term in every year, so the trend may be too low or too high.
+    13 academic weeks were tracked in under three years, too few to tell an odd week from the rhythm.
+    91 days have too few like days to be judged.
+
+    """
+  with_tool(() => {
+    write_file("v", "date,visits\n" + rows)
+    write_file("c", autumn_csv + ",broken,,2025-10-13,2025-10-26\n")
+    expect run_command("v c -f text --keep-zeros") == CommandResult { stdout: expected }
+  })
+}
+
+test "a saved CSV can be read back as visits" with scenarios {
+  rows = level_rows("2025-08-04", "2025-08-19", 400) + level_rows("2025-08-21", "2025-09-28", 400)
+  expected = """
+    Visits from 4 Aug 2025 to 28 Sep 2025.
+    The trend is level at 400 visits on a typical day out of term.
+    0 days are unusual, and 1 day is blank for broken tracking.
+    Growth or decline can't be told from the term rhythm until a second year is tracked.
+    8 academic weeks were tracked in under three years, too few to tell an odd week from the rhythm.
+    55 days have too few like days to be judged.
+
+    """
+  with_tool(() => {
+    write_file("v", "date,visits\n" + rows)
+    write_file("c", autumn_csv)
+    expect run_command("v c -f csv -o parts.csv") == CommandResult {}
+    expect read_file("parts.csv") == run_command("v c -f csv").stdout
+    expect run_command("parts.csv c -f text") == CommandResult { stdout: expected }
+  })
+}
+
+test "terms that share a day are refused, and so is saving over an input" with scenarios {
+  counts = "date,visits\n" + level_rows("2025-10-06", "2025-10-08", 500)
+  with_tool(() => {
+    write_file("v", counts)
+    write_file("c", autumn_csv + "2025/26,term,Winter,2025-12-12,2026-03-13\n")
+    expect run_command("v c -f text") == refused(1, "c: Winter 2025/26 overlaps Autumn 2025/26")
+
+    write_file("c", autumn_csv)
+    expect run_command("v c -f csv -o v") == refused(1, "--out would overwrite v")
+    expect read_file("v") == counts
   })
 }

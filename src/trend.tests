@@ -51,6 +51,19 @@ test "a change during an outage falls on the first tracked day after it" {
     """
 }
 
+test "two steps that undo each other are both told, though the trend ends where it began" {
+  var site = Site()
+  site.scale(positions("2022-11-02", "2024-02-06"), 0.5)
+  expect summary.render(site.analyzed()) == """
+    Visits from 2 Aug 2021 to 27 Jul 2025.
+    The trend is level at 999 visits on a typical day in term.
+    A lasting change on Wed 2 Nov 2022 took the trend from 999 to 499.
+    A lasting change on Wed 7 Feb 2024 took the trend from 499 to 999.
+    0 days are unusual, and 0 days are blank for broken tracking.
+
+    """
+}
+
 test "a slump of ten weeks is labeled, and is no step" {
   var site = Site()
   slump = positions("2023-10-02", "2023-12-10")
