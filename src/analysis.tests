@@ -1,8 +1,6 @@
 import ./campus { analyzed, traffic }
-import ./helpers
+import ./helpers { calendar_row }
 import ./visits { Count }
-
-fn outage(first: Int, last: Int) -> Text { ",broken,,{helpers.day(first)},{helpers.day(last)}\n" }
 
 test "any counts at all are split into parts that add up" (first: Count, rest: List<Count>) {
   pattern = rest + [first]
@@ -36,12 +34,14 @@ test "what the counter said during an outage changes nothing" {
   var broken = copy healthy
   said = each(0, 3, 1_000_000)
   for at in 450..=520 { broken[at] = said }
-  expect analyzed(broken, outage(450, 520)) == analyzed(healthy, outage(450, 520))
+  outage = calendar_row(",broken,", helpers.day(450), 71)
+  expect analyzed(broken, outage) == analyzed(healthy, outage)
 }
 
 test "nor does it matter in years that the calendar leaves out" {
-  later = "Y9,term,Autumn,{helpers.day(2500)},{helpers.day(2576)}\n"
-  dates = calendar.parse(campus.calendar_csv() + later + outage(1990, 2010))
+  later = calendar_row("Y9,term,Autumn", helpers.day(2500), 77)
+  outage = calendar_row(",broken,", helpers.day(1990), 21)
+  dates = calendar.parse(campus.calendar_csv() + later + outage)
   ends = "date,visits\n{helpers.day(1512)},900\n{helpers.day(2500)},950\n"
   row = each("{helpers.day(1980)},", "{helpers.day(1980)},0", "{helpers.day(2000)},7")
   expect analyze(visits.parse(ends + row), dates, false)

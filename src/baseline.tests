@@ -1,19 +1,9 @@
-import ./calendar
 import ./campus { uneven }
-import ./helpers
-
-const one_percent = 100
-
-fn observe(counts: [Int]) -> List<Observation> {
-  dates = calendar.parse(campus.calendar_csv(uneven))
-  List.filled_by(counts.size, day => {
-    Observation { day, place: weeks.place(dates, helpers.day(day)), visits: counts[day] }
-  })
-}
+import ./helpers { one_percent }
 
 // Leaves some days out of the fit, and returns the levels that they're given.
 fn guesses(counts: [Int], is_left_out: fn(Observation) -> Bool) -> List<(Observation, Levels)> {
-  days = observe(counts)
+  days = campus.observed(counts, uneven)
   fitted = days.filter(seen => not is_left_out(seen))
   found = Baseline(fitted, polish.fit(fitted, days.size))
   days.filter(seen => is_left_out(seen)).map(seen => (seen, found.levels(seen.day, seen.place)))
@@ -27,7 +17,7 @@ test "a day that was fitted gets just what it was fitted with" {
   var counts = campus.traffic(noise: 0.15, campus: uneven)
   for autumn in uneven.autumns[..4] { counts[autumn.start] *= 3 }
   for edit count in counts[700..] { count *= 2 }
-  days = observe(counts)
+  days = campus.observed(counts, uneven)
   fit = polish.fit(days, days.size)
   found = Baseline(days, fit)
   for seen in days {

@@ -3,8 +3,10 @@
 import random
 import ./analysis { Day }
 import ./calendar
-import ./helpers { day }
+import ./helpers { calendar_row, day }
+import ./polish { Observation }
 import ./visits
+import ./weeks
 
 // Dates are counted in days since the first of August 2022, a Monday.
 pub data Period { start: Int, days: Int }
@@ -41,18 +43,21 @@ pub const four_years = 1456
 
 pub fn calendar_csv(campus: Campus = regular) -> Text {
   var text = "year,kind,name,start,end\n"
-  for year in 0..4 {
-    text += period_row("Y{year},term,Autumn", campus.autumns[year])
-    text += period_row("Y{year},term,Spring", campus.springs[year])
-    text += period_row("Y{year},exam,Finals", campus.finals[year])
-    text += "Y{year},application,Deadline,{day(campus.deadlines[year])},\n"
+  for (kind_and_name, years) in [
+    ("term,Autumn", campus.autumns),
+    ("term,Spring", campus.springs),
+    ("exam,Finals", campus.finals),
+  ] {
+    for year, period in years {
+      text += calendar_row("Y{year},{kind_and_name}", day(period.start), period.days)
+    }
   }
 
-  text + period_row("Y4,term,Autumn", campus.autumns[4])
-}
+  for year, deadline in campus.deadlines {
+    text += "Y{year},application,Deadline,{day(deadline)},\n"
+  }
 
-fn period_row(first_cells: Str, period: Period) -> Text {
-  "{first_cells},{day(period.start)},{day(period.start + period.days - 1)}\n"
+  text
 }
 
 fn days_into(years: [Period], today: Int) -> Int? {
@@ -93,6 +98,13 @@ pub fn visits_csv(counts: [Int]) -> Text {
   var text = "date,visits\n"
   for today, count in counts { text += "{day(today)},{count}\n" }
   text
+}
+
+pub fn observed(counts: [Int], campus: Campus = regular) -> List<Observation> {
+  dates = calendar.parse(calendar_csv(campus))
+  List.filled_by(counts.size, today => {
+    Observation { day: today, place: weeks.place(dates, day(today)), visits: counts[today] }
+  })
 }
 
 // `more_dates` are extra rows for the calendar.

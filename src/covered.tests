@@ -1,7 +1,7 @@
 import random
-import ./helpers { on }
+import ./helpers { later, on }
 import ./summary
-import ./winter { Site, alarms, later, semesters, three_terms }
+import ./winter { Site, alarms, semesters, three_terms }
 
 // The Closure leaves few ordinary days in its last week, and the deadline covers them all.
 fn with_january_deadline(first_year: Int, rush: F64) -> Site {

@@ -2,7 +2,7 @@ import random
 import time { Date }
 import ./analysis { Day }
 import ./campus { uneven }
-import ./helpers { on }
+import ./helpers { calendar_row, later, on }
 import ./sheet { InputError }
 import ./steady { Site, alarms, called, moved, position, positions, stretch }
 import ./visits { Count }
@@ -111,10 +111,6 @@ test "there has to be an ordinary day" {
   }
 }
 
-fn campus_row(first_cells: Str, first: Int, days: Int) -> Text {
-  "{first_cells},{helpers.day(first)},{helpers.day(first + days - 1)}\n"
-}
-
 type Spans = List<(u16, u8, Count)> where 1 <= it.size <= 6
 
 test "whatever is counted on holidays, other days are as if those were broken, and the parts add up" (
@@ -126,8 +122,8 @@ test "whatever is counted on holidays, other days are as if those were broken, a
   var as_holidays = "", as_broken = ""
   for number, (start, length, count) in spans {
     (first, days) = (Int(start) % 1000, Int(length) % 100 + 1)
-    as_holidays += campus_row("Y{number},holiday,Break {number % 2}", first, days)
-    as_broken += campus_row(",broken,", first, days)
+    as_holidays += calendar_row("Y{number},holiday,Break {number % 2}", helpers.day(first), days)
+    as_broken += calendar_row(",broken,", helpers.day(first), days)
     for at in first..first + days by 2 { counts[at] = count }
   }
 
@@ -192,7 +188,7 @@ test "every share, and whether it's judged, is as a slow model has it" {
   for name, start in [140, 176, 180] {
     for year in 0..4 {
       (first, length) = (start + 364 * year + rng.below(6), 1 + rng.below(14))
-      rows += campus_row("H{year},holiday,Break {name}", first, length)
+      rows += calendar_row("H{year},holiday,Break {name}", helpers.day(first), length)
       for at in first..first + length { counts[at] = counts[at] * rng.below(8) / 8 }
     }
   }
@@ -214,8 +210,8 @@ test "in noisy traffic, holidays that move raise at most one false alarm in ten 
     var counts = campus.traffic(noise: 0.15, seed: u64(seed), campus: uneven), rows = ""
     for year, may_day in [273, 644, 1008, 1372] {
       christmas_eve = 145 + 365 * year
-      rows += campus_row("Y{year},holiday,Closure", christmas_eve, 9)
-      rows += campus_row("Y{year},holiday,May Day", may_day, 1)
+      rows += calendar_row("Y{year},holiday,Closure", helpers.day(christmas_eve), 9)
+      rows += calendar_row("Y{year},holiday,May Day", helpers.day(may_day), 1)
       for at in stretch(christmas_eve, 9) + [may_day] { counts[at] = counts[at] * 4 / 10 }
     }
 
@@ -402,8 +398,8 @@ test "whichever days in or beside one year's closure are odd, no other holiday's
   set_time_limit(120s)
   (calendar_csv, first_year) = each((winter.three_terms(), 2022), (winter.semesters(2018, 4), 2018))
   var site = winter.Site(calendar_csv, "{first_year}-09-01", "{first_year + 4}-04-30")
-  first = winter.later(on("{first_year + each(0..4)}-12-24"), each(-4, 0, 3, 6, 9))
-  last = winter.later(first, 6)
+  first = later(on("{first_year + each(0..4)}-12-24"), each(-4, 0, 3, 6, 9))
+  last = later(first, 6)
   site.scale(first, last, each(0.25, 4.0))
   closed = site.analyzed().filter(day => day.place.holiday is not none)
   expect winter.alarms(closed).filter(date => not (first <= date <= last)) == []

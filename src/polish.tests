@@ -1,17 +1,8 @@
-import ./calendar
 import ./campus
-import ./helpers
+import ./helpers { one_percent }
 
-fn fit_campus(counts: [Int]) -> List<Levels> {
-  dates = calendar.parse(campus.calendar_csv())
-  observed = List.filled_by(counts.size, day => {
-    Observation { day, place: weeks.place(dates, helpers.day(day)), visits: counts[day] }
-  })
+fn fit_campus(counts: [Int]) -> List<Levels> { fit(campus.observed(counts), counts.size).levels }
 
-  fit(observed, counts.size).levels
-}
-
-const one_percent = 100
 const a_tenth_more = 953
 const halved = -6931
 

@@ -1,5 +1,5 @@
 import ./campus { analyzed, traffic }
-import ./helpers { on }
+import ./helpers { later, on }
 import ./steady { Site, position, positions, span, stretch }
 import ./winter { three_terms, two_terms }
 
@@ -265,12 +265,12 @@ test "but it can with 21" {
 test "however little the years overlap, the trend shows the true growth or says that it can't" {
   set_time_limit(120s)
   first = on(each("2022-09-14", "2022-12-01", "2023-03-06", "2023-07-20"))
-  last = winter.later(first, each(360, 372, 379, 383, 386, 393, 400, 420))
+  last = later(first, each(360, 372, 379, 383, 386, 393, 400, 420))
   yearly = each(0.6, 1.5)
   var site = winter.Site(three_terms(), "{first}", "{last}")
   site.grow(yearly)
   if each(false, true) {
-    for date in first.through(winter.later(first, 60)) {
+    for date in first.through(later(first, 60)) {
       if date.weekday() is 2..=5 { site.scale(date, date, 0.0) }
     }
   }
@@ -309,8 +309,8 @@ test "that caution comes first, just if a tracked day is past every term and exa
 
   calendar_csv = "year,kind,name,start,end\n2021,term,Autumn,2021-09-27,2021-12-10\n{more_dates}\n"
   var site = winter.Site(calendar_csv, "2021-09-01", "2021-12-31")
-  last_tracked = winter.later(on("2021-12-09"), each(0..13))
-  site.scale(winter.later(last_tracked, 1), on("2021-12-31"), 0.0)
+  last_tracked = later(on("2021-12-09"), each(0..13))
+  site.scale(later(last_tracked, 1), on("2021-12-31"), 0.0)
   days = site.analyzed()
   for range in [all_dates, DateRange { to: on("2021-10-01") }] {
     expect cautions(days, range)[0]
@@ -359,7 +359,7 @@ test "that caution takes over a tenth of the tracked ordinary days, whatever the
   more_dates = "2021,holiday,Break,2021-08-02,2021-08-21\n,broken,,2021-11-15,2021-11-24\n"
   var site = winter.Site(two_terms(1) + more_dates, "2021-08-02", "2021-12-09")
   (empty, keep_zeros) = (each(10, 11), each(true, false))
-  site.scale(on("2021-08-02"), winter.later(on("2021-08-21"), empty), 0.0)
+  site.scale(on("2021-08-02"), later(on("2021-08-21"), empty), 0.0)
   site.scale(on("2021-11-15"), on("2021-11-24"), 0.0)
   days = site.analyzed(keep_zeros)
   for range in [all_dates, DateRange { from: on("2021-10-01") }] {

@@ -4,7 +4,7 @@ import random
 import time { Date }
 import ./analysis { Day }
 import ./calendar { Landmark }
-import ./helpers { on }
+import ./helpers { later, on }
 import ./surprises { Verdict }
 import ./visits
 import ./weeks { Week }
@@ -13,8 +13,6 @@ const header = "year,kind,name,start,end\n"
 
 // Returns the first Monday from a date on.
 fn monday(from: Str) -> Date { later(on(from), (1 - on(from).weekday()).floor_mod(7)) }
-
-pub fn later(date: Date, days: Int) -> Date { Date.from_day_number(date.day_number() + days) }
 
 fn closure_row(year: Int) -> Text { "{year},holiday,Closure,{year}-12-24,{year + 1}-01-01\n" }
 

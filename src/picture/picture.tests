@@ -8,6 +8,10 @@ fn between(text: Str, opening: Str, closing: Str) -> List<Text> {
   text.split_text(opening).list()[1..].map(piece => "{piece.cut_text(closing).0}")
 }
 
+fn texts(svg: Str, class: Str) -> List<Text> {
+  between(svg, "<text class='{class}", "<").map(text => "{text.cut('>').1 else ""}")
+}
+
 fn number(text: Str) -> F64 {
   text.replace(",", "").replace("−", "-").to_float() else panic("the picture has a number here")
 }
@@ -115,7 +119,7 @@ test "just the unusual days are labeled, with their dates and exact surprise" {
   counts[65] = 100
   counts[66] = 200
   svg = render(analyzed(counts), "")
-  expect between(svg, "<text class='label", "<").map(label => "{label.cut('>').1 else ""}") == [
+  expect texts(svg, "label") == [
     "28 Sep 2022: +89,000",
     "Autumn week 1",
     "5–6 Oct 2022: −1,700",
@@ -128,7 +132,7 @@ test "just the unusual days are labeled, with their dates and exact surprise" {
 
 test "a step is drawn on its day, and told after the trend" {
   svg = render(analyzed(List.filled(600, 999) + List.filled(570, 499)), "")
-  expect between(svg, "<text class='lead", "<").map(line => "{line.cut('>').1 else ""}")[1..3] == [
+  expect texts(svg, "lead")[1..3] == [
     "The trend fell from 999 to 499 visits on a typical day in term.",
     "A lasting change on Sat 23 Mar 2024 took the trend from 999 to 499.",
   ]
@@ -160,8 +164,7 @@ test "a calendar with no holiday leaves no trace of them" {
 
 test "holidays have a strip above the surprises, and a total among the findings" {
   svg = holiday_picture(with_holidays())
-  expect between(svg, "<text class='heading", "<").map(line => "{line.cut('>').1 else ""}")[3..6]
-    == ["+ Weekday rhythm", "+ Holidays", "+ Surprises"]
+  expect texts(svg, "heading")[3..6] == ["+ Weekday rhythm", "+ Holidays", "+ Surprises"]
   expect svg.contains(">Holidays account for −3,000 visits on 6 tracked days.<")
 
   heights = bars(svg, "holiday-effect").filter(bar => bar.1 != 0.0)
@@ -201,12 +204,8 @@ test "pointing at a day gives its holiday and part, and a label names the holida
     "Autumn week 2, Arts &amp; Crafts: 99 visits = 999 trend +0 term +0 weekday −500 holiday −400 surprise"
   )
   expect tips[554].ends_with("Snow day: broken tracking")
-  expect between(svg, "<text class='label", "<").map(label => "{label.cut('>').1 else ""}")
+  expect texts(svg, "label")
     == ["2–3 Oct 2024: −800", "2 days, starting Autumn week 2, Arts &amp; Crafts"]
-}
-
-fn texts(svg: Str, class: Str) -> List<Text> {
-  between(svg, "<text class='{class}", "<").map(text => "{text.cut('>').1 else ""}")
 }
 
 // Monday 23 September 2024
