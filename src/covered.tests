@@ -1,12 +1,13 @@
 import random
-import ./helpers { later, on }
+import ./helpers { alarms, from_to, later, on }
+import ./steady { Site, semesters, three_terms }
 import ./summary
-import ./winter { Site, alarms, semesters, three_terms }
 
 // The Closure leaves few ordinary days in its last week, and the deadline covers them all.
 fn with_january_deadline(first_year: Int, rush: F64) -> Site {
-  var site = Site(semesters(first_year, 4), "{first_year}-09-01", "{first_year + 4}-04-30")
-  for year in first_year..first_year + 4 { site.add_deadline(year, on("{year + 1}-01-05"), rush) }
+  var site =
+    Site.with_calendar(semesters(first_year, 4), "{first_year}-09-01", "{first_year + 4}-04-30")
+  for year in first_year..first_year + 4 { site.add_deadline(on("{year + 1}-01-05"), rush) }
   site
 }
 
@@ -37,11 +38,11 @@ test "traffic that's made of just weeks, weekdays, rushes and a closure leaves n
   has_semesters = rng.below(4) > 0
   (first, years) = if has_semesters { (2000 + rng.below(28), 3 + rng.below(3)) } else { (2022, 4) }
   calendar_csv = if has_semesters { semesters(first, years) } else { three_terms() }
-  var site = Site(calendar_csv, "{first}-09-01", "{first + years}-04-30")
+  var site = Site.with_calendar(calendar_csv, "{first}-09-01", "{first + years}-04-30")
 
   rush = [1.0, 1.25, 2.0, 3.0][rng.below(4)]
   for year in first..first + years {
-    site.add_deadline(year, later(on("{year + 1}-01-01"), after_new_year), rush)
+    site.add_deadline(later(on("{year + 1}-01-01"), after_new_year), rush)
   }
 
   if rng.below(2) == 0 { site.vary_weeks(edit rng) }
@@ -57,17 +58,17 @@ test "a real spike or drop beside the closure is labeled, and blamed on no other
   set_time_limit(120s)
   var site = with_january_deadline(2018, 3.0)
   odd_day = later(on("{each(2019..2023)}-01-02"), each(0..5))
-  site.scale(odd_day, odd_day, each(0.3, 3.0))
+  site.scale([odd_day], each(0.3, 3.0))
   expect alarms(site.analyzed()) == [odd_day]
 }
 
 // The deadline covers all of Spring week 3 but its Tuesday.
 test "in a single year, the one day that a deadline leaves of a week is judged by the others" {
-  var site = Site(semesters(2018, 1), "2018-09-01", "2019-04-30")
-  site.add_deadline(2018, on("2019-02-13"), each(1.0, 3.0))
+  var site = Site.with_calendar(semesters(2018, 1), "2018-09-01", "2019-04-30")
+  site.add_deadline(on("2019-02-13"), each(1.0, 3.0))
   expect alarms(site.analyzed()) == []
   tuesday = on("2019-02-05")
-  site.scale(tuesday, tuesday, each(0.3, 3.0))
+  site.scale([tuesday], each(0.3, 3.0))
   expect alarms(site.analyzed()) == [tuesday]
 }
 
@@ -81,12 +82,12 @@ test "a week that can't be told from its rush is a middling one, unless its days
     calendar_csv += "{year},holiday,Closure,{year}-12-24,{year + 1}-01-01\n"
   }
 
-  var site = Site(calendar_csv, "2018-09-02", "2022-04-30")
+  var site = Site.with_calendar(calendar_csv, "2018-09-02", "2022-04-30")
   (week, first_busy_day) = each((1.0, "01-02"), (0.5, "01-03"))
   for year in 2018..2022 {
-    site.add_deadline(year, on("{year + 1}-01-08"), 1.0)
-    site.scale(on("{year}-12-30"), on("{year + 1}-01-05"), week)
-    site.scale(on("{year + 1}-{first_busy_day}"), on("{year + 1}-01-08"), 3.0)
+    site.add_deadline(on("{year + 1}-01-08"), 1.0)
+    site.scale(from_to("{year}-12-30", "{year + 1}-01-05"), week)
+    site.scale(from_to("{year + 1}-{first_busy_day}", "{year + 1}-01-08"), 3.0)
   }
 
   expect alarms(site.analyzed()) == []

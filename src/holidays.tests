@@ -2,42 +2,39 @@ import random
 import time { Date }
 import ./analysis { Day }
 import ./campus { uneven }
-import ./helpers { calendar_row, later, on }
+import ./helpers { alarms, calendar_row, called, day_on, from_to, later, on, on_each, stretch }
 import ./sheet { InputError }
-import ./steady { Site, alarms, called, moved, position, positions, stretch }
-import ./visits { Count }
+import ./steady { Site, each_year, moved, semesters, three_terms }
 import ./summary
 import ./surprises
-import ./winter
+import ./visits { Count }
 
-fn dates(texts: [Str]) -> List<Int> { texts.map(text => position(text)) }
-
-fn founders_days() -> List<Int> {
-  dates(["2021-10-11", "2022-10-19", "2023-11-03", "2024-10-22"])
+fn founders_days() -> List<Date> {
+  on_each(["2021-10-11", "2022-10-19", "2023-11-03", "2024-10-22"])
 }
 
 fn with_closures() -> Site {
   var site = Site()
   for year in 2021..2025 {
-    site.add_closure(positions("{year}-12-24", "{year + 1}-01-01"))
+    site.add_closure(from_to("{year}-12-24", "{year + 1}-01-01"))
   }
 
   site
 }
 
-fn holiday_parts(days: [Day], chosen: [Int]) -> List<Int> {
-  chosen.filter_map(at => days[at].parts?.holiday)
+fn holiday_parts(days: [Day], chosen: [Date]) -> List<Int> {
+  chosen.filter_map(date => day_on(days, date).parts?.holiday)
 }
 
 test "a holiday that moved is no surprise, wherever it lands" {
   var site = Site()
   site.add_admissions(moved("2022-01-26", "2025-02-12"))
-  landed = position(each("2024-08-14", "2024-09-23", "2025-01-22", "2025-02-11", "2025-02-12"))
-  ordinary = site.analyzed()[landed].parts else panic("the day was tracked")
+  landed = on(each("2024-08-14", "2024-09-23", "2025-01-22", "2025-02-11", "2025-02-12"))
+  ordinary = day_on(site.analyzed(), landed).parts else panic("the day was tracked")
   site.add_holiday("Founders Day", founders_days()[..3] + [landed], each(0.25, 2.0))
   days = site.analyzed()
   expect days.all(day => day.verdict == :usual and day.parts?.surprise == 0)
-  expect days[landed].parts is some(p)
+  expect day_on(days, landed).parts is some(p)
     and (p.trend, p.term, p.weekday) == (ordinary.trend, ordinary.term, ordinary.weekday)
 }
 
@@ -57,7 +54,7 @@ test "a spike or a drop on a holiday is labeled once three years are tracked, an
 
 test "each year has one vote, however long its holiday" {
   var site = Site()
-  long = positions("2021-10-11", "2021-10-15")
+  long = from_to("2021-10-11", "2021-10-15")
   site.list_holiday("Founders Day", long)
   site.scale(long, 0.1)
   site.add_holiday("Founders Day", founders_days()[1..3], 0.5)
@@ -68,9 +65,7 @@ test "each year has one vote, however long its holiday" {
 
 test "a holiday that spans the start of an academic year still counts as one year" {
   var site = Site()
-  for number in 0..2 {
-    site.add_closure(stretch(170 + 120 + number * steady.year, 70))
-  }
+  for first in each_year(on("2022-05-19"), 2) { site.add_closure(stretch(first, 70)) }
 
   days = site.analyzed()
   closed = days.filter(day => day.place.holiday is not none)
@@ -92,20 +87,20 @@ test "the days of a rush are kept apart until three ordinary days show it" {
 
 test "holidays just before a step keep the old level, and each is like only itself" {
   var site = with_closures()
-  (first, share) = (position(each("2023-12-24", "2023-12-27", "2024-01-02")), each(0.5, 2.0))
-  site.scale(stretch(first, 4 * steady.year - first), share)
+  (first, share) = (on(each("2023-12-24", "2023-12-27", "2024-01-02")), each(0.5, 2.0))
+  site.scale(first.through(on("2025-07-27")), share)
   days = site.analyzed()
-  expect stretch(0, days.size).filter(at => days[at].is_step) == [position("2024-01-02")]
+  expect days.filter(day => day.is_step).map(day => day.date) == [on("2024-01-02")]
   expect alarms(days) == []
-  for at in positions("2023-12-24", "2024-01-01") {
-    expect days[at].verdict == :unjudged
-    expect days[at].parts is some(p) and p.trend == 999 and p.surprise == 0
+  for date in from_to("2023-12-24", "2024-01-01") {
+    expect day_on(days, date).verdict == :unjudged
+    expect day_on(days, date).parts is some(p) and p.trend == 999 and p.surprise == 0
   }
 }
 
 test "there has to be an ordinary day" {
   var site = with_closures()
-  site.scale(stretch(0, 4 * steady.year).filter(at => at != position("2021-12-24")), 0.0)
+  site.scale(site.dates().filter(date => date != on("2021-12-24")), 0.0)
   expect site.analyzed() fails InputError {
     message: "only holidays were tracked, so there's no ordinary day to compare them with",
   }
@@ -212,7 +207,8 @@ test "in noisy traffic, holidays that move raise at most one false alarm in ten 
       christmas_eve = 145 + 365 * year
       rows += calendar_row("Y{year},holiday,Closure", helpers.day(christmas_eve), 9)
       rows += calendar_row("Y{year},holiday,May Day", helpers.day(may_day), 1)
-      for at in stretch(christmas_eve, 9) + [may_day] { counts[at] = counts[at] * 4 / 10 }
+      for edit count in counts[christmas_eve..christmas_eve + 9] { count = count * 4 / 10 }
+      counts[may_day] = counts[may_day] * 4 / 10
     }
 
     false_alarms += alarms(campus.analyzed(counts, rows, campus: uneven)).size
@@ -229,8 +225,8 @@ fn report(site: Site) -> Text {
 test "a yearly holiday is usual, and one that was seen once is unjudged" {
   var site = Site()
   site.add_holiday("Founders Day", founders_days(), 0.5)
-  site.add_holiday("Snow day", dates(["2023-02-07"]), 0.3)
-  expect called(site.analyzed(), :unjudged) == dates(["2023-02-07"])
+  site.add_holiday("Snow day", on_each(["2023-02-07"]), 0.3)
+  expect called(site.analyzed(), :unjudged) == on_each(["2023-02-07"])
   expect report(site) == """
     The trend is level at 999 visits on a typical day in term.
     Holidays account for −2,700 visits on 5 tracked days.
@@ -242,7 +238,7 @@ test "a yearly holiday is usual, and one that was seen once is unjudged" {
 
 test "a drop on a holiday that moved into a rush is measured from that rush" {
   var site = Site(), founders = founders_days()
-  founders[1] = position("2023-01-24")
+  founders[1] = on("2023-01-24")
   site.add_admissions(moved("2022-01-26", "2025-01-22"))
   site.add_holiday("Founders Day", founders, 0.5)
   site.set_visits(founders[1..2], 199)
@@ -259,15 +255,15 @@ test "a drop on a holiday that moved into a rush is measured from that rush" {
 
 test "a spike in a closure is labeled, and a holiday inside that has its own like days" {
   var site = with_closures()
-  christmases = dates(["2021-12-25", "2022-12-25", "2023-12-25", "2024-12-25"])
-  for at in christmases {
-    site.list_holiday("Christmas Day", [at])
-    site.set_visits([at], if at % 7 < 5 { 79 } else { 39 })
+  christmases = on_each(["2021-12-25", "2022-12-25", "2023-12-25", "2024-12-25"])
+  for date in christmases {
+    site.list_holiday("Christmas Day", [date])
+    site.set_visits([date], if date.weekday() <= 5 { 79 } else { 39 })
   }
 
-  site.set_visits(dates(["2023-12-28"]), 799)
+  site.set_visits(on_each(["2023-12-28"]), 799)
   expect called(site.analyzed(), :unjudged)
-    == (christmases + dates(["2022-01-02", "2024-12-23"])).sorted()
+    == (christmases + on_each(["2022-01-02", "2024-12-23"])).sorted()
   expect report(site) == """
     The trend is level at 999 visits on a typical day in term.
     Holidays account for −6,640 visits on 36 tracked days.
@@ -284,7 +280,7 @@ test "a spike in a closure is labeled, and a holiday inside that has its own lik
 test "a slump is labeled in a closure that fills its week in every year" {
   var site = Site()
   for monday in moved("2021-12-20", "2024-12-16") { site.add_closure(stretch(monday, 7)) }
-  site.set_visits(positions("2024-12-16", "2024-12-20"), 19)
+  site.set_visits(from_to("2024-12-16", "2024-12-20"), 19)
   expect report(site) == """
     The trend is level at 999 visits on a typical day in term.
     Holidays account for −5,120 visits on 28 tracked days.
@@ -302,12 +298,12 @@ test "a slump is labeled in a closure that fills its week in every year" {
 
 test "a change during a closure is a step on the first ordinary day after it" {
   var site = with_closures()
-  site.scale(positions("2023-12-27", "2025-07-27"), 0.5)
+  site.scale(from_to("2023-12-27", "2025-07-27"), 0.5)
   expect called(site.analyzed(), :unjudged)
-    == positions("2021-12-24", "2021-12-26")
-      + dates(["2022-01-02", "2022-12-24", "2022-12-25"])
-      + positions("2023-12-24", "2024-01-01")
-      + dates(["2024-12-23", "2024-12-30", "2024-12-31", "2025-01-01"])
+    == from_to("2021-12-24", "2021-12-26")
+      + on_each(["2022-01-02", "2022-12-24", "2022-12-25"])
+      + from_to("2023-12-24", "2024-01-01")
+      + on_each(["2024-12-23", "2024-12-30", "2024-12-31", "2025-01-01"])
   expect report(site) == """
     The trend fell from 999 to 499 visits on a typical day in term.
     A lasting change on Tue 2 Jan 2024 took the trend from 999 to 499.
@@ -323,7 +319,7 @@ test "a broken holiday stays blank, and has no vote" {
   var site = Site()
   founders = founders_days()
   site.add_holiday("Founders Day", founders, 0.5)
-  site.add_outage(positions("2022-10-17", "2022-10-23"))
+  site.add_outage(from_to("2022-10-17", "2022-10-23"))
   site.set_visits(founders[1..2], 5000)
   site.set_visits(founders[2..3], 0)
   expect called(site.analyzed(), :unjudged) == [founders[0], founders[3]]
@@ -337,22 +333,22 @@ test "a broken holiday stays blank, and has no vote" {
 }
 
 // Only 2024/25 has ordinary days in "3 weeks after Autumn": 2 to 5 January.
-fn three_term_site() -> winter.Site {
-  winter.Site(winter.three_terms(), "2022-08-08", "2026-07-26")
+fn three_term_site() -> Site {
+  Site.with_calendar(three_terms(), "2022-08-08", "2026-07-26")
 }
 
 // These are that week's days in the Closure.
 fn third_week_closed() -> List<Date> {
-  on("2022-12-26").through(on("2023-01-01")) + on("2024-12-30").through(on("2025-01-01"))
+  from_to("2022-12-26", "2023-01-01") + from_to("2024-12-30", "2025-01-01")
 }
 
 fn unjudged_holidays(days: [Day]) -> List<Date> {
-  winter.called(days.filter(day => day.place.holiday is not none), :unjudged)
+  called(days.filter(day => day.place.holiday is not none), :unjudged)
 }
 
 test "a drop at the end of a closure isn't blamed on another year's" {
   var site = three_term_site()
-  site.scale(on("2024-12-30"), on("2025-01-05"), 0.25)
+  site.scale(from_to("2024-12-30", "2025-01-05"), 0.25)
   days = site.analyzed()
   expect summary.render(days) == """
     Visits from 8 Aug 2022 to 26 Jul 2026.
@@ -368,8 +364,8 @@ test "a drop at the end of a closure isn't blamed on another year's" {
 
 test "nor is a drop just after it, and a spike in another of its weeks is still labeled" {
   var site = three_term_site()
-  site.scale(on("2025-01-02"), on("2025-01-05"), 0.25)
-  site.scale(on("2023-12-28"), on("2023-12-28"), 5.0)
+  site.scale(from_to("2025-01-02", "2025-01-05"), 0.25)
+  site.scale([on("2023-12-28")], 5.0)
   expect summary.render(site.analyzed()) == """
     Visits from 8 Aug 2022 to 26 Jul 2026.
     The trend is level at 999 visits on a typical day in term.
@@ -387,20 +383,20 @@ test "nor is a drop just after it, and a spike in another of its weeks is still 
 // The week takes the rise for its rhythm, so the step is dated late. README.md gives that limit.
 test "nor is a lasting rise just after it" {
   var site = three_term_site()
-  site.scale(on("2025-01-02"), on("2026-07-26"), 2.0)
+  site.scale(from_to("2025-01-02", "2026-07-26"), 2.0)
   days = site.analyzed()
-  expect winter.alarms(days) == []
+  expect alarms(days) == []
   expect unjudged_holidays(days) == third_week_closed()
   expect days.filter(day => day.is_step).map(day => day.date) == [on("2025-01-06")]
 }
 
 test "whichever days in or beside one year's closure are odd, no other holiday's day is labeled" {
   set_time_limit(120s)
-  (calendar_csv, first_year) = each((winter.three_terms(), 2022), (winter.semesters(2018, 4), 2018))
-  var site = winter.Site(calendar_csv, "{first_year}-09-01", "{first_year + 4}-04-30")
+  (calendar_csv, first_year) = each((three_terms(), 2022), (semesters(2018, 4), 2018))
+  var site = Site.with_calendar(calendar_csv, "{first_year}-09-01", "{first_year + 4}-04-30")
   first = later(on("{first_year + each(0..4)}-12-24"), each(-4, 0, 3, 6, 9))
-  last = later(first, 6)
-  site.scale(first, last, each(0.25, 4.0))
+  odd_week = stretch(first, 7)
+  site.scale(odd_week, each(0.25, 4.0))
   closed = site.analyzed().filter(day => day.place.holiday is not none)
-  expect winter.alarms(closed).filter(date => not (first <= date <= last)) == []
+  expect alarms(closed).filter(date => not odd_week.has(date)) == []
 }

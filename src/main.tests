@@ -1,6 +1,6 @@
 // These tests run the real main on a simulated machine.
 import server/scenarios { CommandResult, read_file, run_command, write_file }
-import ./helpers { on }
+import ./helpers { from_to, on }
 
 const visits_csv = "date,visits\n2025-09-28,40\n2025-09-29,100\n2025-09-30,0\n2025-10-01,100\n"
 
@@ -31,7 +31,7 @@ fn refused(exit_code: u8, message: Str) -> CommandResult {
 
 // Returns rows of visits that have the same count on each day.
 fn level_rows(first: Str, last: Str, count: Int) -> Text {
-  on(first).through(on(last)).map(date => "{date},{count}\n").join("")
+  from_to(first, last).map(date => "{date},{count}\n").join("")
 }
 
 test "the numbers are printed or saved" with scenarios {
@@ -97,7 +97,7 @@ const holidays_csv = """
 test "the CSV names each holiday, and gives its part unless it's broken" with scenarios {
   var counts = "date,visits\n"
   var expected = "{expected_csv.lines()[0]},holiday,holiday_effect\n"
-  for at, date in on("2021-09-13").through(on("2021-12-19")) {
+  for at, date in from_to("2021-09-13", "2021-12-19") {
     (week, term) = match at / 7 {
       0 => ("2 weeks before Autumn", -600)
       1 => ("1 week before Autumn", -600)
@@ -147,7 +147,7 @@ test "the CSV has a row for each day of a range, from one that's missing" with s
   var counts = "date,visits\n"
   var expected = "{expected_csv.lines()[0]},holiday,holiday_effect\n"
     + "2021-09-19,2021/22,2 weeks before Autumn,,,,,,,broken,,\n"
-  for at, date in on("2021-09-13").through(on("2021-12-19")) {
+  for at, date in from_to("2021-09-13", "2021-12-19") {
     term = if 2 <= at / 7 < 13 { 0 } else { -600 }
     weekday = if at % 7 < 5 { 0 } else { -(1000 + term) / 2 }
     (name, holiday) = if date == on("2021-10-11") { ("Founders Day", -500) } else { ("", 0) }
@@ -249,7 +249,7 @@ test "the CSV names exams after their term, both halves of a vacation, and the n
   ])
 
   var expected = "{expected_csv.lines()[0]}\n"
-  for at, date in on("2025-12-01").through(on("2026-01-14")) {
+  for at, date in from_to("2025-12-01", "2026-01-14") {
     application = applications.get("{date}") else ""
     expected += "{date},2025/26,{weeks[at]},{application},500,500,0,0,0,unjudged\n"
   }

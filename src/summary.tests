@@ -1,7 +1,6 @@
 import ./campus { analyzed, traffic }
-import ./helpers { later, on }
-import ./steady { Site, position, positions, span, stretch }
-import ./winter { three_terms, two_terms }
+import ./helpers { from_to, later, on, on_each, range_of, stretch }
+import ./steady { Site, three_terms, two_terms }
 
 test "the unusual days are listed with what was expected of them" {
   var counts = List.filled(70, 1000)
@@ -83,7 +82,7 @@ fn blames_tracking(site: Site) -> Bool {
 
 test "a week of term that holidays take up isn't said to be hidden by broken tracking" {
   var site = Site(years: 2)
-  (first, second) = (stretch(70, 7), stretch(70 + steady.year, 7))
+  (first, second) = (stretch(on("2021-10-11"), 7), stretch(on("2022-10-10"), 7))
   site.add_closure(first)
   if each(true, false) { site.add_closure(second) } else { site.add_outage(second) }
   expect not blames_tracking(site)
@@ -91,14 +90,14 @@ test "a week of term that holidays take up isn't said to be hidden by broken tra
 
 test "but a holiday doesn't excuse an outage that hides the rest of its week" {
   var site = Site(years: 1)
-  site.add_holiday("Founders Day", [70], 0.5)
-  site.add_outage(stretch(71, 6))
+  site.add_holiday("Founders Day", [on("2021-10-11")], 0.5)
+  site.add_outage(stretch(on("2021-10-12"), 6))
   expect blames_tracking(site)
 }
 
 test "a year of holidays is no second year, and a holiday in term doesn't show the term's level" {
   var site = Site(years: 2)
-  site.add_closure(stretch(56, 2 * steady.year - 56))
+  site.add_closure(from_to("2021-09-27", "2023-07-30"))
   days = site.analyzed()
   expect findings(days)[1] == "The trend is level at 399 visits on a typical day out of term."
   expect cautions(days)[..2] == [
@@ -109,21 +108,21 @@ test "a year of holidays is no second year, and a holiday in term doesn't show t
 
 test "holidays are totaled only if one was tracked" {
   var site = Site(years: 1)
-  site.list_holiday("Open day", [70])
-  site.set_visits([70], 1000)
+  site.list_holiday("Open day", [on("2021-10-11")])
+  site.set_visits([on("2021-10-11")], 1000)
   expect findings(site.analyzed())[2] == "Holidays account for +1 visit on 1 tracked day."
-  site.set_visits([70], 0)
+  site.set_visits([on("2021-10-11")], 0)
   expect findings(site.analyzed())[2..]
     == ["0 days are unusual, and 1 day is blank for broken tracking."]
 }
 
 test "a range leaves out the spikes, holidays and broken days before it" {
   var site = Site()
-  founders_days = ["2021-10-11", "2022-10-19", "2023-11-03", "2024-10-22"]
-  site.add_holiday("Founders Day", founders_days.map(text => position(text)), 0.5)
-  site.add_outage(positions("2021-11-08", "2021-11-10"))
-  site.set_visits(positions("2022-07-31", "2022-08-01"), 1999)
-  site.set_visits([position("2024-02-14")], 299)
+  founders_days = on_each(["2021-10-11", "2022-10-19", "2023-11-03", "2024-10-22"])
+  site.add_holiday("Founders Day", founders_days, 0.5)
+  site.add_outage(from_to("2021-11-08", "2021-11-10"))
+  site.set_visits(from_to("2022-07-31", "2022-08-01"), 1999)
+  site.set_visits([on("2024-02-14")], 299)
   expect render(site.analyzed(), DateRange { from: on("2022-08-01") }) == """
     Visits from 1 Aug 2022 to 27 Jul 2025.
     The trend is level at 999 visits on a typical day in term.
@@ -139,8 +138,8 @@ test "a range leaves out the spikes, holidays and broken days before it" {
 
 test "and those after it, even if it ends in an outage" {
   var site = Site()
-  site.add_outage(positions("2024-11-13", "2024-11-19"))
-  site.set_visits([position("2023-03-01"), position("2025-02-05")], 2999)
+  site.add_outage(from_to("2024-11-13", "2024-11-19"))
+  site.set_visits([on("2023-03-01"), on("2025-02-05")], 2999)
   expect render(site.analyzed(), DateRange { to: on("2024-11-15") }) == """
     Visits from 2 Aug 2021 to 15 Nov 2024.
     The trend is level at 999 visits on a typical day in term.
@@ -154,7 +153,7 @@ test "and those after it, even if it ends in an outage" {
 
 test "a range that reaches past the visits stops where they do" {
   var site = Site()
-  site.set_visits([position("2023-03-01")], 2999)
+  site.set_visits([on("2023-03-01")], 2999)
   expect render(site.analyzed(), DateRange { from: on("2000-01-01"), to: on("2040-12-31") }) == """
     Visits from 2 Aug 2021 to 27 Jul 2025.
     The trend is level at 999 visits on a typical day in term.
@@ -168,7 +167,7 @@ test "a range that reaches past the visits stops where they do" {
 
 fn halved() -> Site {
   var site = Site()
-  site.scale(positions("2023-02-08", "2025-07-27"), 0.5)
+  site.scale(from_to("2023-02-08", "2025-07-27"), 0.5)
   site
 }
 
@@ -185,8 +184,8 @@ test "a range tells of a step in it" {
 
 test "even on its first tracked day or its last, but not of one just outside it" {
   var site = halved()
-  step = position("2023-02-08")
-  site.add_outage(stretch(step - 3, 3))
+  step = on("2023-02-08")
+  site.add_outage(stretch(later(step, -3), 3))
   days = site.analyzed()
   sentence = "A lasting change on Wed 8 Feb 2023 took the trend from 999 to 499."
   for (first, last, change, is_told) in [
@@ -196,7 +195,7 @@ test "even on its first tracked day or its last, but not of one just outside it"
     (1, 30, "is level at 499", false),
     (-30, -1, "is level at 999", false),
   ] {
-    found = findings(days, span(step + first, step + last))
+    found = findings(days, DateRange { from: later(step, first), to: later(step, last) })
     expect found[1] == "The trend {change} visits on a typical day in term."
     expect found[2..found.size - 1].join("") == if is_told { sentence } else { "" }
   }
@@ -204,8 +203,8 @@ test "even on its first tracked day or its last, but not of one just outside it"
 
 test "a short range of a long history has no cautions, and its trend is still a day in term" {
   days = Site().analyzed()
-  for first in [0, steady.autumn, 3 * steady.year + steady.spring] {
-    expect render(days, span(first, first + 20)).lines()[1..] == [
+  for first in on_each(["2021-08-02", "2021-09-27", "2025-01-06"]) {
+    expect render(days, range_of(first, 21)).lines()[1..] == [
       "The trend is level at 999 visits on a typical day in term.",
       "0 days are unusual, and 0 days are blank for broken tracking.",
     ]
@@ -214,14 +213,14 @@ test "a short range of a long history has no cautions, and its trend is still a 
 
 test "an outage in a range hides no week that another year shows" {
   var site = Site()
-  site.add_outage(stretch(70, 7))
-  expect cautions(site.analyzed(), span(56, 130)) == []
+  site.add_outage(stretch(on("2021-10-11"), 7))
+  expect cautions(site.analyzed(), range_of(on("2021-09-27"), 75)) == []
 }
 
 test "a range counts its own thin weeks and days, and keeps the cautions about its trend" {
   var site = Site(years: 1)
-  site.add_outage(stretch(70, 7))
-  expect cautions(site.analyzed(), span(steady.spring + 6, steady.spring + 14)) == [
+  site.add_outage(stretch(on("2021-10-11"), 7))
+  expect cautions(site.analyzed(), range_of(on("2022-01-16"), 9)) == [
     "Growth or decline can't be told from the term rhythm until a second year is tracked.",
     "Broken tracking hides 1 week of term in every year, so the trend may be too low or too high.",
     "3 academic weeks were tracked in under three years, too few to tell an odd week from the rhythm.",
@@ -233,13 +232,13 @@ const growth_unknown =
   "Growth or decline can't be told from the term rhythm until a second year is tracked."
 
 test "a large fall in just over a year isn't called level without a caution" {
-  var site = winter.Site(three_terms(), "2022-12-01", "2023-12-31")
+  var site = Site.with_calendar(three_terms(), "2022-12-01", "2023-12-31")
   site.grow(0.6)
   expect cautions(site.analyzed()).has(growth_unknown)
 }
 
 test "growth can't be told while 20 pairs of a week and a weekday were tracked twice" {
-  expect render(winter.Site(two_terms(5), "2021-12-01", "2022-12-19").analyzed()) == """
+  expect render(Site.with_calendar(two_terms(5), "2021-12-01", "2022-12-19").analyzed()) == """
     Visits from 1 Dec 2021 to 19 Dec 2022.
     The trend is level at 999 visits on a typical day in term.
     0 days are unusual, and 0 days are blank for broken tracking.
@@ -251,7 +250,7 @@ test "growth can't be told while 20 pairs of a week and a weekday were tracked t
 }
 
 test "but it can with 21" {
-  expect render(winter.Site(two_terms(5), "2021-12-01", "2022-12-20").analyzed()) == """
+  expect render(Site.with_calendar(two_terms(5), "2021-12-01", "2022-12-20").analyzed()) == """
     Visits from 1 Dec 2021 to 20 Dec 2022.
     The trend is level at 999 visits on a typical day in term.
     0 days are unusual, and 0 days are blank for broken tracking.
@@ -267,11 +266,11 @@ test "however little the years overlap, the trend shows the true growth or says 
   first = on(each("2022-09-14", "2022-12-01", "2023-03-06", "2023-07-20"))
   last = later(first, each(360, 372, 379, 383, 386, 393, 400, 420))
   yearly = each(0.6, 1.5)
-  var site = winter.Site(three_terms(), "{first}", "{last}")
+  var site = Site.with_calendar(three_terms(), "{first}", "{last}")
   site.grow(yearly)
   if each(false, true) {
     for date in first.through(later(first, 60)) {
-      if date.weekday() is 2..=5 { site.scale(date, date, 0.0) }
+      if date.weekday() is 2..=5 { site.scale([date], 0.0) }
     }
   }
 
@@ -284,7 +283,7 @@ test "however little the years overlap, the trend shows the true growth or says 
 }
 
 test "a calendar that has run out is mentioned" {
-  expect render(winter.Site(two_terms(4), "2021-08-02", "2025-07-27").analyzed()) == """
+  expect render(Site.with_calendar(two_terms(4), "2021-08-02", "2025-07-27").analyzed()) == """
     Visits from 2 Aug 2021 to 27 Jul 2025.
     The trend is level at 999 visits on a typical day in term.
     0 days are unusual, and 0 days are blank for broken tracking.
@@ -308,9 +307,9 @@ test "that caution comes first, just if a tracked day is past every term and exa
   )
 
   calendar_csv = "year,kind,name,start,end\n2021,term,Autumn,2021-09-27,2021-12-10\n{more_dates}\n"
-  var site = winter.Site(calendar_csv, "2021-09-01", "2021-12-31")
+  var site = Site.with_calendar(calendar_csv, "2021-09-01", "2021-12-31")
   last_tracked = later(on("2021-12-09"), each(0..13))
-  site.scale(later(last_tracked, 1), on("2021-12-31"), 0.0)
+  site.scale(later(last_tracked, 1).through(on("2021-12-31")), 0.0)
   days = site.analyzed()
   for range in [all_dates, DateRange { to: on("2021-10-01") }] {
     expect cautions(days, range)[0]
@@ -323,11 +322,11 @@ test "that caution comes first, just if a tracked day is past every term and exa
 }
 
 // Empties the first `count` vacation days of each academic year.
-fn with_empty_days(count: Int) -> winter.Site {
-  var site = winter.Site(two_terms(5), "2021-08-02", "2025-07-27")
+fn with_empty_days(count: Int) -> Site {
+  var site = Site.with_calendar(two_terms(5), "2021-08-02", "2025-07-27")
   vacation = site.analyzed().filter(day => day.place.week.phase.season == :vacation)
   for _, year in vacation.group_by(day => day.place.year) {
-    for day in year.first_items(count) { site.scale(day.date, day.date, 0.0) }
+    for day in year.first_items(count) { site.scale([day.date], 0.0) }
   }
 
   site
@@ -357,10 +356,10 @@ test "however many days are empty, the trend shows the true growth or says that 
 // There are 100 tracked ordinary days. The holiday and the outage are empty too, and don't count.
 test "that caution takes over a tenth of the tracked ordinary days, whatever the range" {
   more_dates = "2021,holiday,Break,2021-08-02,2021-08-21\n,broken,,2021-11-15,2021-11-24\n"
-  var site = winter.Site(two_terms(1) + more_dates, "2021-08-02", "2021-12-09")
+  var site = Site.with_calendar(two_terms(1) + more_dates, "2021-08-02", "2021-12-09")
   (empty, keep_zeros) = (each(10, 11), each(true, false))
-  site.scale(on("2021-08-02"), later(on("2021-08-21"), empty), 0.0)
-  site.scale(on("2021-11-15"), on("2021-11-24"), 0.0)
+  site.scale(stretch(on("2021-08-02"), 20 + empty), 0.0)
+  site.scale(from_to("2021-11-15", "2021-11-24"), 0.0)
   days = site.analyzed(keep_zeros)
   for range in [all_dates, DateRange { from: on("2021-10-01") }] {
     found = cautions(days, range)

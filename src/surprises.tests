@@ -2,8 +2,8 @@ import time
 import ./analysis
 import ./calendar
 import ./campus { Campus, analyzed, four_years, traffic, uneven }
-import ./helpers
-import ./steady { Site, alarms, called, moved, positions, stretch }
+import ./helpers { alarms, called, day_on, from_to, later, on, on_each, stretch }
+import ./steady { Site, each_year, moved }
 import ./summary
 import ./visits
 
@@ -31,8 +31,9 @@ test "nor are terms that change their length or their first weekday" {
 // Luck alone can put a day four deviations from its few like days, so this counts over many sites.
 test "in noisy traffic, such terms raise at most one false alarm in ten years" {
   years = each(1, 2, 4)
-  alarms = List.filled_by(40 / years, seed => alarms_on_uneven_campus(364 * years, 0.15, u64(seed)))
-  expect alarms.sum() <= 4
+  by_site =
+    List.filled_by(40 / years, seed => alarms_on_uneven_campus(364 * years, 0.15, u64(seed)))
+  expect by_site.sum() <= 4
 }
 
 test "the busy weekends of the first year's exams are no surprise" {
@@ -273,7 +274,7 @@ test "an application date that was seen only once isn't passed as usual" {
 
 test "the busy weekends of a first fortnight of exams aren't labeled" {
   var site = Site(years: 1)
-  site.add_finals(positions("2022-05-09", "2022-05-22"))
+  site.add_finals(from_to("2022-05-09", "2022-05-22"))
   expect summary.render(site.analyzed()) == """
     Visits from 2 Aug 2021 to 31 Jul 2022.
     The trend is level at 999 visits on a typical day in term.
@@ -287,24 +288,24 @@ test "the busy weekends of a first fortnight of exams aren't labeled" {
 
 test "a weekend day in exams is judged just when its weekday was tracked three times in them" {
   var site = Site(years: 1)
-  exams = stretch(steady.position("2022-05-09") + each(0, 2), each(7, 14, 21, 28))
+  exams = stretch(on(each("2022-05-09", "2022-05-11")), each(7, 14, 21, 28))
   site.add_finals(exams)
-  weekday = each(4, 5, 6)
-  sightings = exams.filter(at => at % 7 == weekday)
+  weekday = each(5, 6, 7)
+  sightings = exams.filter(date => date.weekday() == weekday)
   broken = sightings[1..].last_items(each(0, 1))
   site.scale(broken, 0.0)
   site.scale(sightings[..1], 5.0)
-  is_judged = weekday < 5 or sightings.size - broken.size >= 3
+  is_judged = weekday <= 5 or sightings.size - broken.size >= 3
   expect alarms(site.analyzed()) == sightings.first_items(if is_judged { 1 } else { 0 })
 }
 
 test "the weekend that follows exams counts as theirs, in whichever year" {
   var site = Site()
-  mondays = List.filled_by(each(2, 3), number => steady.position("2022-05-09") + number * 364)
+  mondays = each_year(on("2022-05-09"), each(2, 3))
   for monday in mondays { site.add_finals(stretch(monday, 5)) }
-  saturday = mondays[0] + 5
+  saturday = later(mondays[0], 5)
   site.scale([saturday], 20.0)
-  expect site.analyzed()[saturday].verdict
+  expect day_on(site.analyzed(), saturday).verdict
     == if mondays.size < 3 { Verdict.unjudged } else { :high }
 }
 
@@ -318,40 +319,42 @@ const nothing_happened = """
 test "a minor date that moves next to a major one raises no alarm" {
   var site = Site()
   site.add_admissions(moved("2022-01-26", "2025-01-22"))
-  site.add_application("Bursary", moved("2022-02-23", "2025-01-21"))
+  site.list_application("Bursary", moved("2022-02-23", "2025-01-21"))
   days = site.analyzed()
   expect summary.render(days) == nothing_happened + "9 days have too few like days to be judged.\n"
-  expect called(days, :unjudged) == positions("2025-01-15", "2025-01-23")
+  expect called(days, :unjudged) == from_to("2025-01-15", "2025-01-23")
 }
 
 test "nor does a minor date that parts from a major one" {
   var site = Site()
   site.add_admissions(moved("2022-01-26", "2025-01-22"))
-  site.add_application("Bursary", moved("2022-01-26", "2025-02-19"))
+  site.list_application("Bursary", moved("2022-01-26", "2025-02-19"))
   days = site.analyzed()
   expect summary.render(days) == nothing_happened + "20 days have too few like days to be judged.\n"
   expect called(days, :unjudged)
-    == positions("2025-01-15", "2025-01-24") + positions("2025-02-12", "2025-02-21")
+    == from_to("2025-01-15", "2025-01-24") + from_to("2025-02-12", "2025-02-21")
 }
 
 test "however two dates meet or part, a day that stands like no other is unjudged, and none is odd" {
   set_time_limit(120s)
   admissions = moved("2022-01-26", "2025-01-22")
   (apart, now_apart) = (each(-3, 0, 8, 28), each(-9, -1, 0, 2, 5, 28))
-  bursaries = admissions[..3].map(at => at + apart) + [admissions[3] + now_apart]
+  bursaries = admissions[..3].map(date => later(date, apart)) + [later(admissions[3], now_apart)]
   var site = Site()
   site.add_admissions(admissions)
-  site.add_application("Bursary", bursaries)
+  site.list_application("Bursary", bursaries)
   site.scale(bursaries, each(1.0, 1.5))
   days = site.analyzed()
   expect alarms(days) == []
 
-  by_distances = stretch(0, days.size).group_by(at => {
-    [admissions, bursaries].map(dates => dates.map(date => at - date).filter(gap => -7 <= gap <= 2))
+  by_distances = days.group_by(day => {
+    [admissions, bursaries].map(dates => {
+      dates.map(date => time.days_between(date, day.date)).filter(gap => -7 <= gap <= 2)
+    })
   })
 
   for _, alike in by_distances {
-    if alike is [alone] { expect days[alone].verdict == :unjudged }
+    if alike is [alone] { expect alone.verdict == :unjudged }
   }
 }
 
@@ -360,7 +363,7 @@ test "a drop is still labeled between two dates that keep their distance" {
   apart = each(-1, 0, 3)
   var site = Site()
   site.add_admissions(admissions)
-  site.add_application("Bursary", admissions.map(at => at + apart))
+  site.list_application("Bursary", admissions.map(date => later(date, apart)))
   site.scale(admissions[3..], 0.5)
   expect alarms(site.analyzed()) == admissions[3..]
 }
@@ -368,52 +371,52 @@ test "a drop is still labeled between two dates that keep their distance" {
 test "a slump in the week that a deadline left isn't blamed on the week that it moved to" {
   var site = Site()
   site.add_admissions(moved("2022-01-28", "2025-02-14"))
-  slump = positions("2025-01-20", "2025-01-26")
+  slump = from_to("2025-01-20", "2025-01-26")
   site.scale(slump, 0.3)
   days = site.analyzed()
   expect summary.render(days) == nothing_happened + "14 days have too few like days to be judged.\n"
-  expect called(days, :unjudged) == slump + positions("2025-02-10", "2025-02-16")
+  expect called(days, :unjudged) == slump + from_to("2025-02-10", "2025-02-16")
 }
 
 test "wherever a deadline was and has moved to, no day is blamed for another week's slump or boom" {
   set_time_limit(120s)
   var dates = moved("2022-01-24", "2025-01-20")
   weekday = each(0..7)
-  for edit at in dates { at += weekday }
-  dates[3] += each(-14, 10, 21)
+  for edit date in dates { date = later(date, weekday) }
+  dates[3] = later(dates[3], each(-14, 10, 21))
   var site = Site()
   site.add_admissions(dates)
-  odd_week = stretch(steady.position(each("2025-01-13", "2025-01-20")), 7)
+  odd_week = stretch(on(each("2025-01-13", "2025-01-20")), 7)
   site.scale(odd_week, each(0.3, 3.0))
-  expect alarms(site.analyzed()).filter(at => not odd_week.has(at)) == []
+  expect alarms(site.analyzed()).filter(date => not odd_week.has(date)) == []
 }
 
 // A gap hides Spring week 3 in the third year, so the last year decides it.
 test "a rush is judged unless over half of its other days are in other weeks that one year decides" {
-  dates = ["2022-01-28", each("2023-01-27", "2023-03-10"), "2024-02-16", "2025-02-14"].map(
-    text => steady.position(text)
-  )
+  dates = on_each(["2022-01-28", each("2023-01-27", "2023-03-10"), "2024-02-16", "2025-02-14"])
   var site = Site()
   site.add_admissions(dates)
-  site.scale(positions("2024-01-22", "2024-01-28"), 0.0)
-  is_over_half = dates[1] == dates[0] + 364
+  site.scale(from_to("2024-01-22", "2024-01-28"), 0.0)
+  is_over_half = dates[1] == later(dates[0], steady.year_days)
   if not is_over_half {
-    site.scale(positions("2023-01-23", "2023-01-29") + [dates[1]], 0.0)
+    site.scale(from_to("2023-01-23", "2023-01-29") + [dates[1]], 0.0)
   }
 
   site.scale(dates[3..], 0.2)
-  site.scale([dates[0] - 1], 0.2)
+  site.scale([later(dates[0], -1)], 0.2)
   days = site.analyzed()
-  expect days[dates[3]].verdict == if is_over_half { Verdict.unjudged } else { :low }
-  expect days[dates[0] - 1].verdict == :low
+  expect day_on(days, dates[3]).verdict == if is_over_half { Verdict.unjudged } else { :low }
+  expect day_on(days, later(dates[0], -1)).verdict == :low
 }
+
+const first_spring = on("2022-01-10")
 
 // In every year, one day of Spring week 1 gets a share of its traffic, and the rest get another.
 fn with_habit(weekday: Int, share: F64, rest: F64) -> Site {
   var site = Site()
-  for number in 0..4 {
-    for at in stretch(steady.spring + number * steady.year, 7) {
-      site.scale([at], if at % 7 == weekday { share } else { rest })
+  for monday in each_year(first_spring, 4) {
+    for date in stretch(monday, 7) {
+      site.scale([date], if date.weekday() == weekday { share } else { rest })
     }
   }
 
@@ -421,7 +424,7 @@ fn with_habit(weekday: Int, share: F64, rest: F64) -> Site {
 }
 
 test "a busy first day of term is no surprise when a deadline has moved out of its week" {
-  var site = with_habit(0, 1.8, 0.6)
+  var site = with_habit(1, 1.8, 0.6)
   site.add_admissions(moved("2022-01-19", "2025-02-12"))
   expect summary.render(site.analyzed()) == nothing_happened
 }
@@ -429,31 +432,30 @@ test "a busy first day of term is no surprise when a deadline has moved out of i
 test "a habit is no surprise, however much of its week a deadline covers, and however that moves" {
   set_time_limit(120s)
   (share, rest) = each((1.8, 0.6), (0.4, 1.0))
-  var site = with_habit(each(0, 4), share, rest)
-  first = steady.spring + each(-1, 2, 3, 5, 7, 8, 9, 11)
-  var dates = List.filled_by(4, number => first + number * steady.year)
-  dates[3] += each(-1, 7, 28)
+  var site = with_habit(each(1, 5), share, rest)
+  var dates = each_year(later(first_spring, each(-1, 2, 3, 5, 7, 8, 9, 11)), 4)
+  dates[3] = later(dates[3], each(-1, 7, 28))
   site.add_admissions(dates)
   expect alarms(site.analyzed()) == []
 }
 
 test "beside such a habit, a real drop is labeled, and blamed on no other day" {
-  var site = with_habit(0, 1.8, 0.6)
+  var site = with_habit(1, 1.8, 0.6)
   site.add_admissions(moved("2022-01-19", "2025-02-12"))
-  at = steady.position(each("2023-01-09", "2025-01-06", "2025-02-03")) + each(0, 1, 3)
-  site.scale([at], 0.3)
+  drop = later(on(each("2023-01-09", "2025-01-06", "2025-02-03")), each(0, 1, 3))
+  site.scale([drop], 0.3)
 
   // A habit has to show in every year, deadline or none. If one year lacks it, the others stand
   // out.
   busy_days = moved("2022-01-10", "2025-01-06")
   expect alarms(site.analyzed())
-    == if busy_days.has(at) { busy_days.filter(busy => busy != at) } else { [at] }
+    == if busy_days.has(drop) { busy_days.filter(busy => busy != drop) } else { [drop] }
 }
 
 test "a drop isn't taken for a habit just because a deadline covers its days in other years" {
   var site = Site()
   site.add_admissions(moved("2022-01-19", "2025-02-12")[..each(3, 4)])
-  drop = stretch(steady.position("2025-01-08"), each(1, 5))
+  drop = stretch(on("2025-01-08"), each(1, 5))
   site.scale(drop, 0.3)
   expect alarms(site.analyzed()) == drop
 }
@@ -461,7 +463,7 @@ test "a drop isn't taken for a habit just because a deadline covers its days in 
 // The busy weekend is taken for the week's rhythm, and the Friday is measured from that.
 test "a weekday is judged even in an exam week that's mostly weekend" {
   var site = Site(years: 1)
-  exams = positions("2022-05-13", "2022-05-15")
+  exams = from_to("2022-05-13", "2022-05-15")
   site.add_finals(exams)
   expect called(site.analyzed(), :low) == exams[..1]
 }

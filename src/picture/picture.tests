@@ -1,7 +1,8 @@
 // These tests read the finished SVG, since the rules are about what's displayed.
+import time
 import ../campus { analyzed, traffic }
-import ../steady { Site, span, stretch }
-import ../winter
+import ../helpers { later, on, range_of, stretch }
+import ../steady { Site, two_terms }
 
 // Returns each piece of `text` that's between an `opening` and the next `closing`.
 fn between(text: Str, opening: Str, closing: Str) -> List<Text> {
@@ -208,51 +209,52 @@ test "pointing at a day gives its holiday and part, and a label names the holida
     == ["2–3 Oct 2024: −800", "2 days, starting Autumn week 2, Arts &amp; Crafts"]
 }
 
-// Monday 23 September 2024
-const last_autumn = 3 * steady.year + steady.autumn
+// The first day of the steady site's last Autumn term, a Monday.
+const last_autumn = on("2024-09-23")
 
 test "a range's days fill the width, with the parts that they have in the whole picture" {
   var site = Site()
-  site.add_outage(stretch(last_autumn - 5, 7))
+  site.add_outage(stretch(later(last_autumn, -5), 7))
   days = site.analyzed()
-  svg = render(days, "", range: span(last_autumn, last_autumn + 29))
+  svg = render(days, "", range: range_of(last_autumn, 30))
   for class in part_classes[..] + ["visits"] {
     expect bars(svg, class).map(bar => bar.0)
-      == stretch(2, 28).map(at => left_edge + 39.0 * F64(at))
+      == List.filled_by(28, at => left_edge + 39.0 * F64(at + 2))
   }
 
   [tips, all_tips] = [svg, render(days, "")].map(picture => {
     between(picture, "<rect class='day'", "</title>").map(tip => between(tip, "<title>", "<")[0])
   }) else panic("there are two pictures")
 
-  expect tips == all_tips[last_autumn..last_autumn + 30]
+  first = time.days_between(steady.first_day, last_autumn)
+  expect tips == all_tips[first..first + 30]
   expect texts(svg, "lead")[0] == "Visits from 23 Sep 2024 to 22 Oct 2024."
   expect not svg.contains("second year") and not svg.contains("under three years")
 }
 
 test "a range's scale fits its own days, however busy the others were" {
   var site = Site()
-  site.add_holiday("Open day", [last_autumn - 1], 500.0)
-  svg = render(site.analyzed(), "", true, span(last_autumn, last_autumn + each(0, 74)))
+  site.add_holiday("Open day", [later(last_autumn, -1)], 500.0)
+  svg = render(site.analyzed(), "", true, range_of(last_autumn, each(1, 75)))
   expect (bars(svg, "visits")[0].1 - 200.0).abs() <= 0.01
   expect not svg.contains("Open day")
 }
 
 test "a range has panels for its own weeks, with dots for its own days" {
-  svg = render(Site().analyzed(), "", range: span(last_autumn - 1, last_autumn + 7))
+  svg = render(Site().analyzed(), "", range: range_of(later(last_autumn, -1), 9))
   expect texts(svg, "panel-title") == ["1 week before Autumn", "Autumn week 1", "Autumn week 2"]
   expect svg.count("<circle class='year") == 9
 }
 
 test "a label totals only the days in the range" {
   var site = Site()
-  site.set_visits(stretch(last_autumn + 8, 3), 2999)
+  site.set_visits(stretch(on("2024-10-01"), 3), 2999)
   days = site.analyzed()
-  expect texts(render(days, "", range: span(last_autumn + 9, last_autumn + 74)), "label")
+  expect texts(render(days, "", range: range_of(on("2024-10-02"), 66)), "label")
     == ["2–3 Oct 2024: +4,000", "2 days, starting Autumn week 2"]
-  expect texts(render(days, "", range: span(last_autumn, last_autumn + 8)), "label")
+  expect texts(render(days, "", range: range_of(last_autumn, 9)), "label")
     == ["1 Oct 2024: +2,000", "Autumn week 2"]
-  expect texts(render(days, "", range: span(last_autumn, last_autumn + 7)), "label") == []
+  expect texts(render(days, "", range: range_of(last_autumn, 8)), "label") == []
 }
 
 // The names of terms have this class too, but no year.
@@ -262,24 +264,28 @@ fn axis_dates(svg: Str) -> List<Text> {
 
 // There's an axis under the visits, and another under the surprises.
 test "a Tuesday to a Saturday has its first day on the time axis" {
-  svg = render(Site().analyzed(), "", range: span(last_autumn + 22, last_autumn + 26))
+  svg = render(Site().analyzed(), "", range: range_of(on("2024-10-15"), 5))
   expect axis_dates(svg) == ["15 Oct 2024", "15 Oct 2024"]
 }
 
 test "every picture has a date on its time axis, wherever it starts and however long it is" {
   set_time_limit(120s)
   days = Site().analyzed()
-  for first in 28..35 {
-    for length in stretch(1, 8) + [89, 90, 570, 1110] {
-      expect axis_dates(render(days, "", range: span(first, first + length - 1))) != []
+  for first in stretch(on("2021-08-30"), 7) {
+    for length in [1, 2, 3, 4, 5, 6, 7, 8, 89, 90, 570, 1110] {
+      expect axis_dates(render(days, "", range: range_of(first, length))) != []
     }
   }
 }
 
 test "the cautions about the calendar and about growth are drawn in order, whatever the range" {
-  var site = winter.Site(winter.two_terms(1), "2021-08-02", "2022-04-30")
-  site.scale(steady.date(0), steady.date(40), 0.0)
-  svg = render(site.analyzed(keep_zeros: true), "", range: each(all_dates, span(60, 70)))
+  var site = Site.with_calendar(two_terms(1), "2021-08-02", "2022-04-30")
+  site.scale(stretch(steady.first_day, 41), 0.0)
+  svg = render(
+    site.analyzed(keep_zeros: true),
+    "",
+    range: each(all_dates, range_of(on("2021-10-01"), 11)),
+  )
   expect texts(svg, "note")[..3] == [
     "The calendar has no term or exams after 25 Mar 2022, so later days are taken for vacation.",
     "Growth or decline can&#39;t be told from the term rhythm until a second year is tracked.",
