@@ -4,8 +4,10 @@ import time { Date }
 import ./baseline { Baseline }
 import ./calendar { Calendar }
 import ./holidays { Estimate, Shares }
+import ./levels { Levels, rhythms_agree }
+import ./observations { Observation }
 import ./parts { Parts }
-import ./polish { Fit, Levels, Observation }
+import ./polish { Fit }
 import ./sheet { InputError }
 import ./surprises { Evidence, Verdict }
 import ./tracking { Reading }
@@ -51,7 +53,7 @@ pub spec fn have_their_own_rhythms(days: [Day], dates: Calendar) -> Bool {
   every a in days {
     a.place == weeks.place(dates, a.date) and every b in days {
       if a.levels is some(of_a) and b.levels is some(of_b) {
-        polish.rhythms_agree(a.place, of_a, b.place, of_b)
+        rhythms_agree(a.place, of_a, b.place, of_b)
       }
     }
   }

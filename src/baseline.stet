@@ -1,6 +1,8 @@
 // What the tracked ordinary days show: the trend and rhythms that one would have on any date.
+import ./levels { Levels, Sources, rhythms_agree }
 import ./medians { Point, median }
-import ./polish { Fit, Levels, Observation, Sources }
+import ./observations { Observation }
+import ./polish { Fit }
 import ./trend
 import ./weeks { Place, Rush, Season, Week }
 
@@ -39,7 +41,7 @@ pub spec fn Baseline.gives(self, place: Place, levels: Levels) -> Bool {
 
 pub proof fn gives_like_days_the_same(usual: Baseline) {
   claim every a: Place, of_a: Levels, b: Place, of_b: Levels {
-    if usual.gives(a, of_a) and usual.gives(b, of_b) { polish.rhythms_agree(a, of_a, b, of_b) }
+    if usual.gives(a, of_a) and usual.gives(b, of_b) { rhythms_agree(a, of_a, b, of_b) }
   }
 }
 

@@ -1,5 +1,6 @@
 import ./campus { uneven }
 import ./helpers { one_percent }
+import ./levels { count_at, level_of }
 
 // Leaves some days out of the fit, and returns the levels that they're given.
 fn guesses(counts: [Int], is_left_out: fn(Observation) -> Bool) -> List<(Observation, Levels)> {
@@ -10,7 +11,7 @@ fn guesses(counts: [Int], is_left_out: fn(Observation) -> Bool) -> List<(Observa
 }
 
 fn is_close(seen: Observation, guess: Levels) -> Bool {
-  (guess.trend + guess.term + guess.weekday - polish.level_of(seen.visits)).abs() <= one_percent
+  (guess.trend + guess.term + guess.weekday - level_of(seen.visits)).abs() <= one_percent
 }
 
 test "a day that was fitted gets just what it was fitted with" {
@@ -69,6 +70,6 @@ test "the old level holds right up to a step, and the nearest one beyond either 
     counts,
     seen => seen.day < 9 or 695 <= seen.day < 705 or seen.day > 1190,
   ) {
-    expect polish.count_at(guess.trend) == if seen.day < 705 { 999 } else { 499 }
+    expect count_at(guess.trend) == if seen.day < 705 { 999 } else { 499 }
   }
 }

@@ -4,7 +4,7 @@ import random
 import ./analysis { Day }
 import ./calendar
 import ./helpers { calendar_row, day }
-import ./polish { Observation }
+import ./observations { Observation }
 import ./visits
 import ./weeks
 

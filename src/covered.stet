@@ -3,8 +3,10 @@
 // The polish can't do that alone. If such a week starts out too low, its rushes come out too high,
 // and each median then confirms the other. So this works outward from the weeks that don't depend
 // on a rush: they show some of the rushes, which show more weeks, and so on.
+import ./levels { Levels }
 import ./medians { median }
-import ./polish { Group, Levels, Observation }
+import ./observations { Group, Observation }
+import ./polish
 import ./weeks { Rush, Season }
 
 // `level` is what a day's week and rush have to explain between them.

@@ -1,7 +1,9 @@
 // Measures the share that each holiday adds to an ordinary day's traffic, or takes from it.
 import ./baseline { Baseline }
+import ./levels { Levels, level_of }
 import ./medians { median }
-import ./polish { Levels, Observation }
+import ./observations { Observation }
+import ./polish
 import ./weeks { Holiday, Rush, Week }
 
 // Days with the same Likeness share an effect. Where few ordinary days show a week or a rush, or a
@@ -46,10 +48,7 @@ pub fn Shares.estimate(self, seen: Observation, usual: Baseline) -> Estimate {
 
 fn as_ordinary(seen: Observation, usual: Baseline) -> Levels {
   levels = usual.levels(seen.day, seen.place)
-  Levels {
-    ..levels,
-    residual: polish.level_of(seen.visits) - levels.trend - levels.term - levels.weekday,
-  }
+  Levels { ..levels, residual: level_of(seen.visits) - levels.trend - levels.term - levels.weekday }
 }
 
 fn likeness_of(seen: Observation, usual: Baseline) -> Likeness {

@@ -1,7 +1,8 @@
 // Finds where traffic jumps in one year and not on the like days of the others. This doesn't use
 // the weeks' rhythms, which can't be fitted well until the jumps are allowed for.
 import ./medians { Point, median }
-import ./polish { Group, Observation, points_of }
+import ./observations { Group, Observation, points_of }
+import ./polish
 
 // `at` is the position of the first tracked day after the jump, and `rise` is a level.
 pub data Jump { at: Int, rise: Int }

@@ -1,5 +1,5 @@
 // One day's visits, split into the whole numbers that every output shows.
-import ./polish { Levels, count_at }
+import ./levels { Levels, count_at, level_of }
 import ./visits { Count, max_count }
 
 pub type Parts {
@@ -69,8 +69,7 @@ pub fn Parts.cut_off(self, ceiling: Int) -> Parts {
 }
 
 test "a doubling and a halving become visits" {
-  found =
-    split(1010, Levels { trend: polish.level_of(999), term: 6931, weekday: -6931, residual: 0 })
+  found = split(1010, Levels { trend: level_of(999), term: 6931, weekday: -6931, residual: 0 })
   expect found
     == Parts { visits: 1010, trend: 999, term: 1000, weekday: -1000, holiday: 0, surprise: 11 }
 }

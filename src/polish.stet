@@ -1,59 +1,18 @@
 // Separates the trend from the rhythms by median polish: each part in turn takes the median of
 // what the others leave unexplained, until they settle.
-//
-// A weekend costs a site a share of its visits, and not a fixed number of them. So the values here
-// are levels, or logarithms of counts, for which shares add up.
 part proofs/polish
 
 import ./covered
 import ./jumps { Jump }
+import ./levels { Levels, Rhythm, level_of }
 import ./medians { Point, median }
+import ./observations { Group, Observation, groups, is_ascending, points_of }
 import ./steps
 import ./trend
-import ./visits { Count, max_count }
 import ./weeks { Place, Rush, Week }
-
-// A tracked day. Broken days have no Observation, so nothing here can see them.
-pub data Observation { day: Int, place: Place, visits: Count }
-
-// The parts of a day's level. `term` includes exams, vacations and application dates.
-pub data Levels {
-  trend: Int = 0,
-  term: Int = 0,
-  weekday: Int = 0,
-  holiday: Int = 0,
-  residual: Int,
-  sources: Sources = Sources {},
-}
-
-// What a day's rhythms are made of, so that they can be put together for a day that wasn't fitted.
-// The rest of `term` is its academic week's, and the rest of `weekday` is the whole site's.
-pub data Sources {
-  rush: Int = 0,           // This is in `term`, and the others are in `weekday`.
-  season: Int = 0,         // for this weekday in term, exams or vacation
-  habit: Int = 0,          // for this weekday in this week
-  counted_habit: Int = 0,  // for the day that's this far into this week
-}
-
-pub fn Levels.week(self) -> Int { @term - @sources.rush }
 
 // `noise` is how far an ordinary day strays from what's expected of it, as a standard deviation.
 pub data Fit { levels: List<Levels>, noise: Int, steps: List<Jump> }
-
-spec fn Levels.total(self) -> Int { @trend + @term + @weekday + @holiday + @residual }
-
-pub spec fn Levels.add_up_to(self, count: Count) -> Bool {
-  checked_level_of(count) is some(level) and @total() == level
-}
-
-// Days have the same rhythms wherever they have the same place in the calendar, whatever the year.
-pub spec fn rhythms_agree(a: Place, of_a: Levels, b: Place, of_b: Levels) -> Bool {
-  a.week != b.week
-    or ((a.rush != b.rush or of_a.term == of_b.term)
-      and (a.weekday != b.weekday
-        or a.day_in_week != b.day_in_week
-        or of_a.weekday == of_b.weekday))
-}
 
 // Each source of a rhythm is the same on all the days that have it.
 pub spec fn sources_agree(a: Place, of_a: Levels, b: Place, of_b: Levels) -> Bool {
@@ -87,11 +46,6 @@ pub spec fn leaves_no_habit(found: Fit, observed: [Observation]) -> Bool {
   }
 }
 
-type Rhythm = week | rush | weekday | season | habit | counted_habit
-
-// The positions of observations that share an effect.
-pub type Group = List<Int>
-
 const rounds = 10
 
 // By then the weekdays have settled, and so have the weeks that don't depend on a rush.
@@ -109,23 +63,6 @@ pub const min_weeks = 6
 
 // Growth is measured once the years have three weeks in common, so that one odd week can't set it.
 pub const min_like_days = 21
-
-// One level is a hundredth of a percent.
-const levels_per_log = 10_000.0
-
-pub fn level_of(count: Count) -> Int {
-  checked_level_of(count) else panic("a count's logarithm is small")
-}
-
-// A type's claim can only call a function that doesn't panic, and proofs can't see into `ln`.
-fn checked_level_of(count: Count) -> Int? {
-  (F64(count + 1).ln() * levels_per_log).round().to_int()
-}
-
-// A fit to wild data can overshoot what a count can be. Its nearest count is then the best guess.
-pub fn count_at(level: Int) -> Count {
-  ((F64(level) / levels_per_log).exp() - 1.0).round().to_int_clamped(0, max_count)
-}
 
 // Returns the parts of each observation. They're in order, with at most one for each day.
 // `span` is the number of days in the file, tracked or not.
@@ -148,10 +85,6 @@ fn find_steps(observed: [Observation]) -> List<Jump> {
   if runs.is_empty() { return [] }
   trial = fit_with_steps(observed, runs.map(run => run[run.size / 2]))
   steps.among(runs.flat_map(run => run), without_rhythms(trial.levels, observed), trial.noise)
-}
-
-pub fn points_of(observed: [Observation]) -> List<Point> {
-  observed.map(seen => Point { day: seen.day, value: level_of(seen.visits) })
 }
 
 fn fit_with_steps(observed: [Observation], taken: [Jump]) -> Fit {
@@ -266,46 +199,6 @@ fn first_guess(observed: [Observation], like_days: [Group], taken: [Jump]) -> Li
 }
 
 fn is_in_term(place: Place) -> Bool { place.week.phase == :in_term }
-
-// Gathers the observations that have the same key, and leaves out those that have none.
-inline fn groups<K: Key + Copy + Owned>(
-  observed: [Observation],
-  min_size: Int,
-  key: fn(Place) -> K?,
-) -> List<Group> {
-  positions_by_key(observed.map(seen => key(seen.place)), min_size)
-}
-
-fn positions_by_key<K: Key + Copy + Owned>(keys: [K?], min_size: Int) -> List<Group> {
-  claim every a in 0..keys.size {
-    every b in 0..keys.size {
-      if min_size <= 2 and a != b and keys[a] is not none and keys[a] == keys[b] {
-        any group in result { group.has(a) }
-      }
-    }
-  }
-
-  claim every group in result {
-    is_ascending(group) and every a in group {
-      0 <= a < keys.size and every b in 0..keys.size { group.has(b) == (keys[a] == keys[b]) }
-    }
-  }
-
-  var by_key = Map<K, Group>()
-  for at, key in keys {
-    invariant every listed, group in by_key {
-      is_ascending(group) and (every a in group { 0 <= a < at and keys[a] == listed })
-    }
-
-    invariant every b in 0..at {
-      if keys[b] is some(listed) { by_key.get(listed) is some(group) and group.has(b) }
-    }
-
-    if key is some(shared_key) { by_key.get_or_insert(shared_key, []).push(at) }
-  }
-
-  by_key.values().filter(group => group.size >= min_size)
-}
 
 fn sweep(edit levels: [Levels], group: Group, rhythm: Rhythm) {
   claim stays_sound(levels, old levels, group, rhythm)

@@ -6,10 +6,6 @@ fn fit_campus(counts: [Int]) -> List<Levels> { fit(campus.observed(counts), coun
 const a_tenth_more = 953
 const halved = -6931
 
-test "a count survives as a level, to a hundredth of a percent" (count: Count) {
-  expect (count_at(level_of(count)) - count).abs() <= (count + 1) / 10_000
-}
-
 test "the trend shows the site's growth and none of its seasons" {
   levels = fit_campus(campus.traffic(days: each(500, 728, 900, 1092, campus.four_years)))
   for today, level in levels {

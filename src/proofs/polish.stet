@@ -42,23 +42,6 @@ spec fn must_share(a: Place, b: Place, rhythm: Rhythm) -> Bool {
   }
 }
 
-spec fn Levels.effect(self, rhythm: Rhythm) -> Int {
-  match rhythm {
-    :week => @term - @sources.rush
-    :rush => @sources.rush
-    :weekday => @weekday - @sources.season - @sources.habit - @sources.counted_habit
-    :season => @sources.season
-    :habit => @sources.habit
-    :counted_habit => @sources.counted_habit
-  }
-}
-
-spec fn is_ascending(group: Group) -> Bool {
-  every a in 0..group.size {
-    every b in 0..a { group[b] < group[a] }
-  }
-}
-
 // `effect` went from the residual to `rhythm` on each of the `moved` days, and nothing else
 // changed.
 spec fn has_moved(
