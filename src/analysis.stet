@@ -3,16 +3,17 @@
 import time { Date }
 import ./baseline { Baseline }
 import ./calendar { Calendar }
+import ./evidence { Tally }
 import ./holidays { Estimate, Shares }
 import ./levels { Levels, rhythms_agree }
 import ./observations { Observation }
 import ./parts { Parts }
 import ./polish { Fit }
 import ./sheet { InputError }
-import ./surprises { Evidence, Verdict }
+import ./surprises { Verdict }
 import ./tracking { Reading }
 import ./visits { VisitLog }
-import ./weeks { Place, Rush, Week }
+import ./weeks { Place }
 
 // `levels` and `parts` are none if tracking was broken that day.
 pub type Day {
@@ -256,7 +257,8 @@ fn split_tracked(tracked: [Reading], span: Int, dates: Calendar) -> Ordinary {
 
   fit = polish.fit(observed, span)
   Fit { levels, noise, steps } = fit
-  evidence = gather_evidence(observed)
+  tally = Tally(observed)
+  evidence = tally.evidence_for(observed)
   days = List.filled_by(observed.size, at => {
     split = parts.split(observed[at].visits, levels[at])
     verdict = surprises.judge(split, levels[at].residual, evidence[at], noise)
@@ -278,7 +280,7 @@ fn split_tracked(tracked: [Reading], span: Int, dates: Calendar) -> Ordinary {
   }
 
   prove no_alarm_is_yearly(days)
-  Ordinary { days, usual: Baseline(observed, fit) }
+  Ordinary { days, usual: Baseline(observed, fit, tally) }
 }
 
 // Fills in the holidays that were tracked.
@@ -373,65 +375,4 @@ fn refuse_off_calendar(readings: [Reading], dates: Calendar) {
       fail InputError { message: "the calendar has no term within half a year of {reading.date}" }
     }
   }
-}
-
-fn gather_evidence(observed: [Observation]) -> List<Evidence> {
-  claim result.size == observed.size and every at, seen in observed {
-    result[at].same_week == observed.count(other => other.place.week == seen.place.week)
-      and result[at].same_weekday
-        == observed.count(other => other.place.weekday == seen.place.weekday)
-      and (result[at].same_exam_weekend_day is not none)
-        == (seen.place.week.phase == :in_exams and seen.place.weekday >= 6)
-      and (if result[at].same_exam_weekend_day is some(days) {
-        days == observed.count(other => other.place.exam_weekend_day() == seen.place.weekday)
-      })
-      and (result[at].same_rush is none) == (seen.place.rush is none)
-      and if result[at].same_rush is some(days) {
-        days == observed.count(other => other.place.rush == seen.place.rush)
-      }
-  }
-
-  var by_week = Map<Week, Int>(), by_weekday = Map<Int, Int>()
-  var by_exam_weekend_day = Map<Int, Int>(), by_rush = Map<Rush, Int>()
-  for at, seen in observed {
-    invariant every week: Week {
-      (by_week.get(week) else 0) == observed[..at].count(other => other.place.week == week)
-    }
-
-    invariant every weekday: Int {
-      (by_weekday.get(weekday) else 0)
-        == observed[..at].count(other => other.place.weekday == weekday)
-    }
-
-    invariant every weekday: Int {
-      (by_exam_weekend_day.get(weekday) else 0)
-        == observed[..at].count(other => other.place.exam_weekend_day() == weekday)
-    }
-
-    invariant every rush: Rush {
-      (by_rush.get(rush) else 0) == observed[..at].count(other => other.place.rush == rush)
-    }
-
-    by_week.increment(seen.place.week)
-    by_weekday.increment(seen.place.weekday)
-    if seen.place.exam_weekend_day() is some(weekday) { by_exam_weekend_day.increment(weekday) }
-    if seen.place.rush is some(rush) { by_rush.increment(rush) }
-  }
-
-  deciding_years = polish.deciding_years(observed)
-  doubtful = observed
-    .filter(seen => seen.place.rush is not none and deciding_years.has(seen.place.week))
-    .group_by(seen => seen.place.rush)
-  observed.map(seen => {
-    Evidence {
-      same_week: by_week[seen.place.week],
-      same_weekday: by_weekday[seen.place.weekday],
-      same_exam_weekend_day: seen.place.exam_weekend_day().map(day => by_exam_weekend_day[day]),
-      same_rush: seen.place.rush.map(near => by_rush[near]),
-      doubtful_in_rush: doubtful.get(seen.place.rush)
-          ?.count(other => other.place.week != seen.place.week)
-        else 0,
-      year_decides_week: deciding_years.get(seen.place.week) == seen.place.year,
-    }
-  })
 }

@@ -1,4 +1,5 @@
 // What the tracked ordinary days show: the trend and rhythms that one would have on any date.
+import ./evidence { Tally }
 import ./levels { Levels, Sources, rhythms_agree }
 import ./medians { Point, median }
 import ./observations { Observation }
@@ -8,9 +9,7 @@ import ./weeks { Place, Rush, Season, Week }
 
 pub type Baseline {
   pub readonly noise: Int,
-  pub readonly days_in_week: Map<Week, Int>,
-  pub readonly days_in_rush: Map<Rush?, Int>,
-  pub readonly deciding_years: Map<Week, Text>,
+  pub readonly tally: Tally,
   trend_by_day: List<Point>,
   step_days: List<Int>,
   by_week: Map<Week, Int>,
@@ -45,24 +44,16 @@ pub proof fn gives_like_days_the_same(usual: Baseline) {
   }
 }
 
-pub fn Baseline.new(observed: [Observation], fit: Fit) -> Baseline {
+pub fn Baseline.new(observed: [Observation], fit: Fit, take tally: Tally) -> Baseline {
   proved require polish.follows_calendar(fit.levels, observed)
 
   claim every at in 0..observed.size { result.gives(observed[at].place, fit.levels[at]) }
-
-  var days_in_week = Map<Week, Int>(), days_in_rush = Map<Rush?, Int>()
-  for seen in observed {
-    days_in_week.increment(seen.place.week)
-    days_in_rush.increment(seen.place.rush)
-  }
 
   by_week = tabulate(observed, fit, place => place.week, day => day.week())
   habits = tabulate(observed, fit, place => (place.week, place.weekday), day => day.sources.habit)
   Baseline {
     noise: fit.noise,
-    days_in_week,
-    days_in_rush,
-    deciding_years: polish.deciding_years(observed),
+    tally,
     trend_by_day: List.filled_by(observed.size, at => Point {
       day: observed[at].day,
       value: fit.levels[at].trend,

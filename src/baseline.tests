@@ -6,7 +6,7 @@ import ./levels { count_at, level_of }
 fn guesses(counts: [Int], is_left_out: fn(Observation) -> Bool) -> List<(Observation, Levels)> {
   days = campus.observed(counts, uneven)
   fitted = days.filter(seen => not is_left_out(seen))
-  found = Baseline(fitted, polish.fit(fitted, days.size))
+  found = Baseline(fitted, polish.fit(fitted, days.size), Tally(fitted))
   days.filter(seen => is_left_out(seen)).map(seen => (seen, found.levels(seen.day, seen.place)))
 }
 
@@ -20,7 +20,7 @@ test "a day that was fitted gets just what it was fitted with" {
   for edit count in counts[700..] { count *= 2 }
   days = campus.observed(counts, uneven)
   fit = polish.fit(days, days.size)
-  found = Baseline(days, fit)
+  found = Baseline(days, fit, Tally(days))
   for seen in days {
     expect found.levels(seen.day, seen.place) == Levels { ..fit.levels[seen.day], residual: 0 }
   }

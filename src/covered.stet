@@ -3,10 +3,10 @@
 // The polish can't do that alone. If such a week starts out too low, its rushes come out too high,
 // and each median then confirms the other. So this works outward from the weeks that don't depend
 // on a rush: they show some of the rushes, which show more weeks, and so on.
+import ./evidence { is_covered, min_days }
 import ./levels { Levels }
 import ./medians { median }
 import ./observations { Group, Observation }
-import ./polish
 import ./weeks { Rush, Season }
 
 // `level` is what a day's week and rush have to explain between them.
@@ -35,7 +35,7 @@ pub fn rhythms(
   var excesses = Excesses(), by_season = Map<Season, List<Int>>(), waiting = List<Int>()
   excesses[none] = [0]
   for at, days in sightings {
-    if days.count(day => day.rush is none) < min(polish.min_days, days.size) {
+    if is_covered(observed, academic_weeks[at]) {
       waiting.push(at)
     } else {
       by_season.get_or_insert(seasons[at], []).push(found[at])
@@ -80,7 +80,7 @@ fn measure(days: [Sighting], excesses: Excesses, middling: Int) -> Int {
   // What one year shows on a day or two may be a real surprise, if the week has days to judge it
   // by.
   years = Set.of(days.filter(day => excesses.has(day.rush)).map(day => day.year))
-  may_be_surprise = years.size == 1 and days.size >= polish.min_days
+  may_be_surprise = years.size == 1 and days.size >= min_days
 
   middling + match votes {
     [] => min(0, quietest)

@@ -3,17 +3,15 @@ import ./baseline { Baseline }
 import ./levels { Levels, level_of }
 import ./medians { median }
 import ./observations { Observation }
-import ./polish
 import ./weeks { Holiday, Rush, Week }
 
-// Days with the same Likeness share an effect. Where few ordinary days show a week or a rush, or a
-// single year decides the week, its rhythm is a guess. So its days are kept apart, and their own
-// share makes up for any error.
+// Days with the same Likeness share an effect. Where the rhythm of a week or a rush is a guess, its
+// days are kept apart, so that their own share makes up for any error.
 data Likeness {
   name: Text,
   is_weekend: Bool,
-  thin_week: Week?,
-  thin_rush: Rush?,
+  guessed_week: Week?,
+  guessed_rush: Rush?,
   day_before_step: Int?,  // Nothing shows which side of the step such a day is really on.
 }
 
@@ -53,17 +51,18 @@ fn as_ordinary(seen: Observation, usual: Baseline) -> Levels {
 
 fn likeness_of(seen: Observation, usual: Baseline) -> Likeness {
   place = seen.place
-  is_week_thin = is_thin(usual.days_in_week.get(place.week)) or usual.deciding_years.has(place.week)
   Likeness {
     name: holiday_of(seen).name,
     is_weekend: place.weekday >= 6,
-    thin_week: if is_week_thin { place.week } else { none },
-    thin_rush: if is_thin(usual.days_in_rush.get(place.rush)) { place.rush } else { none },
+    guessed_week: if usual.tally.is_week_guessed(place.week) { place.week } else { none },
+    guessed_rush: if place.rush is some(rush) and usual.tally.is_rush_guessed(rush) {
+      rush
+    } else {
+      none
+    },
     day_before_step: if usual.is_before_step(seen.day) { seen.day } else { none },
   }
 }
-
-fn is_thin(ordinary_days: Int?) -> Bool { (ordinary_days else 0) < polish.min_days }
 
 fn holiday_of(seen: Observation) -> Holiday {
   seen.place.holiday else panic("the day is in a holiday")

@@ -1,8 +1,8 @@
 // Finds where traffic jumps in one year and not on the like days of the others. This doesn't use
 // the weeks' rhythms, which can't be fitted well until the jumps are allowed for.
+import ./evidence
 import ./medians { Point, median }
 import ./observations { Group, Observation, points_of }
-import ./polish
 
 // `at` is the position of the first tracked day after the jump, and `rise` is a level.
 pub data Jump { at: Int, rise: Int }
@@ -116,7 +116,7 @@ pub fn remove(points: [Point], like_days: [Group], found: [Jump]) -> List<Point>
     like_days.flat_map(group => List.filled_by(group.size - 1, at => (group[at], group[at + 1])))
   if pairs.is_empty() { return level }
   unbroken = pairs.filter(((a, b)) => not found.any(jump => a < jump.at <= b))
-  measured = if unbroken.size >= polish.min_like_days { unbroken[..] } else { pairs[..] }
+  measured = if unbroken.size >= evidence.min_like_days { unbroken[..] } else { pairs[..] }
   growth = median(measured.map(((a, b)) => medians.slope_between(level[a], level[b])))
   for jump in found {
     excesses = pairs

@@ -3,13 +3,14 @@
 part proofs/polish
 
 import ./covered
+import ./evidence { electorate_of, min_days, min_like_days, years_to_outvote }
 import ./jumps { Jump }
 import ./levels { Levels, Rhythm, level_of }
 import ./medians { Point, median }
 import ./observations { Group, Observation, groups, is_ascending, points_of }
 import ./steps
 import ./trend
-import ./weeks { Place, Rush, Week }
+import ./weeks { Place, Rush }
 
 // `noise` is how far an ordinary day strays from what's expected of it, as a standard deviation.
 pub data Fit { levels: List<Levels>, noise: Int, steps: List<Jump> }
@@ -51,18 +52,7 @@ const rounds = 10
 // By then the weekdays have settled, and so have the weeks that don't depend on a rush.
 const rounds_for_weekdays = 2
 
-// With fewer days than this, a median can't outvote a surprise.
-pub const min_days = 3
-
-// With fewer years than this, a median can't tell which year was the odd one.
-pub const years_to_outvote = 3
 const min_span_for_steps = years_to_outvote * 52 * 7
-
-// A weekday rhythm is trusted once it has been seen this often.
-pub const min_weeks = 6
-
-// Growth is measured once the years have three weeks in common, so that one odd week can't set it.
-pub const min_like_days = 21
 
 // Returns the parts of each observation. They're in order, with at most one for each day.
 // `span` is the number of days in the file, tracked or not.
@@ -227,36 +217,6 @@ fn restart_covered_weeks(edit levels: [Levels], observed: [Observation], academi
   for at, week in academic_weeks {
     explain(edit levels, week, :week, rhythms[at] - levels[week[0]].week())
   }
-}
-
-// Returns the days that a week is measured on, as one group, or as a group for each year.
-//
-// They're its days away from application dates, where it has enough. Otherwise it would expect a
-// deadline's rush even in a year when the deadline has moved. That can leave one year with half of
-// the days or more, and then each year gets one vote, if there are enough years to outvote it.
-fn electorate_of(observed: [Observation], week: Group) -> List<Group> {
-  calm = week.filter(at => observed[at].place.rush is none)
-  days = if calm.size >= min_days { calm } else { week }
-  years = days.group_by(at => observed[at].place.year).values()
-  if years.size >= years_to_outvote and years.any(year => year.size * 2 >= days.size) {
-    return years
-  }
-
-  [days]
-}
-
-// Returns the weeks whose median is decided by a single year, each with that year. Whatever
-// happened to such a week in that year is taken for its rhythm.
-pub fn deciding_years(observed: [Observation]) -> Map<Week, Text> {
-  var deciders = Map<Week, Text>()
-  for week in groups(observed, 1, place => some(place.week)) {
-    [days] = electorate_of(observed, week) else continue
-    for year, its_days in days.group_by(at => observed[at].place.year) {
-      if its_days.size * 2 > days.size { deciders[observed[week[0]].place.week] = year }
-    }
-  }
-
-  deciders
 }
 
 // A rush soaks up the rhythm of the week or the day that it covers in most years. In a year when

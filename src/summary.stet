@@ -5,7 +5,7 @@
 import time { Date }
 import unicode
 import ./analysis { Day }
-import ./polish
+import ./evidence
 import ./ranges { DateRange, all_dates }
 import ./visits { Count }
 import ./weeks { Week }
@@ -107,7 +107,7 @@ pub fn cautions(history: [Day], range: DateRange = all_dates) -> List<Text> {
 
   // These are the days that the fit compares to measure growth.
   like_days = fitted.group_by(day => (day.place.week, day.place.weekday))
-  if like_days.count((_, alike) => alike.size > 1) < polish.min_like_days {
+  if like_days.count((_, alike) => alike.size > 1) < evidence.min_like_days {
     sentences.push(
       "Growth or decline can't be told from the term rhythm until a second year is tracked."
     )
@@ -134,7 +134,7 @@ pub fn cautions(history: [Day], range: DateRange = all_dates) -> List<Text> {
   days = range.select(history)
   shown = Set.of(days.map(day => day.place.week))
   thin =
-    years_by_week.count((week, years) => shown.has(week) and years.size < polish.years_to_outvote)
+    years_by_week.count((week, years) => shown.has(week) and years.size < evidence.years_to_outvote)
   if thin > 0 {
     sentences.push(
       "{thin.with_noun("academic week was", "academic weeks were")} tracked in under three years, "

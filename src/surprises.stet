@@ -1,21 +1,10 @@
 // Decides which days are still surprising once the trend and the rhythms are allowed for.
+import ./evidence { Evidence, min_days, min_weeks, years_to_outvote }
 import ./parts { Parts }
-import ./polish
 
 pub type Verdict = usual | high | low | unjudged | broken
 
 pub fn Verdict.is_unusual(self) -> Bool { self is :high | :low }
-
-// How many tracked days, over all the years, share a day's academic week, its weekday, and its
-// distances from the application dates that cover it, if any do.
-pub data Evidence {
-  same_week: Int,
-  same_weekday: Int,
-  same_exam_weekend_day: Int?,  // A Saturday or a Sunday in exams has this many of its kind.
-  same_rush: Int?,
-  doubtful_in_rush: Int,    // How many of those are in other weeks, which a single year decides.
-  year_decides_week: Bool,  // No other years can outvote this one about the week's rhythm.
-}
 
 // A surprise has to be this many standard deviations, which chance reaches once in many years.
 const deviations = 4
@@ -37,12 +26,10 @@ pub fn judge(day: Parts, residual: Int, evidence: Evidence, noise: Int) -> Verdi
 
   claim has_few_like_days or follows_thresholds(result, day, residual, noise)
 
-  if evidence.same_week < polish.min_days or evidence.same_weekday < polish.min_weeks {
-    return :unjudged
-  }
+  if evidence.same_week < min_days or evidence.same_weekday < min_weeks { return :unjudged }
 
   // Until then it's given the rest of the site's weekend, which is quieter than one in exams.
-  if evidence.same_exam_weekend_day is some(days) and days < polish.min_days { return :unjudged }
+  if evidence.same_exam_weekend_day is some(days) and days < min_days { return :unjudged }
 
   // Such a day is its own median, so it would look usual whatever happened on it.
   if evidence.same_rush == 1 { return :unjudged }
@@ -63,7 +50,7 @@ pub fn judge_holiday(day: Parts, residual: Int, years: Int, noise: Int) -> Verdi
   claim result != :broken and (result == :unjudged) == (years < 3)
   claim years < 3 or follows_thresholds(result, day, residual, noise)
 
-  if years < polish.years_to_outvote { return :unjudged }
+  if years < years_to_outvote { return :unjudged }
   compare_with_thresholds(day, residual, noise)
 }
 
