@@ -1,7 +1,7 @@
 // Puts the steps together: aligns the days, fits the tracked ordinary ones, then splits and judges
 // each. Holidays are blank for all of that, and are filled in last.
 import time { Date }
-import ./baseline { Baseline }
+import ./baseline { Baseline, gives_like_days_the_same }
 import ./calendar { Calendar }
 import ./evidence { Tally }
 import ./holidays { Estimate, Shares }
@@ -215,7 +215,7 @@ fn blank_holidays(readings: [Reading], dates: Calendar) -> List<Reading> {
 }
 
 // The days as they would be if every holiday were broken, and what the tracked ones show.
-data Ordinary { days: List<Day>, usual: Baseline }
+data Ordinary { days: List<Day>, baseline: Baseline }
 
 spec fn have_no_tracked_holiday(readings: [Reading], dates: Calendar) -> Bool {
   every reading in readings {
@@ -223,8 +223,8 @@ spec fn have_no_tracked_holiday(readings: [Reading], dates: Calendar) -> Bool {
   }
 }
 
-spec fn follows_baseline(day: Day, usual: Baseline, dates: Calendar) -> Bool {
-  is_placed(day, dates) and if day.levels is some(levels) { usual.gives(day.place, levels) }
+spec fn follows_baseline(day: Day, baseline: Baseline, dates: Calendar) -> Bool {
+  is_placed(day, dates) and if day.levels is some(levels) { baseline.gives(day.place, levels) }
 }
 
 spec fn is_placed(day: Day, dates: Calendar) -> Bool {
@@ -236,18 +236,18 @@ fn split_ordinary(readings: [Reading], dates: Calendar) -> Ordinary {
   proved require have_no_tracked_holiday(readings, dates)
 
   claim stand_for(result.days, readings) and no_alarm_is_yearly(result.days)
-  claim every day in result.days { follows_baseline(day, result.usual, dates) }
+  claim every day in result.days { follows_baseline(day, result.baseline, dates) }
 
   tracked = readings.filter(reading => reading.visits is not none)
-  Ordinary { days, usual } = take split_tracked(tracked, readings.size, dates)
-  Ordinary { days: with_blanks(days, readings, dates), usual }
+  Ordinary { days, baseline } = take split_tracked(tracked, readings.size, dates)
+  Ordinary { days: with_blanks(days, readings, dates), baseline }
 }
 
 fn split_tracked(tracked: [Reading], span: Int, dates: Calendar) -> Ordinary {
   proved require have_no_tracked_holiday(tracked, dates)
 
   claim stand_for(result.days, tracked) and no_alarm_is_yearly(result.days)
-  claim every day in result.days { follows_baseline(day, result.usual, dates) }
+  claim every day in result.days { follows_baseline(day, result.baseline, dates) }
 
   observed = tracked.map(reading => Observation {
     day: reading.date.day_number(),
@@ -280,13 +280,13 @@ fn split_tracked(tracked: [Reading], span: Int, dates: Calendar) -> Ordinary {
   }
 
   prove no_alarm_is_yearly(days)
-  Ordinary { days, usual: Baseline(observed, fit, tally) }
+  Ordinary { days, baseline: Baseline(observed, fit, tally) }
 }
 
 // Fills in the holidays that were tracked.
 fn with_holidays(ordinary: Ordinary, readings: [Reading], dates: Calendar) -> List<Day> {
   proved require stand_for(ordinary.days, as_if_broken(readings, dates))
-  proved require every day in ordinary.days { follows_baseline(day, ordinary.usual, dates) }
+  proved require every day in ordinary.days { follows_baseline(day, ordinary.baseline, dates) }
   proved require no_alarm_is_yearly(ordinary.days)
 
   claim stand_for(result, readings) and no_alarm_is_yearly(result)
@@ -295,7 +295,7 @@ fn with_holidays(ordinary: Ordinary, readings: [Reading], dates: Calendar) -> Li
     result[at] == ordinary.days[at] or not weeks.is_ordinary(dates, readings[at].date)
   }
 
-  Ordinary { days, usual } = ordinary
+  Ordinary { days, baseline } = ordinary
   prove every at in 0..days.size {
     days[at].date == readings[at].date
       and (days[at].place.holiday is none) == weeks.is_ordinary(dates, readings[at].date)
@@ -307,10 +307,10 @@ fn with_holidays(ordinary: Ordinary, readings: [Reading], dates: Calendar) -> Li
     some(Observation { day: days[at].date.day_number(), place: days[at].place, visits })
   })
 
-  shares = Shares(on_holiday.filter_map(seen => seen), usual)
+  shares = Shares(on_holiday.filter_map(seen => seen), baseline)
   filled = List.filled_by(days.size, at => {
     seen = on_holiday[at] else return days[at]
-    split_holiday(days[at].date, seen, shares, usual)
+    split_holiday(days[at].date, seen, shares, baseline)
   })
 
   prove every at in 0..days.size { filled[at].parts?.visits == readings[at].visits }
@@ -318,20 +318,20 @@ fn with_holidays(ordinary: Ordinary, readings: [Reading], dates: Calendar) -> Li
     filled[at] == days[at] or (filled[at].place.holiday is not none and days[at].parts is none)
   }
 
-  prove every day in filled { follows_baseline(day, usual, dates) }
-  proof baseline.gives_like_days_the_same(usual)
+  prove every day in filled { follows_baseline(day, baseline, dates) }
+  proof gives_like_days_the_same(baseline)
   filled
 }
 
-fn split_holiday(date: Date, seen: Observation, shares: Shares, usual: Baseline) -> Day {
+fn split_holiday(date: Date, seen: Observation, shares: Shares, baseline: Baseline) -> Day {
   proved require seen.place.holiday is not none
 
   claim result.date == date and result.place == seen.place and result.parts?.visits == seen.visits
-  claim result.levels is some(levels) and usual.gives(seen.place, levels)
+  claim result.levels is some(levels) and baseline.gives(seen.place, levels)
 
-  Estimate { levels, years } = shares.estimate(seen, usual)
+  Estimate { levels, years } = shares.estimate(seen, baseline)
   split = parts.split(seen.visits, levels)
-  verdict = surprises.judge_holiday(split, levels.residual, years, usual.noise)
+  verdict = surprises.judge_holiday(split, levels.residual, years, baseline.noise)
   Day { date, place: seen.place, levels, parts: split, verdict }
 }
 

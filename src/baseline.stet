@@ -38,9 +38,9 @@ pub spec fn Baseline.gives(self, place: Place, levels: Levels) -> Bool {
         + (@counted_habits.get((week, place.day_in_week)) else 0)
 }
 
-pub proof fn gives_like_days_the_same(usual: Baseline) {
+pub proof fn gives_like_days_the_same(baseline: Baseline) {
   claim every a: Place, of_a: Levels, b: Place, of_b: Levels {
-    if usual.gives(a, of_a) and usual.gives(b, of_b) { rhythms_agree(a, of_a, b, of_b) }
+    if baseline.gives(a, of_a) and baseline.gives(b, of_b) { rhythms_agree(a, of_a, b, of_b) }
   }
 }
 

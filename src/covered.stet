@@ -3,7 +3,7 @@
 // The polish can't do that alone. If such a week starts out too low, its rushes come out too high,
 // and each median then confirms the other. So this works outward from the weeks that don't depend
 // on a rush: they show some of the rushes, which show more weeks, and so on.
-import ./evidence { is_covered, min_days }
+import ./evidence { is_covered, days_to_outvote }
 import ./levels { Levels }
 import ./medians { median }
 import ./observations { Group, Observation }
@@ -80,7 +80,7 @@ fn measure(days: [Sighting], excesses: Excesses, middling: Int) -> Int {
   // What one year shows on a day or two may be a real surprise, if the week has days to judge it
   // by.
   years = Set.of(days.filter(day => excesses.has(day.rush)).map(day => day.year))
-  may_be_surprise = years.size == 1 and days.size >= min_days
+  may_be_surprise = years.size == 1 and days.size >= days_to_outvote
 
   middling + match votes {
     [] => min(0, quietest)

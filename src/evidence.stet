@@ -4,20 +4,21 @@ import ./observations { Group, Observation, groups }
 import ./weeks { Rush, Week }
 
 // With fewer days than this, a median can't outvote a surprise.
-pub const min_days = 3
+pub const days_to_outvote = 3
 
 // With fewer years than this, a median can't tell which year was the odd one.
 pub const years_to_outvote = 3
 
 // A weekday rhythm is trusted once it has been seen this often.
-pub const min_weeks = 6
+pub const days_to_know_weekday = 6
 
-// Growth is measured once the years have three weeks in common, so that one odd week can't set it.
-pub const min_like_days = 21
+// Growth is the median of slopes between the same week and weekday of different years. It takes
+// three weeks' worth of them, so that one odd week can't set it.
+pub const slopes_to_measure_growth = 21
 
 // Whether application dates leave too few of a week's days to measure it without them.
 pub fn is_covered(observed: [Observation], week: Group) -> Bool {
-  week.count(at => observed[at].place.rush is none) < min(min_days, week.size)
+  week.count(at => observed[at].place.rush is none) < min(days_to_outvote, week.size)
 }
 
 // Returns the days that a week is measured on, as one group, or as a group for each year.
@@ -115,10 +116,12 @@ pub spec fn Tally.counts(self, observed: [Observation]) -> Bool {
 
 // A week's rhythm is a guess if few days show it, or a single year decides it.
 pub fn Tally.is_week_guessed(self, week: Week) -> Bool {
-  (@by_week.get(week) else 0) < min_days or @deciding_years.has(week)
+  (@by_week.get(week) else 0) < days_to_outvote or @deciding_years.has(week)
 }
 
-pub fn Tally.is_rush_guessed(self, rush: Rush) -> Bool { (@by_rush.get(rush) else 0) < min_days }
+pub fn Tally.is_rush_guessed(self, rush: Rush) -> Bool {
+  (@by_rush.get(rush) else 0) < days_to_outvote
+}
 
 // How many tracked days, over all the years, share a day's academic week, its weekday, and its
 // distances from the application dates that cover it, if any do.

@@ -1,10 +1,10 @@
 // Finds where traffic jumps in one year and not on the like days of the others. This doesn't use
 // the weeks' rhythms, which can't be fitted well until the jumps are allowed for.
-import ./evidence
 import ./medians { Point, median }
 import ./observations { Group, Observation, points_of }
 
-// `at` is the position of the first tracked day after the jump, and `rise` is a level.
+// A candidate for a step, which may not last. `at` is the position of the first tracked day after
+// it, and `rise` is a level.
 pub data Jump { at: Int, rise: Int }
 
 // A fall of a quarter or a rise of a third, so that noise seldom hides a fall of a third or a rise
@@ -103,31 +103,4 @@ fn rise_within(points: [Point], days: [Int; 3]) -> Int? {
   (first, middle, end) = (cuts[0], cuts[1], cuts[2])
   if min(middle - first, end - middle) * 2 < sudden_days { return none }
   medians.middle(points[middle..end]).value - medians.middle(points[first..middle]).value
-}
-
-// Returns the points as they would be without the jumps. Each is measured again on all the like
-// days that it comes between, less the growth of those that no jump comes between.
-pub fn remove(points: [Point], like_days: [Group], found: [Jump]) -> List<Point> {
-  var level = copy points
-  if found.is_empty() { return level }
-  for jump in found { lower(edit level[jump.at..], jump.rise) }
-
-  pairs =
-    like_days.flat_map(group => List.filled_by(group.size - 1, at => (group[at], group[at + 1])))
-  if pairs.is_empty() { return level }
-  unbroken = pairs.filter(((a, b)) => not found.any(jump => a < jump.at <= b))
-  measured = if unbroken.size >= evidence.min_like_days { unbroken[..] } else { pairs[..] }
-  growth = median(measured.map(((a, b)) => medians.slope_between(level[a], level[b])))
-  for jump in found {
-    excesses = pairs
-      .filter(((a, b)) => a < jump.at <= b)
-      .map(((a, b)) => level[b].value - medians.line([level[a]], growth).at(level[b].day))
-    if not excesses.is_empty() { lower(edit level[jump.at..], median(excesses)) }
-  }
-
-  level
-}
-
-fn lower(edit points: [Point], by_level: Int) {
-  for edit point in points { point.value -= by_level }
 }

@@ -106,11 +106,11 @@ test "the CSV names each holiday, and gives its part unless it's broken" with sc
     }
 
     weekday = if at % 7 < 5 { 0 } else { -(1000 + term) / 2 }
-    usual = 999 + term + weekday
+    ordinary = 999 + term + weekday
     (count, cells) = match "{date}" {
       "2021-10-11" => (499, "499,999,0,0,0,unjudged,Founders Day,-500")
       "2021-11-16" => (0, ",,,,,broken,Snow day,")
-      else => (usual, "{usual},999,{term},{weekday},0,unjudged,,0")
+      else => (ordinary, "{ordinary},999,{term},{weekday},0,unjudged,,0")
     }
 
     counts += "{date},{count}\n"

@@ -3,17 +3,17 @@
 part proofs/polish
 
 import ./covered
-import ./evidence { electorate_of, min_days, min_like_days, years_to_outvote }
-import ./jumps { Jump }
+import ./evidence { electorate_of, days_to_outvote, slopes_to_measure_growth, years_to_outvote }
+import ./jumps
 import ./levels { Levels, Rhythm, level_of }
 import ./medians { Point, median }
 import ./observations { Group, Observation, groups, is_ascending, points_of }
-import ./steps
+import ./steps { Step, without_steps }
 import ./trend
 import ./weeks { Place, Rush }
 
 // `noise` is how far an ordinary day strays from what's expected of it, as a standard deviation.
-pub data Fit { levels: List<Levels>, noise: Int, steps: List<Jump> }
+pub data Fit { levels: List<Levels>, noise: Int, steps: List<Step> }
 
 // Each source of a rhythm is the same on all the days that have it.
 pub spec fn sources_agree(a: Place, of_a: Levels, b: Place, of_b: Levels) -> Bool {
@@ -69,15 +69,15 @@ pub fn fit(observed: [Observation], span: Int) -> Fit {
   fit_with_steps(observed, if span >= min_span_for_steps { find_steps(observed) } else { [] })
 }
 
-// A trial fit lets the trend take every jump. Taking out its rhythms shows which of them last.
-fn find_steps(observed: [Observation]) -> List<Jump> {
+// A trial fit takes every jump for a step. Taking out its rhythms shows which of them last.
+fn find_steps(observed: [Observation]) -> List<Step> {
   runs = jumps.find(observed, groups(observed, 2, place => some((place.week, place.weekday))))
   if runs.is_empty() { return [] }
-  trial = fit_with_steps(observed, runs.map(run => run[run.size / 2]))
+  trial = fit_with_steps(observed, runs.map(run => Step(run[run.size / 2])))
   steps.among(runs.flat_map(run => run), without_rhythms(trial.levels, observed), trial.noise)
 }
 
-fn fit_with_steps(observed: [Observation], taken: [Jump]) -> Fit {
+fn fit_with_steps(observed: [Observation], steps: [Step]) -> Fit {
   require observed.size > 0
 
   claim follows_calendar(result.levels, observed)
@@ -89,9 +89,9 @@ fn fit_with_steps(observed: [Observation], taken: [Jump]) -> Fit {
 
   academic_weeks = groups(observed, 1, place => some(place.week))
   electorates = academic_weeks.map(week => electorate_of(observed, week))
-  weekdays = groups(observed, min_days, place => some(place.weekday))
+  weekdays = groups(observed, days_to_outvote, place => some(place.weekday))
   season_weekdays =
-    groups(observed, min_days, place => some((place.week.phase.season, place.weekday)))
+    groups(observed, days_to_outvote, place => some((place.week.phase.season, place.weekday)))
   like_days = groups(observed, 2, place => some((place.week, place.weekday)))
   counted_days = groups(observed, 2, place => some((place.week, place.day_in_week)))
   rushes = groups(observed, 1, place => place.rush)
@@ -99,7 +99,7 @@ fn fit_with_steps(observed: [Observation], taken: [Jump]) -> Fit {
   term_weekdays =
     groups(observed, 1, place => if is_in_term(place) { some(place.weekday) } else { none })
 
-  var levels = first_guess(observed, like_days, taken)
+  var levels = first_guess(observed, like_days, steps)
   spec guess = levels
   prove gather_like_days(like_days, observed)
   prove every group in academic_weeks { can_share(observed, group, :week) }
@@ -108,7 +108,7 @@ fn fit_with_steps(observed: [Observation], taken: [Jump]) -> Fit {
   prove every group in rushes { can_share(observed, group, :rush) }
   prove every group in counted_days { can_share(observed, group, :counted_habit) }
   for round in 0..rounds {
-    // Each step only moves a level between a day's parts, and moves it for all the days like it.
+    // Each sweep only moves a level between a day's parts, and moves it for all the days like it.
     invariant is_sound(levels, observed, guess)
 
     for at, week in academic_weeks { sweep_week(edit levels, week, electorates[at]) }
@@ -126,7 +126,7 @@ fn fit_with_steps(observed: [Observation], taken: [Jump]) -> Fit {
     }
 
     center_rhythms(edit levels, term_weeks, term_weekdays)
-    refit_trend(edit levels, observed, taken)
+    refit_trend(edit levels, observed, steps)
   }
 
   noise = spread(levels)
@@ -152,10 +152,10 @@ fn fit_with_steps(observed: [Observation], taken: [Jump]) -> Fit {
   }
 
   proof {
-    settled_groups_leave_no_habit(Fit { levels, noise, steps: taken }, observed, like_days)
+    settled_groups_leave_no_habit(Fit { levels, noise, steps }, observed, like_days)
   }
 
-  Fit { levels, noise, steps: taken }
+  Fit { levels, noise, steps }
 }
 
 // Estimates the residuals' standard deviation from the upper quartile of their sizes, which is 1.15
@@ -172,16 +172,17 @@ fn spread(levels: [Levels]) -> Int {
 // The trend starts as a straight line, whose slope compares like days of different years. If it
 // started flat, the weeks would take the growth for a rhythm and never give it all back. The line
 // is broken at each step.
-fn first_guess(observed: [Observation], like_days: [Group], taken: [Jump]) -> List<Levels> {
+fn first_guess(observed: [Observation], like_days: [Group], steps: [Step]) -> List<Levels> {
   claim result.size == observed.size and every at in 0..result.size {
     (every rhythm: Rhythm { result[at].effect(rhythm) == 0 })
       and result[at].holiday == 0
       and result[at].add_up_to(observed[at].visits)
   }
 
-  points = jumps.remove(points_of(observed), like_days, taken)
+  points = without_steps(points_of(observed), like_days, steps)
   slopes = like_days.map(group => medians.slope(group.map(at => points[at])))
-  line = medians.line(points, if slopes.size >= min_like_days { median(slopes) } else { 0 })
+  line =
+    medians.line(points, if slopes.size >= slopes_to_measure_growth { median(slopes) } else { 0 })
   List.filled_by(observed.size, at => {
     residual = points[at].value - line.at(points[at].day)
     Levels { trend: level_of(observed[at].visits) - residual, residual }
@@ -256,19 +257,20 @@ fn hidden_effect(
   group: Group,
   noise: Int,
 ) -> Int? {
-  var baselines = Map<Rush?, Int>()
-  baselines[none] = 0
+  var rush_levels = Map<Rush?, Int>()
+  rush_levels[none] = 0
   for rush in covering {
     outside = rush.filter(at => not group.has(at))
     if outside.first() is some(at) {
-      baselines[observed[at].place.rush] = median_residual(levels, outside)
+      rush_levels[observed[at].place.rush] = median_residual(levels, outside)
     }
   }
 
   var votes = List<Int>()
   for bloc in blocs_of(observed, group) {
-    shown =
-      bloc.filter_map(at => some(levels[at].residual - try baselines.get(observed[at].place.rush)))
+    shown = bloc.filter_map(
+      at => some(levels[at].residual - try rush_levels.get(observed[at].place.rush))
+    )
     if shown.is_empty() { return none }
     votes.push(median(shown))
   }
@@ -355,12 +357,12 @@ fn center_rhythms(edit levels: [Levels], term_weeks: [Group], term_weekdays: [Gr
   }
 }
 
-fn refit_trend(edit levels: [Levels], observed: [Observation], taken: [Jump]) {
+fn refit_trend(edit levels: [Levels], observed: [Observation], steps: [Step]) {
   proved require follows_calendar(levels, observed)
   claim follows_calendar(levels, observed) and has_same_totals(levels, old levels)
 
   points = without_rhythms(levels, observed)
-  for at, level in trend.fit(points, taken) {
+  for at, level in trend.fit(points, steps) {
     levels[at].trend = level
     levels[at].residual = points[at].value - level
   }

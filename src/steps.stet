@@ -1,12 +1,21 @@
 // Finds the sudden, lasting changes in traffic, where the trend takes a step.
+import ./evidence { slopes_to_measure_growth }
 import ./jumps { Jump, min_change, sudden_days }
 import ./medians { Point, median }
+import ./observations { Group }
 
-const min_weeks = 26
-const min_days = 7 * min_weeks
+// `at` is the position of the first tracked day at the new level, and `rise` is a level.
+pub data Step { at: Int, rise: Int }
+
+// Takes a jump for a step, without asking whether it lasts.
+pub fn Step.new(jump: Jump) -> Step { Step { at: jump.at, rise: jump.rise } }
+
+// The level on each side of a step has to hold for this long.
+const lasting_weeks = 26
+const lasting_days = 7 * lasting_weeks
 
 // The longest view in which 26 weeks decide the median.
-const weeks_in_view = 2 * min_weeks - 1
+const weeks_in_view = 2 * lasting_weeks - 1
 
 // A drop has passed once traffic has been back for this long.
 const recovery_days = 21
@@ -15,9 +24,9 @@ const recovery_days = 21
 const growth_weeks = 8
 
 // Returns the candidates that are steps. `days` has the tracked days' levels without their rhythms.
-pub fn among(candidates: [Jump], days: [Point], noise: Int) -> List<Jump> {
+pub fn among(candidates: [Jump], days: [Point], noise: Int) -> List<Step> {
   points = without_growth(days)
-  var found = List<Jump>(), start = 0
+  var found = List<Step>(), start = 0
   for jump in candidates {
     rise = step_between(points[start..jump.at], points[jump.at..]) else continue
 
@@ -25,7 +34,7 @@ pub fn among(candidates: [Jump], days: [Point], noise: Int) -> List<Jump> {
     grown = [jump.at - 1, jump.at].map(at => days[at].value - points[at].value)
     if rise.abs() < max(min_change, noise) + (grown[1] - grown[0]).abs() / 4 { continue }
 
-    found.push(Jump { at: jump.at, rise })
+    found.push(Step { at: jump.at, rise })
     start = jump.at
   }
 
@@ -55,7 +64,7 @@ fn without_growth(points: [Point]) -> List<Point> {
 
 // Returns the rise, if the first of the later days is a step. `earlier` goes back to the last one.
 fn step_between(earlier: [Point], later: [Point]) -> Int? {
-  if span(earlier) < min_days or span(later) < min_days { return none }
+  if span(earlier) < lasting_days or span(later) < lasting_days { return none }
   before = Side(earlier.last_items(7 * weeks_in_view).reversed())
   after = Side(later.first_items(7 * weeks_in_view))
   rise = after.level - before.level
@@ -65,7 +74,9 @@ fn step_between(earlier: [Point], later: [Point]) -> Int? {
   }
 
   if not before.leads_for(sudden_days, after.level) { return none }
-  if not after.leads_for(min_days, before.level) or not after.lasts(before.level) { return none }
+  if not after.leads_for(lasting_days, before.level) or not after.lasts(before.level) {
+    return none
+  }
 
   // A break in the old level doesn't matter if the site was already at it a year ago.
   was_settled = before.is_nearer(before.weeks[before.weeks.size - 1], after.level)
@@ -96,7 +107,7 @@ fn Side.is_nearer(self, value: Int, other: Int) -> Bool {
 }
 
 fn Side.has_enough_weeks(self, other: Int) -> Bool {
-  @weeks.count(week => @is_nearer(week, other)) >= min_weeks
+  @weeks.count(week => @is_nearer(week, other)) >= lasting_weeks
 }
 
 // A day counts for this side's level or against it, unless it's far beyond the other one.
@@ -123,7 +134,7 @@ fn Side.lasts(self, other: Int) -> Bool {
   var days_back = 0
   for day in @days {
     vote = @vote(day, other)
-    if vote > 0 and (day.day - @days[0].day).abs() + 1 >= min_days { return true }
+    if vote > 0 and (day.day - @days[0].day).abs() + 1 >= lasting_days { return true }
     days_back = max(days_back - vote, 0)
     if @level < other and days_back >= recovery_days { return false }
   }
@@ -136,4 +147,31 @@ fn Side.edge(self, other: Int) -> Int? {
   (low, high) = (min(@level, other) - min_change, max(@level, other) + min_change)
   values = @days.map(point => point.value).filter(value => low < value < high)
   if values.is_empty() { none } else { median(values.first_items(sudden_days)) }
+}
+
+// Returns the points as they would be without the steps. Each is measured again on all the like
+// days that it comes between, less the growth of those that no step comes between.
+pub fn without_steps(points: [Point], like_days: [Group], steps: [Step]) -> List<Point> {
+  var level = copy points
+  if steps.is_empty() { return level }
+  for step in steps { lower(edit level[step.at..], step.rise) }
+
+  pairs =
+    like_days.flat_map(group => List.filled_by(group.size - 1, at => (group[at], group[at + 1])))
+  if pairs.is_empty() { return level }
+  unbroken = pairs.filter(((a, b)) => not steps.any(step => a < step.at <= b))
+  measured = if unbroken.size >= slopes_to_measure_growth { unbroken[..] } else { pairs[..] }
+  growth = median(measured.map(((a, b)) => medians.slope_between(level[a], level[b])))
+  for step in steps {
+    excesses = pairs
+      .filter(((a, b)) => a < step.at <= b)
+      .map(((a, b)) => level[b].value - medians.line([level[a]], growth).at(level[b].day))
+    if not excesses.is_empty() { lower(edit level[step.at..], median(excesses)) }
+  }
+
+  level
+}
+
+fn lower(edit points: [Point], by_level: Int) {
+  for edit point in points { point.value -= by_level }
 }

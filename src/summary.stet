@@ -107,7 +107,7 @@ pub fn cautions(history: [Day], range: DateRange = all_dates) -> List<Text> {
 
   // These are the days that the fit compares to measure growth.
   like_days = fitted.group_by(day => (day.place.week, day.place.weekday))
-  if like_days.count((_, alike) => alike.size > 1) < evidence.min_like_days {
+  if like_days.count((_, alike) => alike.size > 1) < evidence.slopes_to_measure_growth {
     sentences.push(
       "Growth or decline can't be told from the term rhythm until a second year is tracked."
     )

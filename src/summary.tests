@@ -29,10 +29,11 @@ test "a growing site that ends in a vacation is still said to grow" {
 test "what's expected of a day allows for its week and its weekday" {
   vacation_sunday = 1112
   var counts = traffic()
-  usual = counts[vacation_sunday]
+  expected = counts[vacation_sunday]
   counts[vacation_sunday] = 900
   row = render(analyzed(counts)).lines().last() else panic("the table has a row")
-  expect row.words().list()[..7] == ["Sun", "17", "Aug", "2025", "900", "{usual}", "+{900 - usual}"]
+  expect row.words().list()[..7]
+    == ["Sun", "17", "Aug", "2025", "900", "{expected}", "+{900 - expected}"]
 }
 
 test "broken days at either end aren't reported as a trend of nothing" {

@@ -1,5 +1,5 @@
 // Decides which days are still surprising once the trend and the rhythms are allowed for.
-import ./evidence { Evidence, min_days, min_weeks, years_to_outvote }
+import ./evidence { Evidence, days_to_outvote, days_to_know_weekday, years_to_outvote }
 import ./parts { Parts }
 
 pub type Verdict = usual | high | low | unjudged | broken
@@ -26,10 +26,12 @@ pub fn judge(day: Parts, residual: Int, evidence: Evidence, noise: Int) -> Verdi
 
   claim has_few_like_days or follows_thresholds(result, day, residual, noise)
 
-  if evidence.same_week < min_days or evidence.same_weekday < min_weeks { return :unjudged }
+  if evidence.same_week < days_to_outvote or evidence.same_weekday < days_to_know_weekday {
+    return :unjudged
+  }
 
   // Until then it's given the rest of the site's weekend, which is quieter than one in exams.
-  if evidence.same_exam_weekend_day is some(days) and days < min_days { return :unjudged }
+  if evidence.same_exam_weekend_day is some(days) and days < days_to_outvote { return :unjudged }
 
   // Such a day is its own median, so it would look usual whatever happened on it.
   if evidence.same_rush == 1 { return :unjudged }

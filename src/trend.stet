@@ -1,6 +1,6 @@
 // The long-term trend: a repeated-median line that slides along the data, a year at a time.
-import ./jumps { Jump }
 import ./medians { Point }
+import ./steps { Step }
 
 // With a whole year in view, no term or vacation can pass for a trend.
 const window_weeks = 53
@@ -8,7 +8,7 @@ const weeks_between_knots = 4
 
 // Returns the trend at each point. The points are in order, with at most one for each day.
 // Nothing on one side of a step bears on the other side.
-pub fn fit(points: [Point], steps: [Jump]) -> List<Int> {
+pub fn fit(points: [Point], steps: [Step]) -> List<Int> {
   var levels = List<Int>()
   for end in steps.map(step => step.at) + [points.size] {
     levels.append(smooth(points[levels.size..end]))

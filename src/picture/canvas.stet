@@ -36,8 +36,8 @@ pub fn Canvas.text(edit self, class: Str, x: F64, y: F64, words: Str) {
   @marks.push("<text class='{class}' x='{px(x)}' y='{px(y)}'>{words}</text>\n")
 }
 
-pub fn Canvas.path(edit self, class: Str, steps: Str) {
-  @marks.push("<path class='{class}' d='{steps}'/>\n")
+pub fn Canvas.path(edit self, class: Str, outline: Str) {
+  @marks.push("<path class='{class}' d='{outline}'/>\n")
 }
 
 pub fn Canvas.horizontal(edit self, class: Str, y: F64, from_x: F64, to_x: F64) {

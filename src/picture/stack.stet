@@ -133,12 +133,12 @@ fn draw_strip(edit page: Canvas, days: [Day], strip: Strip) -> Axis {
 // A broken day has no bar, and nothing is drawn across it.
 fn bars(days: [Day], values: [Int?], axis: Axis) -> Text {
   zero = px(axis.zero)
-  var steps = ""
+  var outline = ""
   for at, value in values {
     visits = value else continue
     (left, right) = (scale.day_start(days, at), scale.day_start(days, at + 1))
-    steps += "M{px(left)} {zero}V{px(axis.y(visits))}H{px(right)}V{zero}"
+    outline += "M{px(left)} {zero}V{px(axis.y(visits))}H{px(right)}V{zero}"
   }
 
-  steps
+  outline
 }

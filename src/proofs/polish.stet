@@ -1,7 +1,7 @@
-// The terms in which the steps of the polish are proved.
+// The terms in which the polish is proved.
 part of polish
 
-// What every step keeps: the rhythms follow the calendar, and no day's level is lost or changed.
+// What every sweep keeps: the rhythms follow the calendar, and no day's level is lost or changed.
 spec fn is_sound(levels: [Levels], observed: [Observation], guess: [Levels]) -> Bool {
   follows_calendar(levels, observed) and has_same_totals(levels, guess)
 }
