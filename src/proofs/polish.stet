@@ -22,6 +22,18 @@ spec fn can_share(observed: [Observation], group: Group, rhythm: Rhythm) -> Bool
   }
 }
 
+// Each rhythm can be measured on its own groups of these days.
+spec fn Groupings.suit(self, observed: [Observation]) -> Bool {
+  gather_like_days(@like_days, observed)
+    and (every group in @academic_weeks { can_share(observed, group, :week) })
+    and (every group in @rushes { can_share(observed, group, :rush) })
+    and (every group in @weekdays { can_share(observed, group, :weekday) })
+    and (every group in @season_weekdays { can_share(observed, group, :season) })
+    and (every group in @like_days { is_ascending(group) and can_share(observed, group, :habit) })
+    and (every group in @counted_days { can_share(observed, group, :counted_habit) })
+    and every group in @rests_of_weeks { can_share(observed, group, :habit) }
+}
+
 // What sweeping a group keeps, whichever days the levels belong to.
 spec fn stays_sound(levels: [Levels], before: [Levels], group: Group, rhythm: Rhythm) -> Bool {
   every observed: [Observation] {
