@@ -39,6 +39,14 @@ pub type Day {
 // Only these days shape the trend and the rhythms.
 pub fn Day.is_fitted(self) -> Bool { @parts is not none and @place.holiday is none }
 
+// Every day from the first to the last, and what the reports need to know about them as a whole.
+pub type History {
+  pub readonly days: List<Day>,
+  pub readonly tally: Tally,
+  pub readonly is_growth_measured: Bool,
+  pub readonly calendar_end: Date,
+}
+
 // Some ordinary day was tracked, and the calendar reaches the first day, the last and each tracked
 // one.
 pub spec fn can_be_analyzed(readings: [Reading], dates: Calendar) -> Bool {
@@ -77,12 +85,15 @@ pub spec fn is_tracked_like(other: Day, day: Day) -> Bool {
   other.parts is not none and other.place.holiday is none and other.place.is_like(day.place)
 }
 
-pub fn analyze(log: VisitLog, dates: Calendar, keep_zeros: Bool) -> List<Day> {
+pub fn analyze(log: VisitLog, dates: Calendar, keep_zeros: Bool) -> History {
   // No day is left out or repeated, and none that has a count falls outside the answer.
-  claim if succeeds { result.map(day => day.date) == log.first.through(log.last) }
+  claim if succeeds {
+    result.days.map(day => day.date) == log.first.through(log.last)
+  }
+
   claim if succeeds {
     every date, _ in log.counts {
-      any day in result { day.date == date }
+      any day in result.days { day.date == date }
     }
   }
 
@@ -90,7 +101,7 @@ pub fn analyze(log: VisitLog, dates: Calendar, keep_zeros: Bool) -> List<Day> {
 
   // Just the broken days are blank, and the others keep their counts.
   claim if succeeds {
-    every day in result {
+    every day in result.days {
       if tracking.is_broken(log, dates.outages, keep_zeros, day.date) {
         day.parts is none
       } else {
@@ -99,8 +110,8 @@ pub fn analyze(log: VisitLog, dates: Calendar, keep_zeros: Bool) -> List<Day> {
     }
   }
 
-  claim if succeeds { have_their_own_rhythms(result, dates) }
-  claim if succeeds { no_alarm_is_yearly(result) }
+  claim if succeeds { have_their_own_rhythms(result.days, dates) }
+  claim if succeeds { no_alarm_is_yearly(result.days) }
 
   split_days(tracking.readings(log, dates.outages, keep_zeros), dates)
 }
@@ -144,8 +155,8 @@ pub proof fn holiday_counts_change_no_ordinary_day(
 
   claim if outcome(a, dates, keep_zeros) returns :answered(for_a) {
     if outcome(b, dates, keep_zeros) returns :answered(for_b) {
-      for_a.size == for_b.size and every at in 0..for_a.size {
-        for_a[at] == for_b[at] or not weeks.is_ordinary(dates, for_a[at].date)
+      for_a.days.size == for_b.days.size and every at in 0..for_a.days.size {
+        for_a.days[at] == for_b.days[at] or not weeks.is_ordinary(dates, for_a.days[at].date)
       }
     }
   }
@@ -156,7 +167,7 @@ pub proof fn holiday_counts_change_no_ordinary_day(
   prove of_a == of_b
 }
 
-type Outcome = answered(List<Day>) | refused(InputError)
+type Outcome = answered(History) | refused(InputError)
 
 fn outcome(log: VisitLog, dates: Calendar, keep_zeros: Bool) -> Outcome {
   :answered(analyze(log, dates, keep_zeros) catch e { return :refused(e) })
@@ -169,16 +180,16 @@ spec fn stand_for(days: [Day], readings: [Reading]) -> Bool {
   }
 }
 
-fn split_days(readings: [Reading], dates: Calendar) -> List<Day> {
+fn split_days(readings: [Reading], dates: Calendar) -> History {
   claim succeeds == can_be_analyzed(readings, dates)
   claim if succeeds {
-    stand_for(result, readings) and have_their_own_rhythms(result, dates)
+    stand_for(result.days, readings) and have_their_own_rhythms(result.days, dates)
   }
 
-  claim if succeeds { no_alarm_is_yearly(result) }
+  claim if succeeds { no_alarm_is_yearly(result.days) }
   claim if succeeds {
-    every at in 0..result.size {
-      result[at] == split_ordinary(as_if_broken(readings, dates), dates).days[at]
+    every at in 0..result.days.size {
+      result.days[at] == split_ordinary(as_if_broken(readings, dates), dates).days[at]
         or not weeks.is_ordinary(dates, readings[at].date)
     }
   }
@@ -195,7 +206,13 @@ fn split_days(readings: [Reading], dates: Calendar) -> List<Day> {
     }
   }
 
-  with_holidays(split_ordinary(without_holidays, dates), readings, dates)
+  ordinary = split_ordinary(without_holidays, dates)
+  History {
+    days: with_holidays(ordinary, readings, dates),
+    tally: ordinary.baseline.tally,
+    is_growth_measured: ordinary.baseline.is_growth_measured,
+    calendar_end: dates.end(),
+  }
 }
 
 spec fn as_if_broken(readings: [Reading], dates: Calendar) -> [Reading] {
@@ -256,7 +273,7 @@ fn split_tracked(tracked: [Reading], span: Int, dates: Calendar) -> Ordinary {
   })
 
   fit = polish.fit(observed, span)
-  Fit { levels, noise, steps } = fit
+  Fit { levels, noise, steps, .. } = fit
   tally = Tally(observed)
   evidence = tally.evidence_for(observed)
   days = List.filled_by(observed.size, at => {

@@ -9,6 +9,7 @@ import ./weeks { Place, Rush, Season, Week }
 
 pub type Baseline {
   pub readonly noise: Int,
+  pub readonly is_growth_measured: Bool,
   pub readonly tally: Tally,
   trend_by_day: List<Point>,
   step_days: List<Int>,
@@ -53,6 +54,7 @@ pub fn Baseline.new(observed: [Observation], fit: Fit, take tally: Tally) -> Bas
   habits = tabulate(observed, fit, place => (place.week, place.weekday), day => day.sources.habit)
   Baseline {
     noise: fit.noise,
+    is_growth_measured: fit.is_growth_measured,
     tally,
     trend_by_day: List.filled_by(observed.size, at => Point {
       day: observed[at].day,

@@ -28,6 +28,12 @@ pub type Calendar {
 } where terms.size > 0
   claim are_apart(@terms) and are_apart(@exams) and are_in_order(@applications)
 
+// Returns the latest end that's listed for a term or exams.
+pub fn Calendar.end(self) -> Date {
+  last_periods = @terms.last_items(1) + @exams.last_items(1)
+  last_periods.map(period => period.end).max() else panic("a calendar has a term")
+}
+
 type Kind = term | exam | application | holiday | broken
 
 pub fn parse(text: Str) -> Calendar {

@@ -1,7 +1,7 @@
 // A made-up department whose true trend and rhythms are known. Its traffic is worked out from the
 // dates below, and not by the program's own alignment.
 import random
-import ./analysis { Day }
+import ./analysis { Day, History }
 import ./calendar
 import ./helpers { calendar_row, day }
 import ./observations { Observation }
@@ -108,13 +108,22 @@ pub fn observed(counts: [Int], campus: Campus = regular) -> List<Observation> {
 }
 
 // `more_dates` are extra rows for the calendar.
+pub fn history(
+  counts: [Int],
+  more_dates: Str = "",
+  keep_zeros: Bool = false,
+  campus: Campus = regular,
+) -> History {
+  dates = calendar.parse(calendar_csv(campus) + more_dates)
+  log = visits.parse(visits_csv(counts))
+  analysis.analyze(log, dates, keep_zeros)
+}
+
 pub fn analyzed(
   counts: [Int],
   more_dates: Str = "",
   keep_zeros: Bool = false,
   campus: Campus = regular,
 ) -> List<Day> {
-  dates = calendar.parse(calendar_csv(campus) + more_dates)
-  log = visits.parse(visits_csv(counts))
-  analysis.analyze(log, dates, keep_zeros)
+  history(counts, more_dates, keep_zeros, campus).days
 }

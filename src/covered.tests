@@ -13,7 +13,7 @@ fn with_january_deadline(first_year: Int, rush: F64) -> Site {
 
 test "a deadline just after a closure is no surprise, with or without a rush" {
   var site = with_january_deadline(2018, each(1.0, 3.0))
-  expect summary.render(site.analyzed()) == """
+  expect summary.render(site.history()) == """
     Visits from 1 Sep 2018 to 30 Apr 2022.
     The trend is level at 999 visits on a typical day in term.
     Holidays account for −7,560 visits on 36 tracked days.

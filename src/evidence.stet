@@ -58,6 +58,7 @@ pub type Tally {
   by_weekday: Map<Int, Int>,
   by_exam_weekend_day: Map<Int, Int>,
   by_rush: Map<Rush, Int>,
+  years_by_week: Map<Week, Int>,
   deciding_years: Map<Week, Text>,
 }
 
@@ -91,13 +92,14 @@ pub fn Tally.new(observed: [Observation]) -> Tally {
     if seen.place.rush is some(rush) { by_rush.increment(rush) }
   }
 
-  var deciding_years = Map<Week, Text>()
+  var years_by_week = Map<Week, Int>(), deciding_years = Map<Week, Text>()
   for days in groups(observed, 1, place => some(place.week)) {
     week = observed[days[0]].place.week
+    years_by_week[week] = Set.of(days.map(at => observed[at].place.year)).size
     if deciding_year(observed, days) is some(year) { deciding_years[week] = year }
   }
 
-  Tally { by_week, by_weekday, by_exam_weekend_day, by_rush, deciding_years }
+  Tally { by_week, by_weekday, by_exam_weekend_day, by_rush, years_by_week, deciding_years }
 }
 
 pub spec fn Tally.counts(self, observed: [Observation]) -> Bool {
@@ -113,6 +115,8 @@ pub spec fn Tally.counts(self, observed: [Observation]) -> Bool {
       (@by_rush.get(rush) else 0) == observed.count(other => other.place.rush == rush)
     }
 }
+
+pub fn Tally.years_with(self, week: Week) -> Int { @years_by_week.get(week) else 0 }
 
 // A week's rhythm is a guess if few days show it, or a single year decides it.
 pub fn Tally.is_week_guessed(self, week: Week) -> Bool {

@@ -218,7 +218,7 @@ test "in noisy traffic, holidays that move raise at most one false alarm in ten 
 }
 
 fn report(site: Site) -> Text {
-  summary.render(site.analyzed()).strip_prefix("Visits from 2 Aug 2021 to 27 Jul 2025.\n")
+  summary.render(site.history()).strip_prefix("Visits from 2 Aug 2021 to 27 Jul 2025.\n")
     else panic("the findings begin with the site's dates")
 }
 
@@ -349,8 +349,8 @@ fn unjudged_holidays(days: [Day]) -> List<Date> {
 test "a drop at the end of a closure isn't blamed on another year's" {
   var site = three_term_site()
   site.scale(from_to("2024-12-30", "2025-01-05"), 0.25)
-  days = site.analyzed()
-  expect summary.render(days) == """
+  history = site.history()
+  expect summary.render(history) == """
     Visits from 8 Aug 2022 to 26 Jul 2026.
     The trend is level at 999 visits on a typical day in term.
     Holidays account for −5,100 visits on 36 tracked days.
@@ -359,14 +359,14 @@ test "a drop at the end of a closure isn't blamed on another year's" {
     21 days have too few like days to be judged.
 
     """
-  expect unjudged_holidays(days) == third_week_closed()
+  expect unjudged_holidays(history.days) == third_week_closed()
 }
 
 test "nor is a drop just after it, and a spike in another of its weeks is still labeled" {
   var site = three_term_site()
   site.scale(from_to("2025-01-02", "2025-01-05"), 0.25)
   site.scale([on("2023-12-28")], 5.0)
-  expect summary.render(site.analyzed()) == """
+  expect summary.render(site.history()) == """
     Visits from 8 Aug 2022 to 26 Jul 2026.
     The trend is level at 999 visits on a typical day in term.
     Holidays account for −4,620 visits on 36 tracked days.

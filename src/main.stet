@@ -48,15 +48,15 @@ fn make_output(options: Options) -> Text {
   log = visits.parse(visits_text) catch e { fail in_file(options.visits_file, e) }
   dates = calendar.parse(calendar_text) catch e { fail in_file(options.calendar_file, e) }
 
-  days = analysis.analyze(log, dates, options.keep_zeros)
+  history = analysis.analyze(log, dates, options.keep_zeros)
   range = DateRange { from: options.from, to: options.to }
-  range.refuse_if_untracked(days)
+  range.refuse_if_untracked(history.days)
 
   lists_holidays = not dates.holidays.is_empty()
   match options.format {
-    :svg => picture.render(days, options.title, lists_holidays, range)
-    :csv => spreadsheet.render(range.select(days), lists_holidays)
-    :text => summary.render(days, range)
+    :svg => picture.render(history, options.title, lists_holidays, range)
+    :csv => spreadsheet.render(range.select(history.days), lists_holidays)
+    :text => summary.render(history, range)
   }
 }
 

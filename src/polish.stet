@@ -13,7 +13,7 @@ import ./trend
 import ./weeks { Place, Rush }
 
 // `noise` is how far an ordinary day strays from what's expected of it, as a standard deviation.
-pub data Fit { levels: List<Levels>, noise: Int, steps: List<Step> }
+pub data Fit { levels: List<Levels>, noise: Int, steps: List<Step>, is_growth_measured: Bool }
 
 // Each source of a rhythm is the same on all the days that have it.
 pub spec fn sources_agree(a: Place, of_a: Levels, b: Place, of_b: Levels) -> Bool {
@@ -87,7 +87,9 @@ fn fit_with_steps(observed: [Observation], groupings: Groupings, steps: [Step]) 
 
   claim result.noise >= 0 and leaves_no_habit(result, observed)
 
-  var levels = first_guess(observed, groupings.like_days, steps)
+  points = without_steps(points_of(observed), groupings.like_days, steps)
+  growth = measure_growth(points, groupings.like_days)
+  var levels = first_guess(observed, points, growth else 0)
   run_rounds(edit levels, observed, groupings, steps)
 
   // What's left has only a few years to go by, so it's taken only where it stands out from the
@@ -96,11 +98,9 @@ fn fit_with_steps(observed: [Observation], groupings: Groupings, steps: [Step]) 
   reclaim_hidden_rhythms(edit levels, observed, groupings, noise)
   sweep_habits(edit levels, observed, groupings, noise)
 
-  proof {
-    settled_groups_leave_no_habit(Fit { levels, noise, steps }, observed, groupings.like_days)
-  }
-
-  Fit { levels, noise, steps }
+  found = Fit { levels, noise, steps, is_growth_measured: growth is not none }
+  proof settled_groups_leave_no_habit(found, observed, groupings.like_days)
+  found
 }
 
 // Estimates the residuals' standard deviation from the upper quartile of their sizes, which is 1.15
@@ -114,20 +114,23 @@ fn spread(levels: [Levels]) -> Int {
   sizes[sizes.size * 3 / 4] * 100 / 115
 }
 
-// The trend starts as a straight line, whose slope compares like days of different years. If it
-// started flat, the weeks would take the growth for a rhythm and never give it all back. The line
-// is broken at each step.
-fn first_guess(observed: [Observation], like_days: [Group], steps: [Step]) -> List<Levels> {
+// Returns the slope between like days of different years, if the years have enough in common.
+fn measure_growth(points: [Point], like_days: [Group]) -> Int? {
+  if like_days.size < slopes_to_measure_growth { return none }
+  median(like_days.map(group => medians.slope(group.map(at => points[at]))))
+}
+
+// The trend starts as a straight line through `points`, which have the steps taken out, so it's
+// broken at each step. If it started flat, the weeks would take the growth for a rhythm and never
+// give it all back.
+fn first_guess(observed: [Observation], points: [Point], growth: Int) -> List<Levels> {
   claim result.size == observed.size and every at in 0..result.size {
     (every rhythm: Rhythm { result[at].effect(rhythm) == 0 })
       and result[at].holiday == 0
       and result[at].add_up_to(observed[at].visits)
   }
 
-  points = without_steps(points_of(observed), like_days, steps)
-  slopes = like_days.map(group => medians.slope(group.map(at => points[at])))
-  line =
-    medians.line(points, if slopes.size >= slopes_to_measure_growth { median(slopes) } else { 0 })
+  line = medians.line(points, growth)
   List.filled_by(observed.size, at => {
     residual = points[at].value - line.at(points[at].day)
     Levels { trend: level_of(observed[at].visits) - residual, residual }

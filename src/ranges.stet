@@ -41,22 +41,22 @@ pub fn DateRange.refuse_if_untracked(self, days: [Day]) {
 }
 
 // Each of the visits' dates that's in the range is chosen, once and in order, and no other. What's
-// required of `history` is what `analysis.analyze` claims of its answer.
-pub proof fn selects_each_date_once(range: DateRange, history: [Day], log: VisitLog) {
-  require history.map(day => day.date) == log.first.through(log.last)
+// required of `days` is what `analysis.analyze` claims of them.
+pub proof fn selects_each_date_once(range: DateRange, days: [Day], log: VisitLog) {
+  require days.map(day => day.date) == log.first.through(log.last)
 
-  claim are_in_order(history) and are_in_order(range.select(history))
+  claim are_in_order(days) and are_in_order(range.select(days))
   claim every date: Date {
-    range.select(history).any(day => day.date == date)
+    range.select(days).any(day => day.date == date)
       == (log.first <= date <= log.last and not range.leaves_out(date))
   }
 
-  prove are_in_order(history)
+  prove are_in_order(days)
   prove every date: Date {
     log.first.through(log.last).has(date) == (log.first <= date <= log.last)
   }
 
   prove every date: Date {
-    history.any(day => day.date == date) == (log.first <= date <= log.last)
+    days.any(day => day.date == date) == (log.first <= date <= log.last)
   }
 }

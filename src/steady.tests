@@ -3,7 +3,7 @@
 // alignment.
 import random
 import time { Date }
-import ./analysis { Day }
+import ./analysis { Day, History }
 import ./calendar { Landmark }
 import ./helpers { calendar_row, from_to, later, on, stretch }
 import ./visits
@@ -131,7 +131,7 @@ pub fn Site.list_closure_as_broken(edit self) {
 }
 
 // Every count but 0 loses one visit, since a level is the logarithm of one more than the count.
-pub fn Site.analyzed(self, keep_zeros: Bool = false) -> List<Day> {
+pub fn Site.history(self, keep_zeros: Bool = false) -> History {
   var text = "date,visits\n"
   for date, amount in @traffic {
     count = amount.round().to_int() else panic("the traffic is finite")
@@ -140,6 +140,8 @@ pub fn Site.analyzed(self, keep_zeros: Bool = false) -> List<Day> {
 
   analysis.analyze(visits.parse(text), calendar.parse(@calendar_csv), keep_zeros)
 }
+
+pub fn Site.analyzed(self) -> List<Day> { @history().days }
 
 // Returns a date for each of four years of `two_terms`, of which only the last has moved.
 pub fn moved(first: Str, last: Str) -> List<Date> { each_year(on(first), 3) + [on(last)] }

@@ -4,17 +4,16 @@
 // analyzed, which are passed as `history`.
 import time { Date }
 import unicode
-import ./analysis { Day }
+import ./analysis { Day, History }
 import ./evidence
 import ./ranges { DateRange, all_dates }
 import ./visits { Count }
-import ./weeks { Week }
 
 // Returns a few sentences, and a table of the unusual days.
-pub fn render(history: [Day], range: DateRange = all_dates) -> Text {
+pub fn render(history: History, range: DateRange = all_dates) -> Text {
   text = (findings(history, range) + cautions(history, range)).join("\n") + "\n"
   var rows: List<List<Text>> = [["date", "visits", "expected", "surprise", "when"]]
-  for day in range.select(history) {
+  for day in range.select(history.days) {
     if not day.verdict.is_unusual() { continue }
     parts = day.parts else panic("an unusual day was tracked")
     rows.push([
@@ -30,17 +29,17 @@ pub fn render(history: [Day], range: DateRange = all_dates) -> Text {
   text + "\n" + unicode.format_table(rows, [:left, :right, :right, :right])
 }
 
-pub fn findings(history: [Day], range: DateRange = all_dates) -> List<Text> {
-  require range.select(history).size > 0
+pub fn findings(history: History, range: DateRange = all_dates) -> List<Text> {
+  require range.select(history.days).size > 0
 
-  days = range.select(history)
+  days = range.select(history.days)
   unusual = days.count(day => day.verdict.is_unusual()).with_noun("day is", "days are")
   broken = days.count(day => day.verdict == :broken).with_noun("day is", "days are")
   opening: List<Text> = [
     "Visits from {date_name(days[0].date)} to {date_name(days[days.size - 1].date)}.",
     describe_trend(
       days.filter_map(day => day.parts?.trend),
-      history.any(day => day.is_fitted() and day.place.week.phase == :in_term),
+      history.days.any(day => day.is_fitted() and day.place.week.phase == :in_term),
     ),
   ]
 
@@ -63,9 +62,9 @@ fn describe_trend(trend: [Count], is_term_tracked: Bool) -> Text {
 }
 
 // The day that a step is measured from may be before the range.
-fn describe_steps(history: [Day], range: DateRange) -> List<Text> {
+fn describe_steps(history: History, range: DateRange) -> List<Text> {
   var sentences = List<Text>(), previous: Count? = none
-  for day in history {
+  for day in history.days {
     trend = day.parts?.trend else continue
     if day.is_step and range.has(day.date) {
       from = previous else panic("a step has tracked days before it")
@@ -90,38 +89,35 @@ fn describe_holidays(days: [Day]) -> List<Text> {
 }
 
 // Says where there's too little data to trust the findings.
-pub fn cautions(history: [Day], range: DateRange = all_dates) -> List<Text> {
+pub fn cautions(history: History, range: DateRange = all_dates) -> List<Text> {
   var sentences = List<Text>()
-  if history.last_where(day => day.parts is not none)?.place.calendar_ended is some(end) {
+  end = history.calendar_end
+  last = history.days.last_where(day => day.parts is not none) else panic("a day was tracked")
+  if last.date > end and last.place.week.phase == :after {
     sentences.push(
       "The calendar has no term or exams after {date_name(end)}, "
         + "so later days are taken for vacation."
     )
   }
 
-  fitted = history.filter(day => day.is_fitted())
-  var years_by_week = Map<Week, Set<Text>>()
-  for day in fitted {
-    years_by_week.get_or_insert(day.place.week, Set()).add(day.place.year)
-  }
-
-  // These are the days that the fit compares to measure growth.
-  like_days = fitted.group_by(day => (day.place.week, day.place.weekday))
-  if like_days.count((_, alike) => alike.size > 1) < evidence.slopes_to_measure_growth {
+  if not history.is_growth_measured {
     sentences.push(
       "Growth or decline can't be told from the term rhythm until a second year is tracked."
     )
   }
 
   // An empty day is the same in every year, so it votes for no growth.
+  fitted = history.days.filter(day => day.is_fitted())
   if fitted.count(day => day.parts?.visits == 0) * 10 > fitted.size {
     sentences.push("So many days have no visits that growth or decline may be hidden.")
   }
 
   // The trend is the level of a middling week in term, among those that were tracked. So a week
   // that's hidden outside the range matters as much as one in it.
-  hidden = history
-    .filter(day => day.place.week.phase == :in_term and not years_by_week.has(day.place.week))
+  hidden = history.days
+    .filter(
+      day => day.place.week.phase == :in_term and history.tally.years_with(day.place.week) == 0
+    )
     .group_by(day => day.place.week)
     .count((_, week) => is_lost_to_tracking(week))
   if hidden > 0 {
@@ -131,10 +127,9 @@ pub fn cautions(history: [Day], range: DateRange = all_dates) -> List<Text> {
     )
   }
 
-  days = range.select(history)
+  days = range.select(history.days)
   shown = Set.of(days.map(day => day.place.week))
-  thin =
-    years_by_week.count((week, years) => shown.has(week) and years.size < evidence.years_to_outvote)
+  thin = shown.count(week => 0 < history.tally.years_with(week) < evidence.years_to_outvote)
   if thin > 0 {
     sentences.push(
       "{thin.with_noun("academic week was", "academic weeks were")} tracked in under three years, "

@@ -7,7 +7,7 @@ test "the unusual days are listed with what was expected of them" {
   counts[58] = 2500
   counts[60] = 0
   counts[65] = 100
-  expect render(analyzed(counts + [1000])) == """
+  expect render(campus.history(counts + [1000])) == """
     Visits from 1 Aug 2022 to 10 Oct 2022.
     The trend is level at 1,000 visits on a typical day in term.
     2 days are unusual, and 1 day is blank for broken tracking.
@@ -23,7 +23,7 @@ test "the unusual days are listed with what was expected of them" {
 }
 
 test "a growing site that ends in a vacation is still said to grow" {
-  expect findings(analyzed(traffic()))[1].starts_with("The trend rose from")
+  expect findings(campus.history(traffic()))[1].starts_with("The trend rose from")
 }
 
 test "what's expected of a day allows for its week and its weekday" {
@@ -31,26 +31,26 @@ test "what's expected of a day allows for its week and its weekday" {
   var counts = traffic()
   expected = counts[vacation_sunday]
   counts[vacation_sunday] = 900
-  row = render(analyzed(counts)).lines().last() else panic("the table has a row")
+  row = render(campus.history(counts)).lines().last() else panic("the table has a row")
   expect row.words().list()[..7]
     == ["Sun", "17", "Aug", "2025", "900", "{expected}", "+{900 - expected}"]
 }
 
 test "broken days at either end aren't reported as a trend of nothing" {
   counts = List.filled(10, 0) + List.filled(100, 1000) + List.filled(10, 0)
-  expect findings(analyzed(counts))[1]
+  expect findings(campus.history(counts))[1]
     == "The trend is level at 1,000 visits on a typical day in term."
 }
 
 test "a year of broken tracking doesn't count as a second year" {
-  expect cautions(analyzed(traffic(days: 364) + List.filled(364, 0)))
-    == cautions(analyzed(traffic(days: 364)))
+  expect cautions(campus.history(traffic(days: 364) + List.filled(364, 0)))
+    == cautions(campus.history(traffic(days: 364)))
 }
 
 test "a vacation's level isn't reported as that of a day in term" {
   var counts = List.filled(160, 400)
   for at in 56..133 { counts[at] = 0 }
-  expect findings(analyzed(counts))[1]
+  expect findings(campus.history(counts))[1]
     == "The trend is level at 400 visits on a typical day out of term."
 }
 
@@ -59,10 +59,10 @@ test "in one year of data, a gap never lowers the trend without a warning" {
   healthy = analyzed(counts)
   first = 15 * each(0..24)
   for at in first..min(first + each(10, 60, 240), 364) { counts[at] = 0 }
-  days = analyzed(counts)
-  if cautions(days).any(caution => caution.contains("too low")) { return }
+  history = campus.history(counts)
+  if cautions(history).any(caution => caution.contains("too low")) { return }
 
-  for at, day in days {
+  for at, day in history.days {
     (some(found), some(truth)) = (day.parts, healthy[at].parts) else continue
     expect found.trend * 100 >= truth.trend * 99
   }
@@ -71,14 +71,14 @@ test "in one year of data, a gap never lowers the trend without a warning" {
 test "there's no such warning if other years show the weeks of the gap" {
   var counts = traffic(days: 728)
   for at in 56..133 { counts[at] = 0 }
-  expect not cautions(analyzed(counts)).any(caution => caution.contains("too low"))
+  expect not cautions(campus.history(counts)).any(caution => caution.contains("too low"))
 }
 
 expect describe_trend([1200, 900], true)
   == "The trend fell from 1,200 to 900 visits on a typical day in term."
 
 fn blames_tracking(site: Site) -> Bool {
-  cautions(site.analyzed()).any(caution => caution.starts_with("Broken tracking hides 1 week"))
+  cautions(site.history()).any(caution => caution.starts_with("Broken tracking hides 1 week"))
 }
 
 test "a week of term that holidays take up isn't said to be hidden by broken tracking" {
@@ -99,9 +99,9 @@ test "but a holiday doesn't excuse an outage that hides the rest of its week" {
 test "a year of holidays is no second year, and a holiday in term doesn't show the term's level" {
   var site = Site(years: 2)
   site.add_closure(from_to("2021-09-27", "2023-07-30"))
-  days = site.analyzed()
-  expect findings(days)[1] == "The trend is level at 399 visits on a typical day out of term."
-  expect cautions(days)[..2] == [
+  history = site.history()
+  expect findings(history)[1] == "The trend is level at 399 visits on a typical day out of term."
+  expect cautions(history)[..2] == [
     "Growth or decline can't be told from the term rhythm until a second year is tracked.",
     "8 academic weeks were tracked in under three years, too few to tell an odd week from the rhythm.",
   ]
@@ -111,9 +111,9 @@ test "holidays are totaled only if one was tracked" {
   var site = Site(years: 1)
   site.list_holiday("Open day", [on("2021-10-11")])
   site.set_visits([on("2021-10-11")], 1000)
-  expect findings(site.analyzed())[2] == "Holidays account for +1 visit on 1 tracked day."
+  expect findings(site.history())[2] == "Holidays account for +1 visit on 1 tracked day."
   site.set_visits([on("2021-10-11")], 0)
-  expect findings(site.analyzed())[2..]
+  expect findings(site.history())[2..]
     == ["0 days are unusual, and 1 day is blank for broken tracking."]
 }
 
@@ -124,7 +124,7 @@ test "a range leaves out the spikes, holidays and broken days before it" {
   site.add_outage(from_to("2021-11-08", "2021-11-10"))
   site.set_visits(from_to("2022-07-31", "2022-08-01"), 1999)
   site.set_visits([on("2024-02-14")], 299)
-  expect render(site.analyzed(), DateRange { from: on("2022-08-01") }) == """
+  expect render(site.history(), DateRange { from: on("2022-08-01") }) == """
     Visits from 1 Aug 2022 to 27 Jul 2025.
     The trend is level at 999 visits on a typical day in term.
     Holidays account for −1,500 visits on 3 tracked days.
@@ -141,7 +141,7 @@ test "and those after it, even if it ends in an outage" {
   var site = Site()
   site.add_outage(from_to("2024-11-13", "2024-11-19"))
   site.set_visits([on("2023-03-01"), on("2025-02-05")], 2999)
-  expect render(site.analyzed(), DateRange { to: on("2024-11-15") }) == """
+  expect render(site.history(), DateRange { to: on("2024-11-15") }) == """
     Visits from 2 Aug 2021 to 15 Nov 2024.
     The trend is level at 999 visits on a typical day in term.
     1 day is unusual, and 3 days are blank for broken tracking.
@@ -155,7 +155,7 @@ test "and those after it, even if it ends in an outage" {
 test "a range that reaches past the visits stops where they do" {
   var site = Site()
   site.set_visits([on("2023-03-01")], 2999)
-  expect render(site.analyzed(), DateRange { from: on("2000-01-01"), to: on("2040-12-31") }) == """
+  expect render(site.history(), DateRange { from: on("2000-01-01"), to: on("2040-12-31") }) == """
     Visits from 2 Aug 2021 to 27 Jul 2025.
     The trend is level at 999 visits on a typical day in term.
     1 day is unusual, and 0 days are blank for broken tracking.
@@ -174,7 +174,7 @@ fn halved() -> Site {
 
 test "a range tells of a step in it" {
   range = DateRange { from: on("2021-10-04"), to: on("2025-03-21") }
-  expect render(halved().analyzed(), range) == """
+  expect render(halved().history(), range) == """
     Visits from 4 Oct 2021 to 21 Mar 2025.
     The trend fell from 999 to 499 visits on a typical day in term.
     A lasting change on Wed 8 Feb 2023 took the trend from 999 to 499.
@@ -187,7 +187,7 @@ test "even on its first tracked day or its last, but not of one just outside it"
   var site = halved()
   step = on("2023-02-08")
   site.add_outage(stretch(later(step, -3), 3))
-  days = site.analyzed()
+  history = site.history()
   sentence = "A lasting change on Wed 8 Feb 2023 took the trend from 999 to 499."
   for (first, last, change, is_told) in [
     (0, 30, "is level at 499", true),
@@ -196,16 +196,16 @@ test "even on its first tracked day or its last, but not of one just outside it"
     (1, 30, "is level at 499", false),
     (-30, -1, "is level at 999", false),
   ] {
-    found = findings(days, DateRange { from: later(step, first), to: later(step, last) })
+    found = findings(history, DateRange { from: later(step, first), to: later(step, last) })
     expect found[1] == "The trend {change} visits on a typical day in term."
     expect found[2..found.size - 1].join("") == if is_told { sentence } else { "" }
   }
 }
 
 test "a short range of a long history has no cautions, and its trend is still a day in term" {
-  days = Site().analyzed()
+  history = Site().history()
   for first in on_each(["2021-08-02", "2021-09-27", "2025-01-06"]) {
-    expect render(days, range_of(first, 21)).lines()[1..] == [
+    expect render(history, range_of(first, 21)).lines()[1..] == [
       "The trend is level at 999 visits on a typical day in term.",
       "0 days are unusual, and 0 days are blank for broken tracking.",
     ]
@@ -215,13 +215,13 @@ test "a short range of a long history has no cautions, and its trend is still a 
 test "an outage in a range hides no week that another year shows" {
   var site = Site()
   site.add_outage(stretch(on("2021-10-11"), 7))
-  expect cautions(site.analyzed(), range_of(on("2021-09-27"), 75)) == []
+  expect cautions(site.history(), range_of(on("2021-09-27"), 75)) == []
 }
 
 test "a range counts its own thin weeks and days, and keeps the cautions about its trend" {
   var site = Site(years: 1)
   site.add_outage(stretch(on("2021-10-11"), 7))
-  expect cautions(site.analyzed(), range_of(on("2022-01-16"), 9)) == [
+  expect cautions(site.history(), range_of(on("2022-01-16"), 9)) == [
     "Growth or decline can't be told from the term rhythm until a second year is tracked.",
     "Broken tracking hides 1 week of term in every year, so the trend may be too low or too high.",
     "3 academic weeks were tracked in under three years, too few to tell an odd week from the rhythm.",
@@ -235,11 +235,11 @@ const growth_unknown =
 test "a large fall in just over a year isn't called level without a caution" {
   var site = Site.with_calendar(three_terms(), "2022-12-01", "2023-12-31")
   site.grow(0.6)
-  expect cautions(site.analyzed()).has(growth_unknown)
+  expect cautions(site.history()).has(growth_unknown)
 }
 
 test "growth can't be told while 20 pairs of a week and a weekday were tracked twice" {
-  expect render(Site.with_calendar(two_terms(5), "2021-12-01", "2022-12-19").analyzed()) == """
+  expect render(Site.with_calendar(two_terms(5), "2021-12-01", "2022-12-19").history()) == """
     Visits from 1 Dec 2021 to 19 Dec 2022.
     The trend is level at 999 visits on a typical day in term.
     0 days are unusual, and 0 days are blank for broken tracking.
@@ -251,7 +251,7 @@ test "growth can't be told while 20 pairs of a week and a weekday were tracked t
 }
 
 test "but it can with 21" {
-  expect render(Site.with_calendar(two_terms(5), "2021-12-01", "2022-12-20").analyzed()) == """
+  expect render(Site.with_calendar(two_terms(5), "2021-12-01", "2022-12-20").history()) == """
     Visits from 1 Dec 2021 to 20 Dec 2022.
     The trend is level at 999 visits on a typical day in term.
     0 days are unusual, and 0 days are blank for broken tracking.
@@ -275,16 +275,16 @@ test "however little the years overlap, the trend shows the true growth or says 
     }
   }
 
-  days = site.analyzed()
-  tracked = days.filter(day => day.parts is not none)
+  history = site.history()
+  tracked = history.days.filter(day => day.parts is not none)
   (start, end) = (tracked[0], tracked[tracked.size - 1])
   found = F64(end.parts?.trend else 0) / F64(start.parts?.trend else 0)
   truth = yearly.pow(F64(time.days_between(start.date, end.date)) / 365.0)
-  expect ((found / truth - 1.0).abs() <= 0.02) != cautions(days).has(growth_unknown)
+  expect ((found / truth - 1.0).abs() <= 0.02) != cautions(history).has(growth_unknown)
 }
 
 test "a calendar that has run out is mentioned" {
-  expect render(Site.with_calendar(two_terms(4), "2021-08-02", "2025-07-27").analyzed()) == """
+  expect render(Site.with_calendar(two_terms(4), "2021-08-02", "2025-07-27").history()) == """
     Visits from 2 Aug 2021 to 27 Jul 2025.
     The trend is level at 999 visits on a typical day in term.
     0 days are unusual, and 0 days are blank for broken tracking.
@@ -311,9 +311,9 @@ test "that caution comes first, just if a tracked day is past every term and exa
   var site = Site.with_calendar(calendar_csv, "2021-09-01", "2021-12-31")
   last_tracked = later(on("2021-12-09"), each(0..13))
   site.scale(later(last_tracked, 1).through(on("2021-12-31")), 0.0)
-  days = site.analyzed()
+  history = site.history()
   for range in [all_dates, DateRange { to: on("2021-10-01") }] {
-    expect cautions(days, range)[0]
+    expect cautions(history, range)[0]
       == if last_tracked > on(last_counted) {
         "The calendar has no term or exams after {end}, so later days are taken for vacation."
       } else {
@@ -334,7 +334,7 @@ fn with_empty_days(count: Int) -> Site {
 }
 
 test "empty vacations are said to hide growth" {
-  expect render(with_empty_days(366).analyzed(keep_zeros: true)) == """
+  expect render(with_empty_days(366).history(keep_zeros: true)) == """
     Visits from 2 Aug 2021 to 27 Jul 2025.
     The trend is level at 999 visits on a typical day in term.
     0 days are unusual, and 0 days are blank for broken tracking.
@@ -348,10 +348,11 @@ const growth_hidden = "So many days have no visits that growth or decline may be
 test "however many days are empty, the trend shows the true growth or says that it may not" {
   var site = with_empty_days(each(0, 20, 36, 80, 150, 366))
   site.grow(1.1)
-  days = site.analyzed(keep_zeros: true)
+  history = site.history(keep_zeros: true)
+  days = history.days
   found = F64(days[days.size - 1].parts?.trend else 0) / F64(days[0].parts?.trend else 0)
   expect (found / 1.1.pow(F64(days.size) / 365.0) - 1.0).abs() <= 0.02
-    or cautions(days).has(growth_hidden)
+    or cautions(history).has(growth_hidden)
 }
 
 // There are 100 tracked ordinary days. The holiday and the outage are empty too, and don't count.
@@ -361,9 +362,9 @@ test "that caution takes over a tenth of the tracked ordinary days, whatever the
   (empty, keep_zeros) = (each(10, 11), each(true, false))
   site.scale(stretch(on("2021-08-02"), 20 + empty), 0.0)
   site.scale(from_to("2021-11-15", "2021-11-24"), 0.0)
-  days = site.analyzed(keep_zeros)
+  history = site.history(keep_zeros)
   for range in [all_dates, DateRange { from: on("2021-10-01") }] {
-    found = cautions(days, range)
+    found = cautions(history, range)
     expect found.find(growth_hidden) == if keep_zeros and empty > 10 { some(1) } else { none }
     expect found[0] == growth_unknown and found.any(caution => caution.starts_with("Broken"))
   }

@@ -261,7 +261,7 @@ test "two deadlines of the same day line up, whichever is listed first" {
   }
 
   log = visits.parse(campus.visits_csv(traffic(campus: uneven)))
-  days = analysis.analyze(log, calendar.parse(text), false)
+  days = analysis.analyze(log, calendar.parse(text), false).days
   expect uneven.deadlines.map(at => days[at].verdict) == List.filled(4, Verdict.usual)
 }
 
@@ -275,7 +275,7 @@ test "an application date that was seen only once isn't passed as usual" {
 test "the busy weekends of a first fortnight of exams aren't labeled" {
   var site = Site(years: 1)
   site.add_finals(from_to("2022-05-09", "2022-05-22"))
-  expect summary.render(site.analyzed()) == """
+  expect summary.render(site.history()) == """
     Visits from 2 Aug 2021 to 31 Jul 2022.
     The trend is level at 999 visits on a typical day in term.
     0 days are unusual, and 0 days are blank for broken tracking.
@@ -320,18 +320,20 @@ test "a minor date that moves next to a major one raises no alarm" {
   var site = Site()
   site.add_admissions(moved("2022-01-26", "2025-01-22"))
   site.list_application("Bursary", moved("2022-02-23", "2025-01-21"))
-  days = site.analyzed()
-  expect summary.render(days) == nothing_happened + "9 days have too few like days to be judged.\n"
-  expect called(days, :unjudged) == from_to("2025-01-15", "2025-01-23")
+  history = site.history()
+  expect summary.render(history)
+    == nothing_happened + "9 days have too few like days to be judged.\n"
+  expect called(history.days, :unjudged) == from_to("2025-01-15", "2025-01-23")
 }
 
 test "nor does a minor date that parts from a major one" {
   var site = Site()
   site.add_admissions(moved("2022-01-26", "2025-01-22"))
   site.list_application("Bursary", moved("2022-01-26", "2025-02-19"))
-  days = site.analyzed()
-  expect summary.render(days) == nothing_happened + "20 days have too few like days to be judged.\n"
-  expect called(days, :unjudged)
+  history = site.history()
+  expect summary.render(history)
+    == nothing_happened + "20 days have too few like days to be judged.\n"
+  expect called(history.days, :unjudged)
     == from_to("2025-01-15", "2025-01-24") + from_to("2025-02-12", "2025-02-21")
 }
 
@@ -373,9 +375,10 @@ test "a slump in the week that a deadline left isn't blamed on the week that it 
   site.add_admissions(moved("2022-01-28", "2025-02-14"))
   slump = from_to("2025-01-20", "2025-01-26")
   site.scale(slump, 0.3)
-  days = site.analyzed()
-  expect summary.render(days) == nothing_happened + "14 days have too few like days to be judged.\n"
-  expect called(days, :unjudged) == slump + from_to("2025-02-10", "2025-02-16")
+  history = site.history()
+  expect summary.render(history)
+    == nothing_happened + "14 days have too few like days to be judged.\n"
+  expect called(history.days, :unjudged) == slump + from_to("2025-02-10", "2025-02-16")
 }
 
 test "wherever a deadline was and has moved to, no day is blamed for another week's slump or boom" {
@@ -426,7 +429,7 @@ fn with_habit(weekday: Int, share: F64, rest: F64) -> Site {
 test "a busy first day of term is no surprise when a deadline has moved out of its week" {
   var site = with_habit(1, 1.8, 0.6)
   site.add_admissions(moved("2022-01-19", "2025-02-12"))
-  expect summary.render(site.analyzed()) == nothing_happened
+  expect summary.render(site.history()) == nothing_happened
 }
 
 test "a habit is no surprise, however much of its week a deadline covers, and however that moves" {

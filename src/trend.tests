@@ -1,6 +1,6 @@
 import random
 import time { Date }
-import ./analysis { Day }
+import ./analysis { History }
 import ./campus
 import ./helpers { alarms, called, day_on, from_to, later, stretch }
 import ./steady { Site, year_days }
@@ -31,7 +31,7 @@ test "a single day is its own trend" { expect smooth([Point { day: 5, value: 42 
 test "a lasting fall is a step, and the days before it are ordinary" {
   var site = Site()
   site.scale(from_to("2024-02-07", "2025-07-27"), 0.5)
-  expect summary.render(site.analyzed()) == """
+  expect summary.render(site.history()) == """
     Visits from 2 Aug 2021 to 27 Jul 2025.
     The trend fell from 999 to 499 visits on a typical day in term.
     A lasting change on Wed 7 Feb 2024 took the trend from 999 to 499.
@@ -44,7 +44,7 @@ test "a change during an outage falls on the first tracked day after it" {
   var site = Site()
   site.scale(from_to("2023-10-09", "2023-10-22"), 0.0)
   site.scale(from_to("2023-10-23", "2025-07-27"), 2.0)
-  expect summary.render(site.analyzed()) == """
+  expect summary.render(site.history()) == """
     Visits from 2 Aug 2021 to 27 Jul 2025.
     The trend rose from 999 to 1,999 visits on a typical day in term.
     A lasting change on Mon 23 Oct 2023 took the trend from 999 to 1,999.
@@ -56,7 +56,7 @@ test "a change during an outage falls on the first tracked day after it" {
 test "two steps that undo each other are both told, though the trend ends where it began" {
   var site = Site()
   site.scale(from_to("2022-11-02", "2024-02-06"), 0.5)
-  expect summary.render(site.analyzed()) == """
+  expect summary.render(site.history()) == """
     Visits from 2 Aug 2021 to 27 Jul 2025.
     The trend is level at 999 visits on a typical day in term.
     A lasting change on Wed 2 Nov 2022 took the trend from 999 to 499.
@@ -70,15 +70,15 @@ test "a slump of ten weeks is labeled, and is no step" {
   var site = Site()
   slump = from_to("2023-10-02", "2023-12-10")
   site.scale(slump, 0.5)
-  days = site.analyzed()
-  expect summary.findings(days)[1..] == [
+  history = site.history()
+  expect summary.findings(history)[1..] == [
     "The trend is level at 999 visits on a typical day in term.",
     "70 days are unusual, and 0 days are blank for broken tracking.",
   ]
 
-  expect called(days, :low) == slump
+  expect called(history.days, :low) == slump
   expect slump.all(date => {
-    day_on(days, date).parts?.surprise == if date.weekday() <= 5 { -500 } else { -250 }
+    day_on(history.days, date).parts?.surprise == if date.weekday() <= 5 { -500 } else { -250 }
   })
 }
 
@@ -87,8 +87,8 @@ fn days_in(count: Int) -> Date { later(steady.first_day, count) }
 
 // Returns the days on which the trend jumps by over 5%, and checks that the findings tell of just
 // those. Growth across a gap isn't a jump, so a longer gap allows for more.
-fn steps_told(days: [Day]) -> List<Date> {
-  trends = days.filter_map(day => day.parts.map(parts => (day.date, parts.trend)))
+fn steps_told(history: History) -> List<Date> {
+  trends = history.days.filter_map(day => day.parts.map(parts => (day.date, parts.trend)))
   var jumps = List<Date>(), sentences = List<Text>()
   for next in 1..trends.size {
     ((earlier, from), (date, to)) = (trends[next - 1], trends[next])
@@ -101,7 +101,7 @@ fn steps_told(days: [Day]) -> List<Date> {
     )
   }
 
-  findings = summary.findings(days)
+  findings = summary.findings(history)
   expect findings[2..findings.size - 1] == sentences
   jumps
 }
@@ -116,9 +116,9 @@ fn changed(years: Int, changes: [(Date, F64)]) -> Site {
   site
 }
 
-fn expect_steps(days: [Day], changes: [(Date, F64)]) {
-  expect steps_told(days) == changes.map(change => change.0)
-  for day in days {
+fn expect_steps(history: History, changes: [(Date, F64)]) {
+  expect steps_told(history) == changes.map(change => change.0)
+  for day in history.days {
     parts = day.parts else continue
     var truth = 1000.0
     for (first, share) in changes {
@@ -134,18 +134,18 @@ test "a change that lasts is a step on its own day, whenever it comes, and no da
   years = each(3, 4)
   first = days_in(each(182, 300, 420, 497, 551, 727, years * year_days - 182))
   changes = [(first, each(0.1, 0.66, 1.5, 3.0))]
-  days = changed(years, changes).analyzed()
-  expect_steps(days, changes)
-  expect alarms(days) == []
+  history = changed(years, changes).history()
+  expect_steps(history, changes)
+  expect alarms(history.days) == []
 }
 
 test "each of several changes is a step, even if they undo each other or come a year apart" {
   set_time_limit(120s)
   first = days_in(each(200, 450))
   changes = [(first, each(0.5, 2.0)), (later(first, each(182, 250, 364, 440)), each(0.5, 2.0))]
-  days = changed(each(3, 4), changes).analyzed()
-  expect_steps(days, changes)
-  expect alarms(days) == []
+  history = changed(each(3, 4), changes).history()
+  expect_steps(history, changes)
+  expect alarms(history.days) == []
 }
 
 test "a change that has held for under 26 weeks is labeled, and leaves the trend alone" {
@@ -154,9 +154,9 @@ test "a change that has held for under 26 weeks is labeled, and leaves the trend
   spell = stretch(days_in(each(0, 70, 600, 1300, 1456).clamp(0, 1456 - length)), length)
   var site = Site()
   site.scale(spell, each(0.3, 2.0))
-  days = site.analyzed()
-  expect_steps(days, [])
-  expect alarms(days) == spell
+  history = site.history()
+  expect_steps(history, [])
+  expect alarms(history.days) == spell
 }
 
 test "a drop that passes is labeled on either side of a step, and doesn't move the step" {
@@ -166,9 +166,9 @@ test "a drop that passes is labeled on either side of a step, and doesn't move t
   (first, length) = each((436, 14), (700, 70), (795, 1), (805, 1), (830, 14), (900, 70))
   drop = stretch(days_in(first), length)
   site.scale(drop, each(0.1, 0.5))
-  days = site.analyzed()
-  expect_steps(days, changes)
-  expect (alarms(days), called(days, :high)) == (drop, [])
+  history = site.history()
+  expect_steps(history, changes)
+  expect (alarms(history.days), called(history.days, :high)) == (drop, [])
 }
 
 test "steady growth or decline is no step, however long a gap it crosses" {
@@ -176,14 +176,14 @@ test "steady growth or decline is no step, however long a gap it crosses" {
   yearly = each(0.6, 1.2, 2.0)
   for at, date in site.dates() { site.scale([date], yearly.pow(F64(at) / 364.0)) }
   site.scale(stretch(days_in(each(250, 700)), each(60, 250, 500)), 0.0)
-  expect steps_told(site.analyzed()) == []
+  expect steps_told(site.history()) == []
 }
 
 test "nor is a change that takes months, even with a slump after it" {
   var site = Site()
   for at, date in site.dates()[600..] { site.scale([date], 0.5.pow(F64(min(at, 150)) / 150.0)) }
   site.scale(stretch(days_in(760), each(0, 14)), 0.2)
-  expect steps_told(site.analyzed()) == []
+  expect steps_told(site.history()) == []
 }
 
 test "on a noisy site that grows and whose terms move, a step is found to within a day" {
@@ -192,9 +192,9 @@ test "on a noisy site that grows and whose terms move, a step is found to within
   percent = each(50, 66, 150)
   var counts = campus.traffic(each(1092, 1456), 0.15, u64(first), campus.uneven)
   for edit count in counts[first..] { count = count * percent / 100 }
-  days = campus.analyzed(counts, campus: campus.uneven)
-  expect steps_told(days) is [found] and time.days_between(helpers.day(first), found).abs() <= 1
-  expect alarms(days).size <= 1
+  history = campus.history(counts, campus: campus.uneven)
+  expect steps_told(history) is [found] and time.days_between(helpers.day(first), found).abs() <= 1
+  expect alarms(history.days).size <= 1
 }
 
 test "two slumps don't add up to a lasting change" {
@@ -207,7 +207,7 @@ test "a tracked week needn't have all its days" {
   changes = [(days_in(1456 - 196), 0.5)]
   var site = changed(4, changes)
   site.scale(site.dates().filter(date => date.weekday() >= 6), 0.0)
-  expect steps_told(site.analyzed()) == [days_in(1456 - 196)]
+  expect steps_told(site.history()) == [days_in(1456 - 196)]
 }
 
 test "a file of under three years has no steps" {
@@ -232,5 +232,5 @@ test "if a change goes back and returns, a fall is a step the second time, and a
   (share, step) = each((0.5, 700), (2.0, 600))
   var site = changed(4, [(days_in(600), share)])
   site.scale(stretch(days_in(670), 30), 1.0 / share)
-  expect steps_told(site.analyzed()) == [days_in(step)]
+  expect steps_told(site.history()) == [days_in(step)]
 }

@@ -38,8 +38,7 @@ pub data Place {
   weekday: Int,
   application: ApplicationDay?,  // The nearest date, which the day is named after.
   rush: Rush?,
-  holiday: Holiday?,      // A day that has none is called ordinary.
-  calendar_ended: Date?,  // The latest end of a term or exams, on the vacation days after it.
+  holiday: Holiday?,  // A day that has none is called ordinary.
 }
 
 const run_up_days = 7
@@ -99,7 +98,6 @@ pub fn place(dates: Calendar, date: Date) -> Place {
     application: find_application(dates, date),
     rush: find_rush(dates, date),
     holiday: find_holiday(dates, date),
-    calendar_ended: if week.phase == :after { latest_end_before(dates, date) } else { none },
   }
 }
 
@@ -203,13 +201,6 @@ fn vacation_week(dates: Calendar, date: Date) -> (Text, Week, Int) {
 fn days_counted_back(vacation_days: Int) -> Int {
   if vacation_days <= 7 { return 0 }
   if vacation_days < 14 { vacation_days / 2 } else { vacation_days / 14 * 7 }
-}
-
-// Returns the latest end of a term or exams, if the date is after all of them.
-fn latest_end_before(dates: Calendar, date: Date) -> Date? {
-  last_periods = dates.terms.last_items(1) + dates.exams.last_items(1)
-  end = try last_periods.map(period => period.end).max()
-  if end < date { end } else { none }
 }
 
 fn count_started(landmarks: [Landmark], date: Date) -> Int {

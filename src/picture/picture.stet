@@ -1,6 +1,6 @@
 // The whole SVG picture, from top to bottom.
 import markup
-import ../analysis { Day }
+import ../analysis { History }
 import ../ranges { DateRange, all_dates }
 import ../summary
 import ../weeks { Season }
@@ -11,7 +11,7 @@ import ./stack
 const holiday_style: Html = embed "holiday-style.html"
 
 pub fn render(
-  history: [Day],
+  history: History,
   title: Str,
   lists_holidays: Bool = false,
   range: DateRange = all_dates,
@@ -24,7 +24,7 @@ pub fn render(
   for caution in summary.cautions(history, range) { page.write_line("note", 19.0, caution) }
   draw_key(edit page, lists_holidays)
 
-  days = range.select(history)
+  days = range.select(history.days)
   stack.draw(edit page, days, lists_holidays)
   panels.draw(edit page, days)
   page.to_svg(title)

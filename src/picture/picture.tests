@@ -36,8 +36,8 @@ fn with_outage() -> List<Int> {
 
 test "the numbers shown for each day add up to the count that was supplied" {
   counts = with_outage()
-  days = analyzed(counts)
-  tips = between(render(days, ""), "<rect class='day'", "</title>")
+  history = campus.history(counts)
+  tips = between(render(history, ""), "<rect class='day'", "</title>")
   expect tips.size == counts.size
   for at, tip in tips {
     expect tip.ends_with(": broken tracking") == (counts[at] == 0)
@@ -47,7 +47,7 @@ test "the numbers shown for each day add up to the count that was supplied" {
     expect [3, 5, 7, 9].sum(position => number(words[position])) == F64(counts[at])
 
     shown = [3, 5, 7, 9].map(position => (words[position + 1], number(words[position])))
-    expect days[at].parts is some(p)
+    expect history.days[at].parts is some(p)
       and shown == [
         ("trend", F64(p.trend)),
         ("term", F64(p.term)),
@@ -65,7 +65,7 @@ test "the bars add up too, even where a spike is cut off" {
     counts[each(vacation_day, term_day)] = spike
   }
 
-  svg = render(analyzed(counts), "")
+  svg = render(campus.history(counts), "")
   strips = part_classes.map(class => bars(svg, class))
   for at, (_, height) in bars(svg, "visits") {
     expect (strips.sum(strip => strip[at].1) - height).abs() <= 0.05
@@ -73,9 +73,9 @@ test "the bars add up too, even where a spike is cut off" {
 }
 
 test "each strip shows its own part, on the same scale" {
-  days = analyzed(with_outage())
-  svg = render(days, "")
-  tracked = days.filter_map(day => day.parts)
+  history = campus.history(with_outage())
+  svg = render(history, "")
+  tracked = history.days.filter_map(day => day.parts)
   per_visit = bars(svg, "visits")[0].1 / F64(tracked[0].visits)
   for position, class in part_classes {
     for at, (_, height) in bars(svg, class) {
@@ -89,7 +89,7 @@ test "each strip shows its own part, on the same scale" {
 test "a spike's dot and arrowhead are at the end of its shortened bar" {
   var counts = List.filled(1170, 1000)
   counts[500] = 2000
-  svg = render(analyzed(counts), "")
+  svg = render(campus.history(counts), "")
   bar = between(between(svg, "<path class='surprise' d='", "'")[0], "M570.00 ", "H")[0]
   (zero, some(top)) = bar.cut('V') else panic("a bar has two ends")
 
@@ -100,7 +100,7 @@ test "a spike's dot and arrowhead are at the end of its shortened bar" {
 }
 
 test "every strip has a bar for just the tracked days" {
-  svg = render(analyzed(with_outage()), "")
+  svg = render(campus.history(with_outage()), "")
   tracked = List.filled_by(1170, at => at).filter(at => at < 500 or at >= 520)
   for class in ["visits", "trend", "term-rhythm", "weekday-rhythm", "surprise"] {
     expect bars(svg, class).map(bar => bar.0) == tracked.map(at => left_edge + F64(at))
@@ -108,7 +108,7 @@ test "every strip has a bar for just the tracked days" {
 }
 
 test "the timeline marks just the days with broken tracking" {
-  marks = between(render(analyzed(with_outage()), ""), "<rect class='broken' ", "</rect>")
+  marks = between(render(campus.history(with_outage()), ""), "<rect class='broken' ", "</rect>")
   [_in_key, mark] = marks else panic("there's one outage")
   expect mark.starts_with("x='570.00'") and mark.contains("width='20.00'")
   expect mark.contains("Broken tracking, 14 Dec 2023 – 2 Jan 2024")
@@ -119,7 +119,7 @@ test "just the unusual days are labeled, with their dates and exact surprise" {
   counts[58] = 90_000
   counts[65] = 100
   counts[66] = 200
-  svg = render(analyzed(counts), "")
+  svg = render(campus.history(counts), "")
   expect texts(svg, "label") == [
     "28 Sep 2022: +89,000",
     "Autumn week 1",
@@ -132,7 +132,7 @@ test "just the unusual days are labeled, with their dates and exact surprise" {
 }
 
 test "a step is drawn on its day, and told after the trend" {
-  svg = render(analyzed(List.filled(600, 999) + List.filled(570, 499)), "")
+  svg = render(campus.history(List.filled(600, 999) + List.filled(570, 499)), "")
   expect texts(svg, "lead")[1..3] == [
     "The trend fell from 999 to 499 visits on a typical day in term.",
     "A lasting change on Sat 23 Mar 2024 took the trend from 999 to 499.",
@@ -157,10 +157,10 @@ fn with_holidays() -> List<Int> {
   counts
 }
 
-fn holiday_picture(counts: [Int]) -> Text { render(analyzed(counts, holiday_rows), "", true) }
+fn holiday_picture(counts: [Int]) -> Text { render(campus.history(counts, holiday_rows), "", true) }
 
 test "a calendar with no holiday leaves no trace of them" {
-  expect not render(analyzed(with_outage()), "").lower_ascii().contains("holiday")
+  expect not render(campus.history(with_outage()), "").lower_ascii().contains("holiday")
 }
 
 test "holidays have a strip above the surprises, and a total among the findings" {
@@ -215,14 +215,14 @@ const last_autumn = on("2024-09-23")
 test "a range's days fill the width, with the parts that they have in the whole picture" {
   var site = Site()
   site.add_outage(stretch(later(last_autumn, -5), 7))
-  days = site.analyzed()
-  svg = render(days, "", range: range_of(last_autumn, 30))
+  history = site.history()
+  svg = render(history, "", range: range_of(last_autumn, 30))
   for class in part_classes[..] + ["visits"] {
     expect bars(svg, class).map(bar => bar.0)
       == List.filled_by(28, at => left_edge + 39.0 * F64(at + 2))
   }
 
-  [tips, all_tips] = [svg, render(days, "")].map(picture => {
+  [tips, all_tips] = [svg, render(history, "")].map(picture => {
     between(picture, "<rect class='day'", "</title>").map(tip => between(tip, "<title>", "<")[0])
   }) else panic("there are two pictures")
 
@@ -235,13 +235,13 @@ test "a range's days fill the width, with the parts that they have in the whole 
 test "a range's scale fits its own days, however busy the others were" {
   var site = Site()
   site.add_holiday("Open day", [later(last_autumn, -1)], 500.0)
-  svg = render(site.analyzed(), "", true, range_of(last_autumn, each(1, 75)))
+  svg = render(site.history(), "", true, range_of(last_autumn, each(1, 75)))
   expect (bars(svg, "visits")[0].1 - 200.0).abs() <= 0.01
   expect not svg.contains("Open day")
 }
 
 test "a range has panels for its own weeks, with dots for its own days" {
-  svg = render(Site().analyzed(), "", range: range_of(later(last_autumn, -1), 9))
+  svg = render(Site().history(), "", range: range_of(later(last_autumn, -1), 9))
   expect texts(svg, "panel-title") == ["1 week before Autumn", "Autumn week 1", "Autumn week 2"]
   expect svg.count("<circle class='year") == 9
 }
@@ -249,12 +249,12 @@ test "a range has panels for its own weeks, with dots for its own days" {
 test "a label totals only the days in the range" {
   var site = Site()
   site.set_visits(stretch(on("2024-10-01"), 3), 2999)
-  days = site.analyzed()
-  expect texts(render(days, "", range: range_of(on("2024-10-02"), 66)), "label")
+  history = site.history()
+  expect texts(render(history, "", range: range_of(on("2024-10-02"), 66)), "label")
     == ["2–3 Oct 2024: +4,000", "2 days, starting Autumn week 2"]
-  expect texts(render(days, "", range: range_of(last_autumn, 9)), "label")
+  expect texts(render(history, "", range: range_of(last_autumn, 9)), "label")
     == ["1 Oct 2024: +2,000", "Autumn week 2"]
-  expect texts(render(days, "", range: range_of(last_autumn, 8)), "label") == []
+  expect texts(render(history, "", range: range_of(last_autumn, 8)), "label") == []
 }
 
 // The names of terms have this class too, but no year.
@@ -264,16 +264,16 @@ fn axis_dates(svg: Str) -> List<Text> {
 
 // There's an axis under the visits, and another under the surprises.
 test "a Tuesday to a Saturday has its first day on the time axis" {
-  svg = render(Site().analyzed(), "", range: range_of(on("2024-10-15"), 5))
+  svg = render(Site().history(), "", range: range_of(on("2024-10-15"), 5))
   expect axis_dates(svg) == ["15 Oct 2024", "15 Oct 2024"]
 }
 
 test "every picture has a date on its time axis, wherever it starts and however long it is" {
   set_time_limit(120s)
-  days = Site().analyzed()
+  history = Site().history()
   for first in stretch(on("2021-08-30"), 7) {
     for length in [1, 2, 3, 4, 5, 6, 7, 8, 89, 90, 570, 1110] {
-      expect axis_dates(render(days, "", range: range_of(first, length))) != []
+      expect axis_dates(render(history, "", range: range_of(first, length))) != []
     }
   }
 }
@@ -282,7 +282,7 @@ test "the cautions about the calendar and about growth are drawn in order, whate
   var site = Site.with_calendar(two_terms(1), "2021-08-02", "2022-04-30")
   site.scale(stretch(steady.first_day, 41), 0.0)
   svg = render(
-    site.analyzed(keep_zeros: true),
+    site.history(keep_zeros: true),
     "",
     range: each(all_dates, range_of(on("2021-10-01"), 11)),
   )
