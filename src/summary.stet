@@ -1,17 +1,16 @@
 // The findings in words, for the terminal and for the picture's captions.
 //
-// They speak of a range's days. What was learned about those days comes from all that were
-// analyzed, which are passed as `history`.
-import time { Date }
+// They speak of a range's days. What was learned about those days comes from the whole history.
 import unicode
 import ./analysis { Day, History }
-import ./evidence
+import ./cautions
+import ./formats { date_name, day_name, signed }
 import ./ranges { DateRange, all_dates }
 import ./visits { Count }
 
 // Returns a few sentences, and a table of the unusual days.
 pub fn render(history: History, range: DateRange = all_dates) -> Text {
-  text = (findings(history, range) + cautions(history, range)).join("\n") + "\n"
+  text = (findings(history, range) + cautions.find(history, range)).join("\n") + "\n"
   var rows: List<List<Text>> = [["date", "visits", "expected", "surprise", "when"]]
   for day in range.select(history.days) {
     if not day.verdict.is_unusual() { continue }
@@ -87,78 +86,3 @@ fn describe_holidays(days: [Day]) -> List<Text> {
   noun = if total.abs() == 1 { "visit" } else { "visits" }
   ["Holidays account for {signed(total)} {noun} on {effects.size.with_noun("tracked day")}."]
 }
-
-// Says where there's too little data to trust the findings.
-pub fn cautions(history: History, range: DateRange = all_dates) -> List<Text> {
-  var sentences = List<Text>()
-  end = history.calendar_end
-  last = history.days.last_where(day => day.parts is not none) else panic("a day was tracked")
-  if last.date > end and last.place.week.phase == :after {
-    sentences.push(
-      "The calendar has no term or exams after {date_name(end)}, "
-        + "so later days are taken for vacation."
-    )
-  }
-
-  if not history.is_growth_measured {
-    sentences.push(
-      "Growth or decline can't be told from the term rhythm until a second year is tracked."
-    )
-  }
-
-  // An empty day is the same in every year, so it votes for no growth.
-  fitted = history.days.filter(day => day.is_fitted())
-  if fitted.count(day => day.parts?.visits == 0) * 10 > fitted.size {
-    sentences.push("So many days have no visits that growth or decline may be hidden.")
-  }
-
-  // The trend is the level of a middling week in term, among those that were tracked. So a week
-  // that's hidden outside the range matters as much as one in it.
-  hidden = history.days
-    .filter(
-      day => day.place.week.phase == :in_term and history.tally.years_with(day.place.week) == 0
-    )
-    .group_by(day => day.place.week)
-    .count((_, week) => is_lost_to_tracking(week))
-  if hidden > 0 {
-    sentences.push(
-      "Broken tracking hides {hidden.with_noun("week")} of term in every year, "
-        + "so the trend may be too low or too high."
-    )
-  }
-
-  days = range.select(history.days)
-  shown = Set.of(days.map(day => day.place.week))
-  thin = shown.count(week => 0 < history.tally.years_with(week) < evidence.years_to_outvote)
-  if thin > 0 {
-    sentences.push(
-      "{thin.with_noun("academic week was", "academic weeks were")} tracked in under three years, "
-        + "too few to tell an odd week from the rhythm."
-    )
-  }
-
-  unjudged = days.count(day => day.verdict == :unjudged)
-  if unjudged > 0 {
-    sentences.push("{unjudged.with_noun("day has", "days have")} too few like days to be judged.")
-  }
-
-  sentences
-}
-
-// Whether broken tracking is why no year shows a week. Holidays can take up a whole week too.
-fn is_lost_to_tracking(week: [Day]) -> Bool {
-  week.any(day => day.place.holiday is none)
-    and week.group_by(day => day.place.year).all((_, year) => year.any(day => day.parts is none))
-}
-
-pub fn signed(number: Int) -> Text {
-  "{if number < 0 { "−" } else { "+" }}{number.abs().with_commas()}"
-}
-
-pub const weekday_names: [Str; 7] = ["Mon", "Tue", "Wed", "Thu", "Fri", "Sat", "Sun"]
-
-pub fn month_name(date: Date) -> Text { time.month_names[date.month - 1].first_bytes(3) }
-
-pub fn date_name(date: Date) -> Text { "{date.day} {month_name(date)} {date.year}" }
-
-pub fn day_name(date: Date) -> Text { "{weekday_names[date.weekday() - 1]} {date_name(date)}" }

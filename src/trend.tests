@@ -2,6 +2,7 @@ import random
 import time { Date }
 import ./analysis { History }
 import ./campus
+import ./formats
 import ./helpers { alarms, called, day_on, from_to, later, stretch }
 import ./steady { Site, year_days }
 import ./summary
@@ -96,7 +97,7 @@ fn steps_told(history: History) -> List<Date> {
     if (F64(to) / F64(from)).ln().abs() <= allowed { continue }
     jumps.push(date)
     sentences.push(
-      "A lasting change on {summary.day_name(date)} took the trend "
+      "A lasting change on {formats.day_name(date)} took the trend "
         + "from {from.with_commas()} to {to.with_commas()}."
     )
   }

@@ -1,6 +1,6 @@
 // Labels for the unusual days, in as many rows as it takes for none to overlap or be left out.
 import ../analysis { Day }
-import ../summary { signed }
+import ../formats { signed }
 import ../surprises { Verdict }
 import ./canvas { Canvas, Spot, right_edge, text_width }
 import ./scale { Axis }

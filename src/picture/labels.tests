@@ -26,7 +26,7 @@ test "scattered surprises share rows, and each label still points at its own day
   expect labels.placed.size == found.size and labels.rows < found.size
   for at, label in labels.placed {
     day = found[found.size - 1 - at]
-    expect label.heading == "{summary.date_name(day.date)}: +4,000"
+    expect label.heading == "{formats.date_name(day.date)}: +4,000"
     expect (label.x - scale.day_middle(days, time.days_between(days[0].date, day.date))).abs()
       < 0.01
     for other in labels.placed[..at] { expect label.row != other.row or label.right <= other.left }

@@ -1,7 +1,7 @@
 // A small panel for each academic week, with all of its years drawn over each other.
 import time
 import ../analysis { Day }
-import ../summary
+import ../formats
 import ../weeks { Week }
 import ./canvas { Area, Canvas, Spot, left_edge, px, right_edge, text_width }
 import ./scale { Axis }
@@ -95,7 +95,7 @@ fn draw_frame(edit page: Canvas, week: Week, left: F64, axis: Axis) {
     page.horizontal(if tick == 0 { "axis" } else { "grid" }, axis.y(tick), left, left + panel_width)
   }
 
-  for at, name in summary.weekday_names {
+  for at, name in formats.weekday_names {
     page.text("tick middle", weekday_x(left, at + 1), axis.zero + 11.0, name[..1])
   }
 }

@@ -1,6 +1,7 @@
 // The whole SVG picture, from top to bottom.
 import markup
 import ../analysis { History }
+import ../cautions
 import ../ranges { DateRange, all_dates }
 import ../summary
 import ../weeks { Season }
@@ -21,7 +22,7 @@ pub fn render(
   page.write_line("title", 32.0, title)
   page.bottom += 6.0
   for finding in summary.findings(history, range) { page.write_line("lead", 21.0, finding) }
-  for caution in summary.cautions(history, range) { page.write_line("note", 19.0, caution) }
+  for caution in cautions.find(history, range) { page.write_line("note", 19.0, caution) }
   draw_key(edit page, lists_holidays)
 
   days = range.select(history.days)

@@ -1,7 +1,7 @@
 // The visits and their parts, one above the other. They share a scale, so the bars add up.
 import ../analysis { Day }
+import ../formats { signed }
 import ../parts { Parts }
-import ../summary { signed }
 import ./canvas { Canvas, Spot, left_edge, px, right_edge }
 import ./labels { Labels }
 import ./scale { Axis }
@@ -73,7 +73,7 @@ pub fn draw(edit page: Canvas, days: [Day], lists_holidays: Bool) {
 }
 
 pub fn describe(day: Day) -> Text {
-  when = "{summary.day_name(day.date)}, {day.place.title()}"
+  when = "{formats.day_name(day.date)}, {day.place.title()}"
   parts = day.parts else return "{when}: broken tracking"
   holiday = if day.place.holiday is none { "" } else { "{signed(parts.holiday)} holiday " }
   "{when}: {parts.visits.with_commas()} visits = {parts.trend.with_commas()} trend "

@@ -1,6 +1,6 @@
 // The calendar above the stacked parts, and the dates below them.
 import ../analysis { Day }
-import ../summary { date_name }
+import ../formats { date_name }
 import ./canvas { Canvas, Spot, text_width }
 import ./scale
 
@@ -78,7 +78,7 @@ pub fn draw_dates(edit page: Canvas, days: [Day]) {
     if not is_marked { continue }
 
     x = scale.day_start(days, at)
-    name = if months < 3 { date_name(date) } else { "{summary.month_name(date)} {date.year}" }
+    name = if months < 3 { date_name(date) } else { "{formats.month_name(date)} {date.year}" }
     page.vertical("axis", x, page.bottom, page.bottom + 5.0)
     page.text("tick middle", x, page.bottom + 16.0, name)
   }
