@@ -1,5 +1,9 @@
-// Puts the steps together: aligns the days, fits the tracked ordinary ones, then splits and judges
-// each. Holidays are blank for all of that, and are filled in last.
+// The way from the visits and the calendar to each day's parts and verdict:
+// 1. Broken days and holidays are blanked.
+// 2. The days that are left are fitted and judged, and the blank ones are put back among them.
+// 3. The tracked holidays are filled in, from the baseline that the fitted days show.
+part analysis/guarantees, proofs/analysis
+
 import time { Date }
 import ./baseline { Baseline, gives_like_days_the_same }
 import ./calendar { Calendar }
@@ -47,44 +51,6 @@ pub type History {
   pub readonly calendar_end: Date,
 }
 
-// Some ordinary day was tracked, and the calendar reaches the first day, the last and each tracked
-// one.
-pub spec fn can_be_analyzed(readings: [Reading], dates: Calendar) -> Bool {
-  readings.any(reading => reading.visits is not none and weeks.is_ordinary(dates, reading.date))
-    and every at in 0..readings.size {
-      (readings[at].visits is none and 0 < at < readings.size - 1)
-        or not weeks.place(dates, readings[at].date).week.is_off_calendar()
-    }
-}
-
-// Each day has the place that the calendar gives it, and shares its rhythms with the days like it.
-pub spec fn have_their_own_rhythms(days: [Day], dates: Calendar) -> Bool {
-  every a in days {
-    a.place == weeks.place(dates, a.date) and every b in days {
-      if a.levels is some(of_a) and b.levels is some(of_b) {
-        rhythms_agree(a.place, of_a, b.place, of_b)
-      }
-    }
-  }
-}
-
-// What happens every year is no surprise. If an ordinary day is called high or low, and its week
-// and weekday were tracked on other ordinary days, then at least one of those isn't called the
-// same.
-pub spec fn no_alarm_is_yearly(days: [Day]) -> Bool {
-  every day in days {
-    if day.verdict.is_unusual()
-        and day.place.holiday is none
-        and any other in days { other.date != day.date and is_tracked_like(other, day) } {
-      any other in days { is_tracked_like(other, day) and other.verdict != day.verdict }
-    }
-  }
-}
-
-pub spec fn is_tracked_like(other: Day, day: Day) -> Bool {
-  other.parts is not none and other.place.holiday is none and other.place.is_like(day.place)
-}
-
 pub fn analyze(log: VisitLog, dates: Calendar, keep_zeros: Bool) -> History {
   // No day is left out or repeated, and none that has a count falls outside the answer.
   claim if succeeds {
@@ -113,74 +79,11 @@ pub fn analyze(log: VisitLog, dates: Calendar, keep_zeros: Bool) -> History {
   claim if succeeds { have_their_own_rhythms(result.days, dates) }
   claim if succeeds { no_alarm_is_yearly(result.days) }
 
-  split_days(tracking.readings(log, dates.outages, keep_zeros), dates)
+  analyze_readings(tracking.readings(log, dates.outages, keep_zeros), dates)
 }
 
-// What the counter said on broken days changes nothing in the answer, or in a refusal. It doesn't
-// even matter whether such a day was missing, blank, 0 or in an outage.
-pub proof fn broken_counts_change_nothing(
-  a: VisitLog,
-  b: VisitLog,
-  dates: Calendar,
-  keep_zeros: Bool,
-) {
-  require a.first == b.first and a.last == b.last
-  require every date: Date {
-    a.counts.get(date) == b.counts.get(date)
-      or (tracking.is_broken(a, dates.outages, keep_zeros, date)
-        and tracking.is_broken(b, dates.outages, keep_zeros, date))
-  }
-
-  claim if outcome(a, dates, keep_zeros) returns for_a {
-    if outcome(b, dates, keep_zeros) returns for_b { for_a == for_b }
-  }
-
-  spec of_a = tracking.readings(a, dates.outages, keep_zeros)
-  spec of_b = tracking.readings(b, dates.outages, keep_zeros)
-  prove every at in 0..of_a.size { of_a[at].visits == of_b[at].visits }
-}
-
-// What was counted on holidays changes no ordinary day. It doesn't even matter whether they were
-// tracked, so each ordinary day is just as it would be if they were all broken.
-pub proof fn holiday_counts_change_no_ordinary_day(
-  a: VisitLog,
-  b: VisitLog,
-  dates: Calendar,
-  keep_zeros: Bool,
-) {
-  require a.first == b.first and a.last == b.last
-  require every date: Date {
-    a.counts.get(date) == b.counts.get(date) or not weeks.is_ordinary(dates, date)
-  }
-
-  claim if outcome(a, dates, keep_zeros) returns :answered(for_a) {
-    if outcome(b, dates, keep_zeros) returns :answered(for_b) {
-      for_a.days.size == for_b.days.size and every at in 0..for_a.days.size {
-        for_a.days[at] == for_b.days[at] or not weeks.is_ordinary(dates, for_a.days[at].date)
-      }
-    }
-  }
-
-  spec of_a = as_if_broken(tracking.readings(a, dates.outages, keep_zeros), dates)
-  spec of_b = as_if_broken(tracking.readings(b, dates.outages, keep_zeros), dates)
-  prove every at in 0..of_a.size { of_a[at].visits == of_b[at].visits }
-  prove of_a == of_b
-}
-
-type Outcome = answered(History) | refused(InputError)
-
-fn outcome(log: VisitLog, dates: Calendar, keep_zeros: Bool) -> Outcome {
-  :answered(analyze(log, dates, keep_zeros) catch e { return :refused(e) })
-}
-
-// Every day keeps its date and its count, and is blank just if it has no count.
-spec fn stand_for(days: [Day], readings: [Reading]) -> Bool {
-  days.size == readings.size and every at in 0..readings.size {
-    days[at].date == readings[at].date and days[at].parts?.visits == readings[at].visits
-  }
-}
-
-fn split_days(readings: [Reading], dates: Calendar) -> History {
+// This never sees a broken day's count.
+fn analyze_readings(readings: [Reading], dates: Calendar) -> History {
   claim succeeds == can_be_analyzed(readings, dates)
   claim if succeeds {
     stand_for(result.days, readings) and have_their_own_rhythms(result.days, dates)
@@ -189,7 +92,7 @@ fn split_days(readings: [Reading], dates: Calendar) -> History {
   claim if succeeds { no_alarm_is_yearly(result.days) }
   claim if succeeds {
     every at in 0..result.days.size {
-      result.days[at] == split_ordinary(as_if_broken(readings, dates), dates).days[at]
+      result.days[at] == analyze_ordinary_days(as_if_broken(readings, dates), dates).days[at]
         or not weeks.is_ordinary(dates, readings[at].date)
     }
   }
@@ -206,20 +109,23 @@ fn split_days(readings: [Reading], dates: Calendar) -> History {
     }
   }
 
-  ordinary = split_ordinary(without_holidays, dates)
+  ordinary = analyze_ordinary_days(without_holidays, dates)
   History {
-    days: with_holidays(ordinary, readings, dates),
+    days: fill_in_holidays(ordinary, readings, dates),
     tally: ordinary.baseline.tally,
     is_growth_measured: ordinary.baseline.is_growth_measured,
     calendar_end: dates.end(),
   }
 }
 
-spec fn as_if_broken(readings: [Reading], dates: Calendar) -> [Reading] {
-  readings.map(reading => Reading {
-    date: reading.date,
-    visits: if weeks.is_ordinary(dates, reading.date) { reading.visits } else { none },
-  })
+// The ends are checked even if they're blank, since a mistyped year would stretch the timeline.
+fn refuse_off_calendar(readings: [Reading], dates: Calendar) {
+  for at, reading in readings {
+    if reading.visits is none and 0 < at < readings.size - 1 { continue }
+    if weeks.place(dates, reading.date).week.is_off_calendar() {
+      fail InputError { message: "the calendar has no term within half a year of {reading.date}" }
+    }
+  }
 }
 
 fn blank_holidays(readings: [Reading], dates: Calendar) -> List<Reading> {
@@ -234,33 +140,20 @@ fn blank_holidays(readings: [Reading], dates: Calendar) -> List<Reading> {
 // The days as they would be if every holiday were broken, and what the tracked ones show.
 data Ordinary { days: List<Day>, baseline: Baseline }
 
-spec fn have_no_tracked_holiday(readings: [Reading], dates: Calendar) -> Bool {
-  every reading in readings {
-    reading.visits is none or weeks.is_ordinary(dates, reading.date)
-  }
-}
-
-spec fn follows_baseline(day: Day, baseline: Baseline, dates: Calendar) -> Bool {
-  is_placed(day, dates) and if day.levels is some(levels) { baseline.gives(day.place, levels) }
-}
-
-spec fn is_placed(day: Day, dates: Calendar) -> Bool {
-  day.place == weeks.place(dates, day.date)
-    and (day.place.holiday is none) == weeks.is_ordinary(dates, day.date)
-}
-
-fn split_ordinary(readings: [Reading], dates: Calendar) -> Ordinary {
+// Returns a day for each reading. The holidays among them have been blanked.
+fn analyze_ordinary_days(readings: [Reading], dates: Calendar) -> Ordinary {
   proved require have_no_tracked_holiday(readings, dates)
 
   claim stand_for(result.days, readings) and no_alarm_is_yearly(result.days)
   claim every day in result.days { follows_baseline(day, result.baseline, dates) }
 
   tracked = readings.filter(reading => reading.visits is not none)
-  Ordinary { days, baseline } = take split_tracked(tracked, readings.size, dates)
-  Ordinary { days: with_blanks(days, readings, dates), baseline }
+  Ordinary { days, baseline } = take fit_and_judge(tracked, readings.size, dates)
+  Ordinary { days: restore_broken_days(days, readings, dates), baseline }
 }
 
-fn split_tracked(tracked: [Reading], span: Int, dates: Calendar) -> Ordinary {
+// Returns just the days that are fitted. `span` is the number of days in the file.
+fn fit_and_judge(tracked: [Reading], span: Int, dates: Calendar) -> Ordinary {
   proved require have_no_tracked_holiday(tracked, dates)
 
   claim stand_for(result.days, tracked) and no_alarm_is_yearly(result.days)
@@ -300,60 +193,8 @@ fn split_tracked(tracked: [Reading], span: Int, dates: Calendar) -> Ordinary {
   Ordinary { days, baseline: Baseline(observed, fit, tally) }
 }
 
-// Fills in the holidays that were tracked.
-fn with_holidays(ordinary: Ordinary, readings: [Reading], dates: Calendar) -> List<Day> {
-  proved require stand_for(ordinary.days, as_if_broken(readings, dates))
-  proved require every day in ordinary.days { follows_baseline(day, ordinary.baseline, dates) }
-  proved require no_alarm_is_yearly(ordinary.days)
-
-  claim stand_for(result, readings) and no_alarm_is_yearly(result)
-  claim have_their_own_rhythms(result, dates)
-  claim every at in 0..result.size {
-    result[at] == ordinary.days[at] or not weeks.is_ordinary(dates, readings[at].date)
-  }
-
-  Ordinary { days, baseline } = ordinary
-  prove every at in 0..days.size {
-    days[at].date == readings[at].date
-      and (days[at].place.holiday is none) == weeks.is_ordinary(dates, readings[at].date)
-  }
-
-  on_holiday = List.filled_by(days.size, at => {
-    visits = try readings[at].visits
-    if days[at].place.holiday is none { return none }
-    some(Observation { day: days[at].date.day_number(), place: days[at].place, visits })
-  })
-
-  shares = Shares(on_holiday.filter_map(seen => seen), baseline)
-  filled = List.filled_by(days.size, at => {
-    seen = on_holiday[at] else return days[at]
-    split_holiday(days[at].date, seen, shares, baseline)
-  })
-
-  prove every at in 0..days.size { filled[at].parts?.visits == readings[at].visits }
-  prove every at in 0..days.size {
-    filled[at] == days[at] or (filled[at].place.holiday is not none and days[at].parts is none)
-  }
-
-  prove every day in filled { follows_baseline(day, baseline, dates) }
-  proof gives_like_days_the_same(baseline)
-  filled
-}
-
-fn split_holiday(date: Date, seen: Observation, shares: Shares, baseline: Baseline) -> Day {
-  proved require seen.place.holiday is not none
-
-  claim result.date == date and result.place == seen.place and result.parts?.visits == seen.visits
-  claim result.levels is some(levels) and baseline.gives(seen.place, levels)
-
-  Estimate { levels, years } = shares.estimate(seen, baseline)
-  split = parts.split(seen.visits, levels)
-  verdict = surprises.judge_holiday(split, levels.residual, years, baseline.noise)
-  Day { date, place: seen.place, levels, parts: split, verdict }
-}
-
 // Puts the broken days back among the tracked ones.
-fn with_blanks(tracked: [Day], readings: [Reading], dates: Calendar) -> List<Day> {
+fn restore_broken_days(tracked: [Day], readings: [Reading], dates: Calendar) -> List<Day> {
   proved require stand_for(tracked, readings.filter(reading => reading.visits is not none))
 
   claim stand_for(result, readings)
@@ -384,12 +225,54 @@ fn with_blanks(tracked: [Day], readings: [Reading], dates: Calendar) -> List<Day
   days
 }
 
-// The ends are checked even if they're blank, since a mistyped year would stretch the timeline.
-fn refuse_off_calendar(readings: [Reading], dates: Calendar) {
-  for at, reading in readings {
-    if reading.visits is none and 0 < at < readings.size - 1 { continue }
-    if weeks.place(dates, reading.date).week.is_off_calendar() {
-      fail InputError { message: "the calendar has no term within half a year of {reading.date}" }
-    }
+// Gives each tracked holiday its parts and its verdict, and leaves every other day as it is.
+fn fill_in_holidays(ordinary: Ordinary, readings: [Reading], dates: Calendar) -> List<Day> {
+  proved require stand_for(ordinary.days, as_if_broken(readings, dates))
+  proved require every day in ordinary.days { follows_baseline(day, ordinary.baseline, dates) }
+  proved require no_alarm_is_yearly(ordinary.days)
+
+  claim stand_for(result, readings) and no_alarm_is_yearly(result)
+  claim have_their_own_rhythms(result, dates)
+  claim every at in 0..result.size {
+    result[at] == ordinary.days[at] or not weeks.is_ordinary(dates, readings[at].date)
   }
+
+  Ordinary { days, baseline } = ordinary
+  prove every at in 0..days.size {
+    days[at].date == readings[at].date
+      and (days[at].place.holiday is none) == weeks.is_ordinary(dates, readings[at].date)
+  }
+
+  on_holiday = List.filled_by(days.size, at => {
+    visits = try readings[at].visits
+    if days[at].place.holiday is none { return none }
+    some(Observation { day: days[at].date.day_number(), place: days[at].place, visits })
+  })
+
+  shares = Shares(on_holiday.filter_map(seen => seen), baseline)
+  filled = List.filled_by(days.size, at => {
+    seen = on_holiday[at] else return days[at]
+    analyze_holiday(days[at].date, seen, shares, baseline)
+  })
+
+  prove every at in 0..days.size { filled[at].parts?.visits == readings[at].visits }
+  prove every at in 0..days.size {
+    filled[at] == days[at] or (filled[at].place.holiday is not none and days[at].parts is none)
+  }
+
+  prove every day in filled { follows_baseline(day, baseline, dates) }
+  proof gives_like_days_the_same(baseline)
+  filled
+}
+
+fn analyze_holiday(date: Date, seen: Observation, shares: Shares, baseline: Baseline) -> Day {
+  proved require seen.place.holiday is not none
+
+  claim result.date == date and result.place == seen.place and result.parts?.visits == seen.visits
+  claim result.levels is some(levels) and baseline.gives(seen.place, levels)
+
+  Estimate { levels, years } = shares.estimate(seen, baseline)
+  split = parts.split(seen.visits, levels)
+  verdict = surprises.judge_holiday(split, levels.residual, years, baseline.noise)
+  Day { date, place: seen.place, levels, parts: split, verdict }
 }
