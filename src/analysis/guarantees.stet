@@ -88,6 +88,20 @@ pub proof fn holiday_counts_change_no_ordinary_day(
   spec of_b = as_if_broken(tracking.readings(b, dates.outages, keep_zeros), dates)
   prove every at in 0..of_a.size { of_a[at].visits == of_b[at].visits }
   prove of_a == of_b
+  prove if outcome(a, dates, keep_zeros) returns :answered(for_a) {
+    for_a.days.size == of_a.size and every at in 0..for_a.days.size {
+      for_a.days[at].date == of_a[at].date
+        and (for_a.days[at] == analyze_ordinary_days(of_a, dates).days[at]
+          or not weeks.is_ordinary(dates, of_a[at].date))
+    }
+  }
+
+  prove if outcome(b, dates, keep_zeros) returns :answered(for_b) {
+    for_b.days.size == of_b.size and every at in 0..for_b.days.size {
+      for_b.days[at] == analyze_ordinary_days(of_b, dates).days[at]
+        or not weeks.is_ordinary(dates, of_b[at].date)
+    }
+  }
 }
 
 type Outcome = answered(History) | refused(InputError)

@@ -25,6 +25,7 @@ spec fn can_share(observed: [Observation], group: Group, rhythm: Rhythm) -> Bool
 // Each rhythm can be measured on its own groups of these days.
 spec fn Groupings.suit(self, observed: [Observation]) -> Bool {
   gather_like_days(@like_days, observed)
+    and are_same_or_apart(@like_days)
     and (every group in @academic_weeks { can_share(observed, group, :week) })
     and (every group in @rushes { can_share(observed, group, :rush) })
     and (every group in @weekdays { can_share(observed, group, :weekday) })
@@ -79,6 +80,15 @@ spec fn has_moved(
 spec fn is_settled(levels: [Levels], group: Group, noise: Int) -> Bool {
   (any at in group { 0 <= at < levels.size and levels[at].residual <= 2 * noise })
     and any at in group { 0 <= at < levels.size and levels[at].residual >= -2 * noise }
+}
+
+// Two groups that share a day share all their days.
+spec fn are_same_or_apart(all_groups: [Group]) -> Bool {
+  every one in all_groups {
+    every other in all_groups {
+      (every at in one { other.has(at) }) or every at in one { not other.has(at) }
+    }
+  }
 }
 
 // Each group's days are alike, and every day that has a like one is in a group.
