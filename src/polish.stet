@@ -3,7 +3,7 @@
 part polish/groupings, polish/rounds, polish/reclaim, polish/habits, proofs/polish
 
 import ./covered
-import ./evidence { electorate_of, days_to_outvote, slopes_to_measure_growth, years_to_outvote }
+import ./evidence { days_to_outvote, electorate_of, slopes_to_measure_growth, years_to_outvote }
 import ./jumps
 import ./levels { Levels, Rhythm, level_of }
 import ./medians { Point, median }
@@ -92,8 +92,8 @@ fn fit_with_steps(observed: [Observation], groupings: Groupings, steps: [Step]) 
   var levels = first_guess(observed, points, growth else 0)
   run_rounds(edit levels, observed, groupings, steps)
 
-  // What's left has only a few years to go by, so it's taken only where it stands out from the
-  // noise.
+  // The finer effects have only a few years to go by, so they have to stand out from the noise that
+  // the rounds leave.
   noise = spread(levels)
   reclaim_hidden_rhythms(edit levels, observed, groupings, noise)
   sweep_habits(edit levels, observed, groupings, noise)

@@ -9,7 +9,6 @@ data Groupings {
   season_weekdays: List<Group>,
   like_days: List<Group>,     // the same weekday of the same week
   counted_days: List<Group>,  // as far into the same week
-  // every week without its Mondays, then without its Tuesdays, and so on
   rests_of_weeks: List<Group>,
   term_weeks: List<Group>,
   term_weekdays: List<Group>,
@@ -32,32 +31,27 @@ fn Groupings.new(observed: [Observation]) -> Groupings {
     like_days: groups(observed, 2, place => some((place.week, place.weekday))),
     counted_days: groups(observed, 2, place => some((place.week, place.day_in_week))),
     rests_of_weeks: rests_of_weeks(observed),
-    term_weeks: groups(observed, 1, place => if is_in_term(place) {
-      some(place.week)
-    } else {
-      none
-    }),
-    term_weekdays: groups(observed, 1, place => if is_in_term(place) {
-      some(place.weekday)
-    } else {
-      none
-    }),
+    term_weeks: groups(observed, 1, place => if_in_term(place, place.week)),
+    term_weekdays: groups(observed, 1, place => if_in_term(place, place.weekday)),
   }
 }
 
+// Returns every week without its Mondays, then every week without its Tuesdays, and so on.
 fn rests_of_weeks(observed: [Observation]) -> List<Group> {
   claim every group in result { can_share(observed, group, :habit) }
 
   var rests = List<Group>()
   for weekday in 1..8 {
-    rests.append(groups(observed, 1, place => if place.weekday == weekday {
-      none
-    } else {
-      some(place.week)
-    }))
+    without_weekday = groups(observed, 1, place => {
+      if place.weekday == weekday { none } else { some(place.week) }
+    })
+
+    rests.append(without_weekday)
   }
 
   rests
 }
 
-fn is_in_term(place: Place) -> Bool { place.week.phase == :in_term }
+fn if_in_term<K>(place: Place, take key: K) -> K? {
+  if place.week.phase == :in_term { key } else { none }
+}
